@@ -7,5 +7,11 @@ pub type Seconds = Decimal(3)
 pub type CycleTime = Seconds where it > 0
 pub type Delay = Seconds where it >= 0
 
+pub type Quantity = Int where it >= 1
+pub type PartsPerHour = Decimal(2)
+
+pub type Points = Decimal(4)
+pub type Percent = Points where 0 <= it <= 100
+
 // A total of the times that were given doesn't fit in `Seconds`.
 pub data TooLarge {}

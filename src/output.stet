@@ -1,0 +1,55 @@
+// The line's output over the whole product mix, and the price of the maker's shortfall.
+import ./line { Pace }
+import ./units { Amount, Money, PartsPerHour, Percent, Points, Quantity, Seconds, TooLarge }
+
+// One product's part of the mix.
+pub data Batch { quantity: Quantity, pace: Pace }
+
+pub type Mix = List<Batch> where it.size > 0
+
+pub data Output { agreed: PartsPerHour, restated: PartsPerHour, measured: PartsPerHour }
+
+pub data Pricing {
+  per_point: Amount,       // for each percentage point of shortfall beyond the tolerance
+  tolerance: Percent = 0,  // the largest shortfall that still passes
+}
+
+// The time that the whole mix takes, in milliseconds, at the given time for each part.
+fn total_time(mix: Mix, per_part: pure fn(Pace) -> Seconds) -> Int {
+  var total = 0
+  for batch in mix {
+    time = batch.quantity.checked_mul(per_part(batch.pace).units) else fail TooLarge {}
+    total = total.checked_add(time) else fail TooLarge {}
+  }
+
+  total
+}
+
+fn parts_per_hour(mix: Mix, per_part: pure fn(Pace) -> Seconds) -> PartsPerHour {
+  time = total_time(mix, per_part)
+  parts = mix.sum(batch => batch.quantity)
+  PartsPerHour(1h.ms()).mul_div(parts, time, :half_up) else panic("a part takes at least 1 ms")
+}
+
+pub fn output_of(mix: Mix) -> Output {
+  Output {
+    agreed: parts_per_hour(mix, pace => pace.agreed),
+    restated: parts_per_hour(mix, pace => pace.restated),
+    measured: parts_per_hour(mix, pace => pace.measured),
+  }
+}
+
+// The share of the output that's lost to the maker's delays, rounded down. A product that beats its
+// promise counts as just meeting it, so that it can't make up for a slow one.
+pub fn shortfall_of(mix: Mix) -> Percent {
+  lost = total_time(mix, pace => pace.maker_delay)
+  spent = total_time(mix, pace => max(pace.measured, pace.restated))
+  Points(100).mul_div(lost, spent, :down) else panic("the time lost is part of the time spent")
+}
+
+// The price of a shortfall, rounded down to a cent, or `cap` if that's less.
+pub fn Pricing.price_of(self, shortfall: Percent, cap: Amount) -> Amount {
+  charged = max(shortfall - @tolerance, 0)
+  cents = i128(@per_point.units) * charged.units / Points(1).units
+  Money.units(Int(min(cents, cap.units)))
+}
