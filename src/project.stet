@@ -1,0 +1,111 @@
+// What a settlement starts from: the contract, the customer's changes and the tests.
+import time { Date }
+import ./line { Station, Stations }
+import ./output { Pricing }
+import ./units { Amount, CycleTime, Delay, Quantity, TooLarge }
+
+// Cycle times by the name of the station.
+pub type Guarantees = Map<Text, CycleTime> where it.size > 0, "needs at least one station"
+
+// `quantity` is the product's weight in the mix, such as its parts in a week.
+pub data Product { quantity: Quantity, guaranteed: Guarantees }
+
+pub type Products = Map<Text, Product> where it.size > 0, "needs at least one product"
+
+pub data Contract { price: Amount, holdback: Amount, pricing: Pricing, products: Products }
+  where holdback <= price, "the holdback is more than the price"
+
+pub type Status = approved | pending | rejected
+
+pub data Change {
+  status: Status,
+  effective: Date,                     // the first day on which the changed parts are used
+  added: Map<Text, Map<Text, Delay>>,  // by product, and then by station
+}
+
+pub data Test {
+  date: Date,
+  measured: Map<Text, Map<Text, CycleTime>>,  // by product, and then by station
+  accepted: Bool = false,                     // The customer takes the line even if it fell short.
+}
+
+// `changes` goes by each change order's name, so that none can be counted twice.
+pub data Project { contract: Contract, changes: Map<Text, Change> = Map(), tests: List<Test> = [] }
+
+// A test is known by its number, counting from 1.
+pub type Source = change(Text) | test(Int)
+
+// A change or a test that doesn't fit the rest of the project.
+pub type Mismatch =
+  | unknown_product(source: Source, product: Text)
+  | unknown_station(source: Source, product: Text, station: Text)
+  | not_measured(source: Source, product: Text, station: Text)
+  | out_of_order(source: Source)
+
+// A misspelled name is refused, since skipping it would cost the maker a change's allowance.
+fn Contract.check_names<T>(self, times: Map<Text, Map<Text, T>>, source: Source) {
+  for name, stations in times {
+    product = @products.get(name) else fail Mismatch.unknown_product(source, name)
+    for station, _ in stations {
+      if not product.guaranteed.has(station) {
+        fail Mismatch.unknown_station(source, name, station)
+      }
+    }
+  }
+}
+
+pub fn Test.time_at(self, product: Str, station: Str) -> CycleTime? {
+  (try @measured.get(product)).get(station)
+}
+
+// A partial test is refused, since the station that it leaves out could be the bottleneck.
+fn Contract.check_complete(self, test: Test, source: Source) {
+  for name, product in @products {
+    for station, _ in product.guaranteed {
+      if test.time_at(name, station) is none { fail Mismatch.not_measured(source, name, station) }
+    }
+  }
+}
+
+pub fn Project.validate(self) {
+  for name, change in @changes { @contract.check_names(change.added, :change(name)) }
+
+  for index, test in @tests {
+    source = Source.test(index + 1)
+    if index > 0 and test.date < @tests[index - 1].date { fail Mismatch.out_of_order(source) }
+    @contract.check_names(test.measured, source)
+    @contract.check_complete(test, source)
+  }
+}
+
+pub fn Change.counts_on(self, date: Date) -> Bool { @status is :approved and @effective <= date }
+
+// A change adds nothing at a station that it doesn't name.
+fn Change.time_at(self, product: Str, station: Str) -> Delay {
+  stations = @added.get(product) else return 0
+  stations.get(station) else 0
+}
+
+fn Project.added_time(self, date: Date, product: Str, station: Str) -> Delay {
+  var total: Delay = 0
+  for _, change in @changes {
+    if change.counts_on(date) {
+      total = total.checked_add(change.time_at(product, station)) else fail TooLarge {}
+    }
+  }
+
+  total
+}
+
+// Sets each of a product's guarantees beside its added and measured times. The project must have
+// passed `validate`.
+pub fn Project.stations_of(self, product: Str, test: Test) -> Stations {
+  require @contract.products.has(product)
+
+  @contract.products[product].guaranteed.map((name, guaranteed) => Station {
+    name,
+    guaranteed,
+    added: @added_time(test.date, product, name),
+    measured: test.time_at(product, name) else panic("a valid test measures every station"),
+  })
+}
