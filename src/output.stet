@@ -1,9 +1,9 @@
 // The line's output over the whole product mix, and the price of the maker's shortfall.
-import ./line { Pace }
+import ./line { Pace, Stations }
 import ./units { Amount, Money, PartsPerHour, Percent, Points, Quantity, Seconds, TooLarge }
 
 // One product's part of the mix.
-pub data Batch { quantity: Quantity, pace: Pace }
+pub data Batch { product: Text, quantity: Quantity, stations: Stations, pace: Pace }
 
 pub type Mix = List<Batch> where it.size > 0
 
@@ -12,6 +12,11 @@ pub data Output { agreed: PartsPerHour, restated: PartsPerHour, measured: PartsP
 pub data Pricing {
   per_point: Amount,       // for each percentage point of shortfall beyond the tolerance
   tolerance: Percent = 0,  // the largest shortfall that still passes
+}
+
+pub fn Batch.new(product: Str, quantity: Quantity, take stations: Stations) -> Batch {
+  pace = line.pace_of(stations)
+  Batch { product, quantity, stations, pace }
 }
 
 // The time that the whole mix takes, in milliseconds, at the given time for each part.

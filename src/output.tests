@@ -3,7 +3,7 @@ import ./units { CycleTime, Delay }
 
 // A product that's made at a single station.
 fn batch_of(quantity: Quantity, guaranteed: CycleTime, added: Delay, measured: CycleTime) -> Batch {
-  Batch { quantity, pace: line.pace_of([Station { name: "weld", guaranteed, added, measured }]) }
+  Batch("door", quantity, [Station { name: "weld", guaranteed, added, measured }])
 }
 
 test "output goes by the time that the whole mix takes" {
