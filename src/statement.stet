@@ -1,0 +1,105 @@
+// A settlement as plain text, for both parties to read.
+import unicode { format_table }
+import ./holdback { Movement, Verdict }
+import ./output { Mix }
+import ./settlement { Settlement, TestResult }
+import ./units { Money }
+
+fn money(amount: Money) -> Text { amount.text().with_commas() }
+
+fn number<D: Decimal>(value: D) -> Text { value.text().without_trailing_zeros() }
+
+table outcome(verdict: Verdict) -> Str {
+  :passed            => "passed"
+  :failed(_)         => "failed"
+  :accepted_short(_) => "accepted with a shortfall"
+}
+
+fn product_table(mix: Mix) -> Text {
+  var rows: List<List<Text>> = [
+    ["Product", "Bottleneck", "Agreed", "Restated", "Measured", "Customer delay", "Maker delay"],
+  ]
+  for batch in mix {
+    pace = batch.pace
+    var row: List<Text> = [batch.product, pace.bottleneck]
+    for time in [pace.agreed, pace.restated, pace.measured, pace.customer_delay, pace.maker_delay] {
+      row.push("{number(time)} s")
+    }
+
+    rows.push(row)
+  }
+
+  format_table(rows, [:left, :left, :right, :right, :right, :right, :right])
+}
+
+// Lists every station that missed its own restated guarantee, whether or not that cost anything.
+fn slow_station_table(mix: Mix) -> Text? {
+  var rows: List<List<Text>> = [["Product", "Slow station", "Over by", "Limits the line"]]
+  for batch in mix {
+    for station in batch.stations {
+      over = station.measured - station.restated()
+      if over <= 0 { continue }
+
+      limits = if station.measured == batch.pace.measured { "yes" } else { "no" }
+      rows.push([batch.product, station.name, "{number(over)} s", limits])
+    }
+  }
+
+  if rows.size > 1 { format_table(rows, [:left, :left, :right]) } else { none }
+}
+
+fn instruction(movement: Movement) -> Text {
+  var actions = List<Text>()
+  if movement.deduct > 0 { actions.push("deduct {money(movement.deduct)}") }
+  if movement.give_back > 0 {
+    actions.push("give back {money(movement.give_back)} to the holdback")
+  }
+
+  if movement.release > 0 {
+    actions.push("release {money(movement.release)} to the maker")
+  }
+
+  if actions.is_empty() { "nothing moves" } else { actions.join(", then ") }
+}
+
+fn test_section(test_number: Int, test: TestResult) -> Text {
+  var parts: List<Text> = [
+    "Test {test_number} on {test.date}: {outcome(test.verdict)}\n",
+    product_table(test.mix),
+  ]
+  if slow_station_table(test.mix) is some(slow) { parts.push(slow) }
+
+  rates = test.output
+  parts.push(
+    "Parts an hour: {rates.agreed} agreed, {rates.restated} restated, {rates.measured} measured\n"
+      + "Maker's shortfall: {number(test.shortfall)}%\n"
+      + "Money: {instruction(test.movement)}\n"
+  )
+  parts.join("\n")
+}
+
+fn totals(settlement: Settlement) -> Text {
+  balance = settlement.holdback
+  status = if balance.is_accepted {
+    "The line is accepted."
+  } else {
+    "The line isn't accepted yet."
+  }
+
+  rows: List<List<Text>> = [
+    ["Released", money(balance.released)],
+    ["Deducted", money(balance.deducted)],
+    ["Still held", money(balance.held)],
+    ["Original holdback", money(balance.original)],
+    ["Agreed price", money(settlement.agreed_price)],
+    ["Adjusted price", money(settlement.adjusted_price)],
+  ]
+  "{status}\n\n{format_table(rows, [:left, :right])}"
+}
+
+pub fn render(settlement: Settlement) -> Text {
+  var text = ""
+  for index, test in settlement.tests { text.add("{test_section(index + 1, test)}\n") }
+
+  text + totals(settlement)
+}

@@ -1,0 +1,39 @@
+import ./fixtures { door_change, door_line, door_test }
+import ./project { Test }
+
+test "a statement shows whose delay it was, every slow station and the money" {
+  var project = door_line()
+  project.changes["CO-1"] = door_change(:approved, day: 1, station: "weld", added: 12)
+  project.tests.push(Test { ..door_test(day: 2, weld: 80, pack: 44.5), accepted: true })
+  expect render(settlement.settle(project)) == """
+    Test 1 on 2027-03-02: accepted with a shortfall
+
+    Product  Bottleneck  Agreed  Restated  Measured  Customer delay  Maker delay
+    door     weld          60 s      72 s      80 s            12 s          8 s
+
+    Product  Slow station  Over by  Limits the line
+    door     weld              8 s  yes
+    door     pack            4.5 s  no
+
+    Parts an hour: 60.00 agreed, 50.00 restated, 45.00 measured
+    Maker's shortfall: 10%
+    Money: deduct 10,000.00, then release 40,000.00 to the maker
+
+    The line is accepted.
+
+    Released            40,000.00
+    Deducted            10,000.00
+    Still held               0.00
+    Original holdback   50,000.00
+    Agreed price       500,000.00
+    Adjusted price     490,000.00
+
+    """
+}
+
+test "a repeated result moves nothing, and leaves the line unaccepted" {
+  var project = door_line()
+  project.tests = [door_test(day: 1, weld: 75), door_test(day: 2, weld: 75)]
+  expect render(settlement.settle(project))
+    .contains("Money: nothing moves\n\nThe line isn't accepted yet.")
+}
