@@ -1,4 +1,5 @@
 // What a settlement starts from: the contract, the customer's changes and the tests.
+import json { Json }
 import time { Date }
 import ./line { Station, Stations }
 import ./output { Pricing }
@@ -32,8 +33,22 @@ pub data Test {
 // `changes` goes by each change order's name, so that none can be counted twice.
 pub data Project { contract: Contract, changes: Map<Text, Change> = Map(), tests: List<Test> = [] }
 
+Project is Json
+
+// An unknown field is refused, so that a misspelled term can't fall back to its default.
+pub fn parse(source: [u8]) -> Project { json.decode_strict<Project>(source) }
+
 // A test is known by its number, counting from 1.
 pub type Source = change(Text) | test(Int)
+
+Source is Shown {
+  fn text(self) -> Text {
+    match self {
+      :change(name) => "change {json.quote(name)}"
+      :test(number) => "test {number}"
+    }
+  }
+}
 
 // A change or a test that doesn't fit the rest of the project.
 pub type Mismatch =
@@ -41,6 +56,20 @@ pub type Mismatch =
   | unknown_station(source: Source, product: Text, station: Text)
   | not_measured(source: Source, product: Text, station: Text)
   | out_of_order(source: Source)
+
+pub Mismatch is Shown {
+  fn text(self) -> Text {
+    match self {
+      :unknown_product(source, product) =>
+        "{source}: the contract has no product {json.quote(product)}"
+      :unknown_station(source, product, station) =>
+        "{source}: {json.quote(product)} has no station {json.quote(station)}"
+      :not_measured(source, product, station) =>
+        "{source}: {json.quote(product)} wasn't measured at {json.quote(station)}"
+      :out_of_order(source) => "{source}: it's dated before the test above it"
+    }
+  }
+}
 
 // A misspelled name is refused, since skipping it would cost the maker a change's allowance.
 fn Contract.check_names<T>(self, times: Map<Text, Map<Text, T>>, source: Source) {

@@ -15,3 +15,7 @@ pub type Percent = Points where 0 <= it <= 100
 
 // A total of the times that were given doesn't fit in `Seconds`.
 pub data TooLarge {}
+
+pub TooLarge is Shown {
+  fn text(self) -> LogLine { "the times and quantities are too large to add up" }
+}
