@@ -35,48 +35,42 @@ fn find_bottleneck(stations: Stations) -> Station {
   stations.max_by(station => (station.measured, -station.added)) else never
 }
 
+// The milliseconds that neither the restated promise nor the station's own changes account for.
 spec fn unexplained_time(pace: Pace, station: Station) -> Int {
   max(station.measured.units - max(pace.restated.units, pace.agreed.units + station.added.units), 0)
 }
 
+spec fn is_longest(time: Seconds, stations: [Station], time_at: fn(Station) -> Int) -> Bool {
+  (every station in stations { time_at(station) <= time.units })
+    and any station in stations { time_at(station) == time.units }
+}
+
+spec fn Pace.charges_bottleneck(self, stations: [Station]) -> Bool {
+  is_named = any station in stations {
+    station.name == @bottleneck
+      and station.measured == @measured
+      and unexplained_time(self, station) == @maker_delay.units
+  }
+
+  is_named and every station in stations {
+    if station.measured == @measured { unexplained_time(self, station) <= @maker_delay.units }
+  }
+}
+
+// Each cycle time is that of the slowest station, and the maker is charged the bottleneck's
+// unexplained time.
+pub spec fn Pace.describes(self, stations: [Station]) -> Bool {
+  is_longest(@agreed, stations, station => station.guaranteed.units)
+    and is_longest(@restated, stations, station => station.guaranteed.units + station.added.units)
+    and is_longest(@measured, stations, station => station.measured.units)
+    and @customer_delay.units + @maker_delay.units == max(@measured.units - @agreed.units, 0)
+    and @charges_bottleneck(stations)
+}
+
 pub fn pace_of(stations: Stations) -> Pace {
-  // Each cycle time is that of the slowest station.
-  claim if succeeds {
-    every station in stations {
-      station.guaranteed <= result.agreed
-        and station.guaranteed + station.added <= result.restated
-        and station.measured <= result.measured
-    }
-  }
-
-  claim if succeeds {
-    any station in stations { station.guaranteed == result.agreed }
-  }
-
-  claim if succeeds {
-    any station in stations { station.guaranteed + station.added == result.restated }
-  }
-
-  // The maker is charged exactly the time that neither a restated promise nor a change explains.
-  claim if succeeds {
-    any station in stations {
-      station.name == result.bottleneck
-        and station.measured == result.measured
-        and result.maker_delay.units == unexplained_time(result, station)
-    }
-  }
-
-  claim if succeeds {
-    every station in stations {
-      if station.measured == result.measured {
-        result.maker_delay.units >= unexplained_time(result, station)
-      }
-    }
-  }
-
-  claim if succeeds {
-    result.customer_delay + result.maker_delay == max(result.measured - result.agreed, 0)
-  }
+  claim fails
+    == stations.any(station => station.guaranteed.units + station.added.units > Int.max_value())
+  claim if succeeds { result.describes(stations) }
 
   agreed = stations.map(station => station.guaranteed).max() else never
   restated = stations.map(station => station.restated()).max() else never

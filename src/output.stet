@@ -3,7 +3,13 @@ import ./line { Pace, Stations }
 import ./units { Amount, Money, PartsPerHour, Percent, Points, Quantity, Seconds, TooLarge }
 
 // One product's part of the mix.
-pub data Batch { product: Text, quantity: Quantity, stations: Stations, pace: Pace }
+pub type Batch {
+  pub readonly product: Text,
+  pub readonly quantity: Quantity,
+  pub readonly stations: Stations,
+  pub readonly pace: Pace,
+}
+  claim @pace.describes(@stations)
 
 pub type Mix = List<Batch> where it.size > 0
 
@@ -21,6 +27,10 @@ pub fn Batch.new(product: Str, quantity: Quantity, take stations: Stations) -> B
 
 // The time that the whole mix takes, in milliseconds, at the given time for each part.
 fn total_time(mix: Mix, per_part: pure fn(Pace) -> Seconds) -> Int {
+  claim if succeeds {
+    result == mix.sum(batch => batch.quantity * per_part(batch.pace).units)
+  }
+
   var total = 0
   for batch in mix {
     time = batch.quantity.checked_mul(per_part(batch.pace).units) else fail TooLarge {}
@@ -44,9 +54,19 @@ pub fn output_of(mix: Mix) -> Output {
   }
 }
 
+pub spec fn time_lost(mix: [Batch]) -> Int {
+  mix.sum(batch => batch.quantity * batch.pace.maker_delay.units)
+}
+
+pub spec fn time_spent(mix: [Batch]) -> Int {
+  mix.sum(batch => batch.quantity * max(batch.pace.measured, batch.pace.restated).units)
+}
+
 // The share of the output that's lost to the maker's delays, rounded down. A product that beats its
 // promise counts as just meeting it, so that it can't make up for a slow one.
 pub fn shortfall_of(mix: Mix) -> Percent {
+  claim if succeeds { result.units == 1_000_000 * time_lost(mix) / time_spent(mix) }
+
   lost = total_time(mix, pace => pace.maker_delay)
   spent = total_time(mix, pace => max(pace.measured, pace.restated))
   Points(100).mul_div(lost, spent, :down) else panic("the time lost is part of the time spent")
@@ -54,6 +74,9 @@ pub fn shortfall_of(mix: Mix) -> Percent {
 
 // The price of a shortfall, rounded down to a cent, or `cap` if that's less.
 pub fn Pricing.price_of(self, shortfall: Percent, cap: Amount) -> Amount {
+  claim result.units
+    == min(@per_point.units * max(shortfall.units - @tolerance.units, 0) / 10_000, cap.units)
+
   charged = max(shortfall - @tolerance, 0)
   cents = i128(@per_point.units) * charged.units / Points(1).units
   Money.units(Int(min(cents, cap.units)))

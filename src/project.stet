@@ -83,7 +83,7 @@ fn Contract.check_names<T>(self, times: Map<Text, Map<Text, T>>, source: Source)
   }
 }
 
-pub fn Test.time_at(self, product: Str, station: Str) -> CycleTime? {
+fn Test.time_at(self, product: Str, station: Str) -> CycleTime? {
   (try @measured.get(product)).get(station)
 }
 
@@ -107,7 +107,7 @@ pub fn Project.validate(self) {
   }
 }
 
-pub fn Change.counts_on(self, date: Date) -> Bool { @status is :approved and @effective <= date }
+fn Change.counts_on(self, date: Date) -> Bool { @status is :approved and @effective <= date }
 
 // A change adds nothing at a station that it doesn't name.
 fn Change.time_at(self, product: Str, station: Str) -> Delay {
@@ -115,7 +115,23 @@ fn Change.time_at(self, product: Str, station: Str) -> Delay {
   stations.get(station) else 0
 }
 
+// The milliseconds that approved changes have added at a station by that date.
+spec fn approved_time(project: Project, date: Date, product: Str, station: Str) -> Int {
+  project.changes.values().sum(change => {
+    if change.status == :approved
+        and change.effective <= date
+        and change.added.get(product) is some(stations)
+        and stations.get(station) is some(added) {
+      added.units
+    } else {
+      0
+    }
+  })
+}
+
 fn Project.added_time(self, date: Date, product: Str, station: Str) -> Delay {
+  claim if succeeds { result.units == approved_time(self, date, product, station) }
+
   var total: Delay = 0
   for _, change in @changes {
     if change.counts_on(date) {
@@ -126,10 +142,24 @@ fn Project.added_time(self, date: Date, product: Str, station: Str) -> Delay {
   total
 }
 
+// `stations` are exactly the product's stations, each with its own three times.
+pub spec fn Project.has_stations(self, product: Str, test: Test, stations: [Station]) -> Bool {
+  terms = @contract.products.get(product) else return false
+  measured = test.measured.get(product) else return false
+  guarantees = terms.guaranteed.entry_list()
+  stations.size == guarantees.size and every index, station in stations {
+    station.name == guarantees[index].key
+      and station.guaranteed == guarantees[index].value
+      and station.added.units == approved_time(self, test.date, product, station.name)
+      and measured.get(station.name) == station.measured
+  }
+}
+
 // Sets each of a product's guarantees beside its added and measured times. The project must have
 // passed `validate`.
 pub fn Project.stations_of(self, product: Str, test: Test) -> Stations {
   require @contract.products.has(product)
+  claim if succeeds { @has_stations(product, test, result) }
 
   @contract.products[product].guaranteed.map((name, guaranteed) => Station {
     name,
