@@ -8,6 +8,12 @@ pub type Verdict =
   | accepted_short(Amount)  // It fell short by this much, and the customer takes it as it is.
 
 pub fn Verdict.price(self) -> Amount {
+  claim if self is :passed {
+    result == 0
+  } else {
+    self == :failed(result) or self == :accepted_short(result)
+  }
+
   match self {
     :passed => 0
     :failed(price) | :accepted_short(price) => price
