@@ -22,10 +22,6 @@ pub proof fn changes_never_count_against_the_maker(original: Mix, changed: Mix) 
     after <= before
   }
 
-  prove every index, batch in original { is_no_worse(changed[index], batch) } by {
-    changed_batch_is_no_worse(batch, changed[index])
-  }
-
   shortfall_is_no_worse(changed, original)
 }
 
@@ -50,12 +46,6 @@ pub proof fn only_the_bottleneck_counts(first: Mix, second: Mix) {
   require first.size == second.size
   require every index, batch in first { differs_only_off_the_bottleneck(batch, second[index]) }
   claim if shortfall_of(first) returns one and shortfall_of(second) returns other { one == other }
-
-  prove every index, batch in first {
-    is_no_worse(batch, second[index]) and is_no_worse(second[index], batch)
-  } by {
-    same_bottleneck_same_delay(batch, second[index])
-  }
 
   shortfall_is_no_worse(first, second)
   shortfall_is_no_worse(second, first)
@@ -97,16 +87,6 @@ spec fn is_no_worse(batch: Batch, other: Batch) -> Bool {
     and time_allowed(batch) >= time_allowed(other) > 0
 }
 
-proof fn changed_batch_is_no_worse(original: Batch, changed: Batch) {
-  require differs_only_by_changes(original, changed)
-  claim is_no_worse(changed, original)
-}
-
-proof fn same_bottleneck_same_delay(first: Batch, second: Batch) {
-  require differs_only_off_the_bottleneck(first, second)
-  claim is_no_worse(first, second) and is_no_worse(second, first)
-}
-
 proof fn last_batch_adds_its_time(mix: [Batch]) {
   require mix.size > 0
 
@@ -126,7 +106,7 @@ proof fn totals_are_no_worse(mix: [Batch], other: [Batch]) {
   if mix.size > 0 {
     last = mix.size - 1
     totals_are_no_worse(mix[..last], other[..last])
-    last_batch_adds_its_time(mix)
+    last_batch_adds_its_time(mix)  // Both totals grow by their last batch.
     last_batch_adds_its_time(other)
     mul_monotonic(time_allowed(other[last]), time_allowed(mix[last]), mix[last].quantity)
   }
@@ -136,7 +116,7 @@ proof fn share_is_no_larger(lost: Int, spent: Int, other_lost: Int, other_spent:
   require 0 <= lost <= other_lost, spent - lost >= other_spent - other_lost > 0
   claim 1_000_000 * lost / spent <= 1_000_000 * other_lost / other_spent
 
-  prove lost * other_spent <= other_lost * spent
+  prove lost * other_spent <= other_lost * spent  // This compares the two fractions exactly.
 }
 
 proof fn shortfall_is_no_worse(mix: Mix, other: Mix) {
@@ -147,5 +127,7 @@ proof fn shortfall_is_no_worse(mix: Mix, other: Mix) {
   }
 
   totals_are_no_worse(mix, other)
+
+  // Less time lost, beside more time allowed, is a smaller share of the whole.
   share_is_no_larger(time_lost(mix), time_spent(mix), time_lost(other), time_spent(other))
 }
