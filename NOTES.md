@@ -13,3 +13,10 @@
 4. A change excuses nothing unless it's approved and in effect on the day of the test.
 5. Money that has been released is never taken back.
 6. After a successful test the maker has the whole holdback, including all that was deducted before.
+
+## Other rules that a user would notice
+- Of several stations that are equally slow, the bottleneck is the one with the least added time.
+- A change counts from its `effective` day, whenever it was approved. Each run works out the whole history again, so a late approval also revises the earlier tests' movements. Go by the closing balances then.
+- Tests on the same day are taken in the order that they're listed. A test that's dated before the one above it is refused.
+- A project is refused if it has an unknown field, a repeated name, or a product or station that the contract lacks, even in a rejected change. So is one whose holdback exceeds its price, or whose times add up to 2^63 ms or more.
+- Money has two decimal places and no currency, times have three and percentages four. Input with more is refused, and not rounded.
