@@ -1,7 +1,7 @@
 // The library's entry point. `settle` judges each of a project's tests, and moves the money.
 import time { Date }
 import ./holdback { Holdback, Movement, Verdict }
-import ./output { Batch, Mix, Output }
+import ./output { Batch, Mix, Output, time_lost, time_spent }
 import ./project { Contract, Project, Test }
 import ./units { Amount, Percent }
 
@@ -74,8 +74,23 @@ fn settle_test(project: Project, test: Test, edit balance: Holdback) -> TestResu
   }
 }
 
+// The result has that test's times, their shortfall, and the verdict and price for it.
+pub spec fn TestResult.judges(self, project: Project, test: Test) -> Bool {
+  contract = project.contract
+  is_mix_of(project, test, @mix)
+    and time_spent(@mix) > 0
+    and @shortfall.units == 1_000_000 * time_lost(@mix) / time_spent(@mix)
+    and (@verdict is :passed) == (@shortfall <= contract.pricing.tolerance)
+    and @verdict.price() == contract.pricing.price_of(@shortfall, contract.holdback)
+}
+
 // Fails with a `project.Mismatch` or a `units.TooLarge`.
 pub fn settle(project: Project) -> Settlement {
+  claim if succeeds {
+    result.tests.size == project.tests.size
+      and every index, test in project.tests { result.tests[index].judges(project, test) }
+  }
+
   claim if succeeds {
     result.holdback.released + result.holdback.deducted + result.holdback.held
       == project.contract.holdback
