@@ -1,6 +1,9 @@
-// What must never happen to either party, proved for every product mix. Nothing calls this code.
+// What must never happen to either party, proved for every project. Nothing calls this code.
+import time { Date }
 import ./line { Station }
 import ./output { Batch, Mix, Pricing, shortfall_of, time_lost, time_spent }
+import ./project { Change, Project, Test, approved_time }
+import ./settlement { TestResult, settle }
 import ./units { Amount, Percent }
 
 // `changed` is the same line as `original`, slowed by no more than the customer's added times.
@@ -25,8 +28,83 @@ pub proof fn changes_never_count_against_the_maker(original: Mix, changed: Mix) 
   shortfall_is_no_worse(changed, original)
 }
 
+spec fn time_promised(mix: [Batch]) -> Int {
+  mix.sum(batch => batch.quantity * batch.pace.restated.units)
+}
+
+// The millionths of the restated output that the line fails to make, rounded down, whoever is to
+// blame. A product that beats its promise counts as just meeting it.
+spec fn output_missed(mix: [Batch]) -> Int {
+  1_000_000 * (time_spent(mix) - time_promised(mix)) / time_spent(mix)
+}
+
+pub proof fn passing_means_meeting_the_restated_promise(project: Project, at: Size) {
+  require at < project.tests.size
+  claim if settle(project) returns settled {
+    test = settled.tests[at]
+    tolerance = project.contract.pricing.tolerance
+    (test.verdict is :passed) == (output_missed(test.mix) <= tolerance.units)
+  }
+
+  if settle(project) returns settled { all_time_over_the_promise_is_lost(settled.tests[at].mix) }
+}
+
+spec fn costs_no_more(test: TestResult, other: TestResult) -> Bool {
+  test.shortfall <= other.shortfall and test.verdict.price() <= other.verdict.price()
+}
+
+// The tests are on the same day, and no station takes longer in `test` than in `other`.
+spec fn is_no_slower(test: Test, other: Test) -> Bool {
+  test.date == other.date and every product, times in test.measured {
+    every station, time in times {
+      if other.measured.get(product) is some(other_times)
+          and other_times.get(station) is some(other_time) {
+        time <= other_time
+      }
+    }
+  }
+}
+
+pub proof fn a_faster_station_never_costs_more(slow: Project, fast: Project, at: Size) {
+  require identical(fast.contract, slow.contract), identical(fast.changes, slow.changes)
+  require at < slow.tests.size, at < fast.tests.size, is_no_slower(fast.tests[at], slow.tests[at])
+  claim if settle(slow) returns before and settle(fast) returns after {
+    costs_no_more(after.tests[at], before.tests[at])
+  }
+
+  an_easier_test_costs_no_more(fast, slow, at)
+}
+
+// Each change in `second` is as it was in `first`, or has been approved since.
+spec fn differs_only_by_approvals(first: [Change], second: [Change]) -> Bool {
+  first.size == second.size and every index, change in first {
+    identical(second[index], change)
+      or identical(second[index], Change { ..change, status: :approved })
+  }
+}
+
+pub proof fn approving_a_change_never_costs_more(unapproved: Project, approved: Project, at: Size) {
+  require identical(approved.contract, unapproved.contract)
+  require identical(approved.tests, unapproved.tests), at < approved.tests.size
+  require differs_only_by_approvals(unapproved.changes.values(), approved.changes.values())
+  claim if settle(unapproved) returns before and settle(approved) returns after {
+    costs_no_more(after.tests[at], before.tests[at])
+  }
+
+  date = approved.tests[at].date
+  approvals_only_add_time(unapproved.changes.values(), approved.changes.values(), date)
+  an_easier_test_costs_no_more(approved, unapproved, at)
+}
+
 spec fn limits_the_line(station: Station, stations: [Station]) -> Bool {
   every other in stations { other.measured <= station.measured }
+}
+
+// The maker's delay is never more than a bottleneck's overrun of its own restated guarantee.
+pub proof fn approved_time_is_allowed_in_full(batch: Batch, station: Station) {
+  require batch.stations.has(station), limits_the_line(station, batch.stations)
+  claim batch.pace.maker_delay.units
+    <= max(station.measured.units - station.guaranteed.units - station.added.units, 0)
 }
 
 // Only the measured times differ, and only at stations that limit the line in neither.
@@ -130,4 +208,52 @@ proof fn shortfall_is_no_worse(mix: Mix, other: Mix) {
 
   // Less time lost, beside more time allowed, is a smaller share of the whole.
   share_is_no_larger(time_lost(mix), time_spent(mix), time_lost(other), time_spent(other))
+}
+
+proof fn all_time_over_the_promise_is_lost(mix: [Batch]) {
+  claim time_lost(mix) == time_spent(mix) - time_promised(mix)
+
+  if mix.size > 0 {
+    all_time_over_the_promise_is_lost(mix[..mix.size - 1])
+    last_batch_adds_its_time(mix)
+  }
+}
+
+spec fn allows_as_much_time(changes: [Change], others: [Change], date: Date) -> Bool {
+  every product: Text, station: Text {
+    approved_time(changes, date, product, station) >= approved_time(others, date, product, station)
+  }
+}
+
+proof fn approvals_only_add_time(first: [Change], second: [Change], date: Date) {
+  require differs_only_by_approvals(first, second)
+  claim allows_as_much_time(second, first, date)
+
+  if first.size > 0 {
+    last = first.size - 1
+    approvals_only_add_time(first[..last], second[..last], date)
+  }
+}
+
+proof fn an_easier_test_costs_no_more(easy: Project, hard: Project, at: Size) {
+  require identical(easy.contract, hard.contract)
+  require at < easy.tests.size, at < hard.tests.size, is_no_slower(easy.tests[at], hard.tests[at])
+  require allows_as_much_time(easy.changes.values(), hard.changes.values(), easy.tests[at].date)
+  claim if settle(easy) returns easier and settle(hard) returns harder {
+    costs_no_more(easier.tests[at], harder.tests[at])
+  }
+
+  if settle(easy) returns easier and settle(hard) returns harder {
+    (test, other) = (easier.tests[at], harder.tests[at])
+    totals_are_no_worse(test.mix, other.mix)
+    share_is_no_larger(
+      time_lost(test.mix),
+      time_spent(test.mix),
+      time_lost(other.mix),
+      time_spent(other.mix),
+    )
+    a_smaller_shortfall_never_costs_more(
+      easy.contract.pricing, test.shortfall, other.shortfall, easy.contract.holdback,
+    )
+  }
 }

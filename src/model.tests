@@ -76,13 +76,11 @@ fn World.shortfall(self, day: Int, trial: Trial) -> Int {
   for product, measured in trial.measured {
     guaranteed = @guaranteed[product]
     added = stations.map(at => @added(day, product, at))
-    slowest = stations.filter(at => measured.all(time => time <= measured[at]))
     for second in 1..=6 + added.sum() {
       is_promised = stations.any(at => second <= guaranteed[at] + added[at])
       is_running = measured.any(time => second <= time)
-      is_late_anyway = slowest.any(at => guaranteed.all(time => second - added[at] > time))
       if is_promised or is_running { spent += @quantities[product] }
-      if is_running and not is_promised and is_late_anyway { lost += @quantities[product] }
+      if is_running and not is_promised { lost += @quantities[product] }
     }
   }
 
