@@ -40,7 +40,7 @@ fn main() {
 ## How a test is settled
 
 1. **Restate the promise.** Approved changes that are in effect add their time to each station's guarantee. A product's cycle is that of its slowest station, whether agreed, restated or measured.
-2. **Split the delay.** The maker's delay is the smaller of two: how far the bottleneck is over the restated cycle, and how far it would be over the agreed cycle without its added time. The rest is the customer's.
+2. **Split the delay.** The maker's delay is all the time by which the measured cycle exceeds the restated one. The rest of any time over the agreed cycle is the customer's. The maker guaranteed every station, so a change may use up a station's slack.
 3. **Price the shortfall.** It's the maker's delays as a share of the time that the whole mix takes, which is the share of output lost to them. A product that beats its promise counts as just meeting it. The shortfall and its price are rounded down, and the price stops at the holdback.
 4. **Move the money.** A failed test sets the deduction to its price, and the rest stays held. A pass gives the deduction back and releases everything. Accepting a slow line releases what isn't deducted. After a pass or an acceptance, a test can only lower the deduction.
 
@@ -50,11 +50,13 @@ fn main() {
 
 These hold for every settlement that's returned:
 
-- A line that approved changes slowed by no more than their added time has no larger a shortfall than the same line with no changes at all, and a smaller shortfall never has a higher price.
+- Each test is judged once, in order. It passes exactly when the share of the restated output that the line misses is within the tolerance. That share is rounded down to 0.0001%, and a fast product doesn't offset a slow one.
+- Making stations faster never raises a test's shortfall or price. Nor does approving changes, with the same measurements. A smaller shortfall never has a higher price.
+- Approved time is allowed in full at its station: the maker's delay never exceeds the bottleneck's own overrun of its restated guarantee.
 - A station's measured time makes no difference to the shortfall while another station is slower.
 - A line whose stations all meet their restated guarantees has no shortfall. The customer's delay on a product is never more than the most time that it added at one station.
 - The added time in a test is exactly that of the approved changes in effect that day.
 - Released, deducted and held money add up to the holdback, and the movements add up to those balances. The adjusted price is the agreed one less what's deducted.
 - A test never takes back released money, and once one has passed, the whole holdback is released.
 
-Only tested: reading JSON, which projects are refused, that the rest are settled without a panic, the parts-an-hour figures and the printed statement. That `settle` takes each test once and in order is tested against a plain model. That no amount or time is negative is a rule of its type, checked at run time where the compiler doesn't prove it.
+Only tested: reading JSON, which projects are refused, that the rest are settled without a panic, the parts-an-hour figures and the printed statement. That each test's price moves the money from where the test before left it is tested against a plain model. That no amount or time is negative is a rule of its type, checked at run time where the compiler doesn't prove it.

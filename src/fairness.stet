@@ -6,28 +6,6 @@ import ./project { Change, Project, Test, approved_time }
 import ./settlement { TestResult, settle }
 import ./units { Amount, Percent }
 
-// `changed` is the same line as `original`, slowed by no more than the customer's added times.
-spec fn differs_only_by_changes(original: Batch, changed: Batch) -> Bool {
-  changed.quantity == original.quantity
-    and changed.stations.size == original.stations.size
-    and every index, before in original.stations {
-      after = changed.stations[index]
-      before.added == 0
-        and after.guaranteed == before.guaranteed
-        and after.measured.units <= before.measured.units + after.added.units
-    }
-}
-
-pub proof fn changes_never_count_against_the_maker(original: Mix, changed: Mix) {
-  require changed.size == original.size
-  require every index, batch in original { differs_only_by_changes(batch, changed[index]) }
-  claim if shortfall_of(original) returns before and shortfall_of(changed) returns after {
-    after <= before
-  }
-
-  shortfall_is_no_worse(changed, original)
-}
-
 spec fn time_promised(mix: [Batch]) -> Int {
   mix.sum(batch => batch.quantity * batch.pace.restated.units)
 }
@@ -235,16 +213,49 @@ proof fn approvals_only_add_time(first: [Change], second: [Change], date: Date) 
   }
 }
 
+// The test at that position has no less added time in `easy`, and no slower a station.
+spec fn is_no_harder(easy: Project, hard: Project, at: Size) -> Bool {
+  identical(easy.contract, hard.contract)
+    and at < min(easy.tests.size, hard.tests.size)
+    and is_no_slower(easy.tests[at], hard.tests[at])
+    and allows_as_much_time(easy.changes.values(), hard.changes.values(), easy.tests[at].date)
+}
+
+proof fn an_easier_batch_is_no_worse(
+  easy: Project,
+  hard: Project,
+  at: Size,
+  batch: Batch,
+  other: Batch,
+) {
+  require is_no_harder(easy, hard, at), batch.quantity == other.quantity
+  require easy.has_stations(batch.product, easy.tests[at], batch.stations)
+  require hard.has_stations(batch.product, hard.tests[at], other.stations)
+  claim is_no_worse(batch, other)
+
+  prove batch.stations.size == other.stations.size
+  prove every index, station in batch.stations {
+    station.guaranteed == other.stations[index].guaranteed
+  }
+
+  prove every index, station in batch.stations { station.added >= other.stations[index].added }
+  prove every index, station in batch.stations {
+    station.measured <= other.stations[index].measured
+  }
+}
+
 proof fn an_easier_test_costs_no_more(easy: Project, hard: Project, at: Size) {
-  require identical(easy.contract, hard.contract)
-  require at < easy.tests.size, at < hard.tests.size, is_no_slower(easy.tests[at], hard.tests[at])
-  require allows_as_much_time(easy.changes.values(), hard.changes.values(), easy.tests[at].date)
+  require is_no_harder(easy, hard, at)
   claim if settle(easy) returns easier and settle(hard) returns harder {
     costs_no_more(easier.tests[at], harder.tests[at])
   }
 
   if settle(easy) returns easier and settle(hard) returns harder {
     (test, other) = (easier.tests[at], harder.tests[at])
+    prove every index, batch in test.mix { is_no_worse(batch, other.mix[index]) } by {
+      an_easier_batch_is_no_worse(easy, hard, at, batch, other.mix[index])
+    }
+
     totals_are_no_worse(test.mix, other.mix)
     share_is_no_larger(
       time_lost(test.mix),

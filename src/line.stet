@@ -23,8 +23,7 @@ pub data Pace {
 
 pub fn Station.restated(self) -> CycleTime { @guaranteed.checked_add(@added) else fail TooLarge {} }
 
-// Of several stations that are equally slow, this takes the one with the least added time, so that
-// a change at one of them doesn't excuse another that limits the line just as much.
+// Of several stations that are equally slow, this takes the one with the least added time.
 fn find_bottleneck(stations: Stations) -> Station {
   claim stations.has(result)
   claim every station in stations {
@@ -35,36 +34,28 @@ fn find_bottleneck(stations: Stations) -> Station {
   stations.max_by(station => (station.measured, -station.added)) else never
 }
 
-// The milliseconds that neither the restated promise nor the station's own changes account for.
-spec fn unexplained_time(pace: Pace, station: Station) -> Int {
-  max(station.measured.units - max(pace.restated.units, pace.agreed.units + station.added.units), 0)
-}
-
 spec fn is_longest(time: Seconds, stations: [Station], time_at: fn(Station) -> Int) -> Bool {
   (every station in stations { time_at(station) <= time.units })
     and any station in stations { time_at(station) == time.units }
 }
 
-spec fn Pace.charges_bottleneck(self, stations: [Station]) -> Bool {
-  is_named = any station in stations {
-    station.name == @bottleneck
-      and station.measured == @measured
-      and unexplained_time(self, station) == @maker_delay.units
-  }
-
-  is_named and every station in stations {
-    if station.measured == @measured { unexplained_time(self, station) <= @maker_delay.units }
+spec fn Pace.names_bottleneck(self, stations: [Station]) -> Bool {
+  any station in stations {
+    station.name == @bottleneck and station.measured == @measured and every other in stations {
+      if other.measured == @measured { other.added >= station.added }
+    }
   }
 }
 
-// Each cycle time is that of the slowest station, and the maker is charged the bottleneck's
-// unexplained time.
+// Each cycle time is that of the slowest station. All the time over the restated cycle is the
+// maker's delay, and the rest of the time over the agreed one is the customer's.
 pub spec fn Pace.describes(self, stations: [Station]) -> Bool {
   is_longest(@agreed, stations, station => station.guaranteed.units)
     and is_longest(@restated, stations, station => station.guaranteed.units + station.added.units)
     and is_longest(@measured, stations, station => station.measured.units)
+    and @maker_delay.units == max(@measured.units - @restated.units, 0)
     and @customer_delay.units + @maker_delay.units == max(@measured.units - @agreed.units, 0)
-    and @charges_bottleneck(stations)
+    and @names_bottleneck(stations)
 }
 
 pub fn pace_of(stations: Stations) -> Pace {
@@ -75,12 +66,7 @@ pub fn pace_of(stations: Stations) -> Pace {
   agreed = stations.map(station => station.guaranteed).max() else never
   restated = stations.map(station => station.restated()).max() else never
   bottleneck = find_bottleneck(stations)
-
-  // The maker answers only for time that's over the restated promise, and that would have been over
-  // the agreed one without the customer's changes.
-  over_restated = bottleneck.measured - restated
-  unchanged = max(bottleneck.measured - bottleneck.added, 0)
-  maker_delay = max(min(over_restated, unchanged - agreed), 0)
+  maker_delay = max(bottleneck.measured - restated, 0)
   Pace {
     agreed,
     restated,

@@ -34,17 +34,17 @@ test "a change that moves the bottleneck restates the promise for every station"
   expect pace(weld: (0, 72), pack: (30, 70)).blame() == "weld: customer 10.000, maker 2.000"
 }
 
-test "a change doesn't expose a slow station that cost nothing before" {
-  expect pace(weld: (0, 60), pack: (20, 70)).blame() == "pack: customer 10.000, maker 0.000"
+test "a change may use up the slack that a slow station was using" {
+  expect pace(weld: (0, 60), pack: (20, 70)).blame() == "pack: customer 0.000, maker 10.000"
 }
 
-test "a change at a station that already limited the line adds nothing to the maker's delay" {
+test "the maker answers for all the time over the restated cycle, even at a changed station" {
   expect pace(weld: (0, 60), pack: (0, 70)).blame() == "pack: customer 0.000, maker 10.000"
-  expect pace(weld: (0, 60), pack: (20, 90)).blame() == "pack: customer 20.000, maker 10.000"
+  expect pace(weld: (0, 60), pack: (20, 90)).blame() == "pack: customer 0.000, maker 30.000"
 }
 
-test "a changed bottleneck hides a slow station behind it, but not one that's just as slow" {
-  expect pace(weld: (0, 69), pack: (20, 70)).blame() == "pack: customer 10.000, maker 0.000"
+test "the bottleneck is the slowest station, and in a tie the one with the least added time" {
+  expect pace(weld: (0, 69), pack: (20, 70)).blame() == "pack: customer 0.000, maker 10.000"
   expect pace(weld: (0, 70), pack: (20, 70)).blame() == "weld: customer 0.000, maker 10.000"
   expect pace(weld: (5, 70), pack: (0, 70)).blame() == "pack: customer 5.000, maker 5.000"
 }

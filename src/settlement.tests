@@ -29,6 +29,13 @@ test "a shortfall passes right up to the tolerance" {
   expect verdicts(project) == [:failed(1.50), :passed]
 }
 
+test "a shortfall is rounded down before it's held against the tolerance" {
+  var project = door_line()
+  project.contract.products["door"].guaranteed = Map.of_pairs([("weld", 1000), ("pack", 40)])
+  project.tests = [door_test(day: 1, weld: 1000.002), door_test(day: 2, weld: 1000.001)]
+  expect verdicts(project) == [:failed(0.10), :passed]
+}
+
 test "accepting a slow line releases what isn't deducted" {
   var project = door_line()
   project.tests.push(Test { ..door_test(day: 1, weld: 75), accepted: true })
