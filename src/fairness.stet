@@ -133,38 +133,32 @@ pub proof fn a_smaller_shortfall_never_costs_more(
 
 // The rest of this file is the steps of those proofs.
 
-spec fn time_allowed(batch: Batch) -> Int {
-  max(batch.pace.measured, batch.pace.restated).units - batch.pace.maker_delay.units
+proof fn all_time_over_the_promise_is_lost(mix: [Batch]) {
+  claim time_lost(mix) == time_spent(mix) - time_promised(mix)
+
+  if mix.size > 0 { all_time_over_the_promise_is_lost(mix[..mix.size - 1]) }
 }
 
 spec fn is_no_worse(batch: Batch, other: Batch) -> Bool {
   batch.quantity == other.quantity
     and batch.pace.maker_delay <= other.pace.maker_delay
-    and time_allowed(batch) >= time_allowed(other) > 0
-}
-
-proof fn last_batch_adds_its_time(mix: [Batch]) {
-  require mix.size > 0
-
-  spec last = mix.size - 1
-  claim time_spent(mix) - time_lost(mix)
-    == time_spent(mix[..last])
-      - time_lost(mix[..last])
-      + mix[last].quantity * time_allowed(mix[last])
+    and batch.pace.restated >= other.pace.restated
 }
 
 proof fn totals_are_no_worse(mix: [Batch], other: [Batch]) {
   require mix.size == other.size
   require every index, batch in mix { is_no_worse(batch, other[index]) }
   claim 0 <= time_lost(mix) <= time_lost(other)
-  claim time_spent(mix) - time_lost(mix) >= time_spent(other) - time_lost(other) >= mix.size
+  claim time_promised(mix) >= time_promised(other) >= mix.size
 
   if mix.size > 0 {
     last = mix.size - 1
     totals_are_no_worse(mix[..last], other[..last])
-    last_batch_adds_its_time(mix)  // Both totals grow by their last batch.
-    last_batch_adds_its_time(other)
-    mul_monotonic(time_allowed(other[last]), time_allowed(mix[last]), mix[last].quantity)
+    mul_monotonic(
+      other[last].pace.restated.units,
+      mix[last].pace.restated.units,
+      mix[last].quantity,
+    )
   }
 }
 
@@ -178,23 +172,16 @@ proof fn share_is_no_larger(lost: Int, spent: Int, other_lost: Int, other_spent:
 proof fn shortfall_is_no_worse(mix: Mix, other: Mix) {
   require mix.size == other.size
   require every index, batch in mix { is_no_worse(batch, other[index]) }
-  claim if shortfall_of(mix) returns smaller and shortfall_of(other) returns larger {
-    smaller <= larger
-  }
+  claim time_spent(mix) > 0 and time_spent(other) > 0
+  claim 1_000_000 * time_lost(mix) / time_spent(mix)
+    <= 1_000_000 * time_lost(other) / time_spent(other)
 
   totals_are_no_worse(mix, other)
+  all_time_over_the_promise_is_lost(mix)
+  all_time_over_the_promise_is_lost(other)
 
   // Less time lost, beside more time allowed, is a smaller share of the whole.
   share_is_no_larger(time_lost(mix), time_spent(mix), time_lost(other), time_spent(other))
-}
-
-proof fn all_time_over_the_promise_is_lost(mix: [Batch]) {
-  claim time_lost(mix) == time_spent(mix) - time_promised(mix)
-
-  if mix.size > 0 {
-    all_time_over_the_promise_is_lost(mix[..mix.size - 1])
-    last_batch_adds_its_time(mix)
-  }
 }
 
 spec fn allows_as_much_time(changes: [Change], others: [Change], date: Date) -> Bool {
@@ -256,13 +243,7 @@ proof fn an_easier_test_costs_no_more(easy: Project, hard: Project, at: Size) {
       an_easier_batch_is_no_worse(easy, hard, at, batch, other.mix[index])
     }
 
-    totals_are_no_worse(test.mix, other.mix)
-    share_is_no_larger(
-      time_lost(test.mix),
-      time_spent(test.mix),
-      time_lost(other.mix),
-      time_spent(other.mix),
-    )
+    shortfall_is_no_worse(test.mix, other.mix)
     a_smaller_shortfall_never_costs_more(
       easy.contract.pricing, test.shortfall, other.shortfall, easy.contract.holdback,
     )
