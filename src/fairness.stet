@@ -1,5 +1,4 @@
 // What must never happen to either party, proved for every project. Nothing calls this code.
-import time { Date }
 import ./line { Station }
 import ./output { Batch, Mix, Pricing, shortfall_of, time_lost, time_spent }
 import ./project { Change, Project, Test, approved_time }
@@ -69,8 +68,6 @@ pub proof fn approving_a_change_never_costs_more(unapproved: Project, approved: 
     costs_no_more(after.tests[at], before.tests[at])
   }
 
-  date = approved.tests[at].date
-  approvals_only_add_time(unapproved.changes.values(), approved.changes.values(), date)
   an_easier_test_costs_no_more(approved, unapproved, at)
 }
 
@@ -178,26 +175,10 @@ proof fn shortfall_is_no_worse(mix: Mix, other: Mix) {
 
   totals_are_no_worse(mix, other)
   all_time_over_the_promise_is_lost(mix)
-  all_time_over_the_promise_is_lost(other)
+  all_time_over_the_promise_is_lost(other)  // Both totals split in the same way.
 
-  // Less time lost, beside more time allowed, is a smaller share of the whole.
+  // Less time lost, beside more time promised, is a smaller share of the whole.
   share_is_no_larger(time_lost(mix), time_spent(mix), time_lost(other), time_spent(other))
-}
-
-spec fn allows_as_much_time(changes: [Change], others: [Change], date: Date) -> Bool {
-  every product: Text, station: Text {
-    approved_time(changes, date, product, station) >= approved_time(others, date, product, station)
-  }
-}
-
-proof fn approvals_only_add_time(first: [Change], second: [Change], date: Date) {
-  require differs_only_by_approvals(first, second)
-  claim allows_as_much_time(second, first, date)
-
-  if first.size > 0 {
-    last = first.size - 1
-    approvals_only_add_time(first[..last], second[..last], date)
-  }
 }
 
 // The test at that position has no less added time in `easy`, and no slower a station.
@@ -205,7 +186,10 @@ spec fn is_no_harder(easy: Project, hard: Project, at: Size) -> Bool {
   identical(easy.contract, hard.contract)
     and at < min(easy.tests.size, hard.tests.size)
     and is_no_slower(easy.tests[at], hard.tests[at])
-    and allows_as_much_time(easy.changes.values(), hard.changes.values(), easy.tests[at].date)
+    and every product: Text, station: Text {
+      date = easy.tests[at].date
+      approved_time(easy, date, product, station) >= approved_time(hard, date, product, station)
+    }
 }
 
 proof fn an_easier_batch_is_no_worse(
@@ -219,16 +203,6 @@ proof fn an_easier_batch_is_no_worse(
   require easy.has_stations(batch.product, easy.tests[at], batch.stations)
   require hard.has_stations(batch.product, hard.tests[at], other.stations)
   claim is_no_worse(batch, other)
-
-  prove batch.stations.size == other.stations.size
-  prove every index, station in batch.stations {
-    station.guaranteed == other.stations[index].guaranteed
-  }
-
-  prove every index, station in batch.stations { station.added >= other.stations[index].added }
-  prove every index, station in batch.stations {
-    station.measured <= other.stations[index].measured
-  }
 }
 
 proof fn an_easier_test_costs_no_more(easy: Project, hard: Project, at: Size) {

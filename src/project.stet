@@ -116,8 +116,8 @@ fn Change.time_at(self, product: Str, station: Str) -> Delay {
 }
 
 // The milliseconds that approved changes have added at a station by that date.
-pub spec fn approved_time(changes: [Change], date: Date, product: Str, station: Str) -> Int {
-  changes.sum(change => {
+pub spec fn approved_time(project: Project, date: Date, product: Str, station: Str) -> Int {
+  project.changes.values().sum(change => {
     if change.status == :approved
         and change.effective <= date
         and change.added.get(product) is some(stations)
@@ -130,9 +130,7 @@ pub spec fn approved_time(changes: [Change], date: Date, product: Str, station: 
 }
 
 fn Project.added_time(self, date: Date, product: Str, station: Str) -> Delay {
-  claim if succeeds {
-    result.units == approved_time(@changes.values(), date, product, station)
-  }
+  claim if succeeds { result.units == approved_time(self, date, product, station) }
 
   var total: Delay = 0
   for _, change in @changes {
@@ -152,7 +150,7 @@ pub spec fn Project.has_stations(self, product: Str, test: Test, stations: [Stat
   stations.size == guarantees.size and every index, station in stations {
     station.name == guarantees[index].key
       and station.guaranteed == guarantees[index].value
-      and station.added.units == approved_time(@changes.values(), test.date, product, station.name)
+      and station.added.units == approved_time(self, test.date, product, station.name)
       and measured.get(station.name) == station.measured
   }
 }
