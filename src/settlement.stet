@@ -51,12 +51,7 @@ fn verdict_for(contract: Contract, shortfall: Percent, is_accepted: Bool) -> Ver
 }
 
 fn settle_test(project: Project, test: Test, edit balance: Holdback) -> TestResult {
-  claim if succeeds { is_mix_of(project, test, result.mix) }
-  claim if succeeds { result.shortfall == output.shortfall_of(result.mix) }
-  claim if succeeds {
-    result.verdict == verdict_for(project.contract, result.shortfall, test.accepted)
-  }
-
+  claim if succeeds { result.judges(project, test) }
   claim if succeeds {
     balance.deducted == min(result.verdict.price(), balance.original - old balance.released)
   }
@@ -74,14 +69,52 @@ fn settle_test(project: Project, test: Test, edit balance: Holdback) -> TestResu
   }
 }
 
-// The result has that test's times, their shortfall, and the verdict and price for it.
+// The result has that test's date and times, their shortfall, and the verdict and price for it.
 pub spec fn TestResult.judges(self, project: Project, test: Test) -> Bool {
   contract = project.contract
-  is_mix_of(project, test, @mix)
+  is_short = @shortfall > contract.pricing.tolerance
+  @date == test.date
+    and is_mix_of(project, test, @mix)
     and time_spent(@mix) > 0
     and @shortfall.units == 1_000_000 * time_lost(@mix) / time_spent(@mix)
-    and (@verdict is :passed) == (@shortfall <= contract.pricing.tolerance)
+    and (@verdict is :passed) == not is_short
+    and (@verdict is :accepted_short(_)) == (is_short and test.accepted)
     and @verdict.price() == contract.pricing.price_of(@shortfall, contract.holdback)
+}
+
+// The cents that someone has released, and has deducted, after making each test's movement.
+pub spec fn released_by(tests: [TestResult]) -> Int {
+  tests.sum(test => test.movement.release.units)
+}
+
+pub spec fn deducted_by(tests: [TestResult]) -> Int {
+  tests.sum(test => test.movement.deduct.units - test.movement.give_back.units)
+}
+
+pub spec fn is_accepted_by(tests: [TestResult]) -> Bool {
+  any test in tests { test.verdict is not :failed(_) }
+}
+
+// The movement brings the deduction to this test's price, as far as the unreleased money goes. It
+// releases all the rest if the line is accepted by now, and otherwise nothing.
+pub spec fn TestResult.pays_after(self, earlier: [TestResult], holdback: Amount) -> Bool {
+  deducted = min(@verdict.price().units, holdback.units - released_by(earlier))
+  is_accepted = is_accepted_by(earlier) or @verdict is not :failed(_)
+  @movement.deduct.units == max(deducted - deducted_by(earlier), 0)
+    and @movement.give_back.units == max(deducted_by(earlier) - deducted, 0)
+    and released_by(earlier) + @movement.release.units
+      == if is_accepted { holdback.units - deducted } else { 0 }
+}
+
+pub spec fn pays_in_turn(tests: [TestResult], holdback: Amount) -> Bool {
+  every index, test in tests { test.pays_after(tests[..index], holdback) }
+}
+
+// Someone who makes each test's movement ends up with these balances.
+spec fn is_balance_after(tests: [TestResult], balance: Holdback) -> Bool {
+  balance.released.units == released_by(tests)
+    and balance.deducted.units == deducted_by(tests)
+    and balance.is_accepted == is_accepted_by(tests)
 }
 
 // Fails with a `project.Mismatch` or a `units.TooLarge`.
@@ -100,15 +133,9 @@ pub fn settle(project: Project) -> Settlement {
     result.adjusted_price + result.holdback.deducted == project.contract.price
   }
 
-  // Someone who makes each test's movement ends up with the same balances.
-  claim if succeeds {
-    result.holdback.released.units == result.tests.sum(test => test.movement.release.units)
-  }
-
-  claim if succeeds {
-    result.holdback.deducted.units
-      == result.tests.sum(test => test.movement.deduct.units - test.movement.give_back.units)
-  }
+  claim if succeeds { result.agreed_price == project.contract.price }
+  claim if succeeds { pays_in_turn(result.tests, project.contract.holdback) }
+  claim if succeeds { is_balance_after(result.tests, result.holdback) }
 
   // Once a test has passed, the maker has the whole holdback, whatever came before or after.
   claim if succeeds
@@ -119,7 +146,14 @@ pub fn settle(project: Project) -> Settlement {
   project.validate()
 
   var balance = Holdback(project.contract.holdback), tests = List<TestResult>()
-  for test in project.tests { tests.push(settle_test(project, test, edit balance)) }
+  for at, test in project.tests {
+    invariant tests.size == at and balance.original == project.contract.holdback
+    invariant every index, done in tests { done.judges(project, project.tests[index]) }
+    invariant is_balance_after(tests, balance)
+    invariant pays_in_turn(tests, project.contract.holdback)
+
+    tests.push(settle_test(project, test, edit balance))
+  }
 
   Settlement {
     tests,
