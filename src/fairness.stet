@@ -71,6 +71,24 @@ pub proof fn approving_a_change_never_costs_more(unapproved: Project, approved: 
   an_easier_test_costs_no_more(approved, unapproved, at)
 }
 
+// `later` is the same project as `earlier`, perhaps with more tests at the end.
+pub spec fn only_adds_tests(earlier: Project, later: Project) -> Bool {
+  identical(later.contract, earlier.contract)
+    and identical(later.changes, earlier.changes)
+    and earlier.tests.size <= later.tests.size
+    and every index, test in earlier.tests { identical(later.tests[index], test) }
+}
+
+pub proof fn a_retest_leaves_earlier_verdicts_alone(earlier: Project, later: Project, at: Size) {
+  require only_adds_tests(earlier, later), at < earlier.tests.size
+  claim if settle(earlier) returns before and settle(later) returns after {
+    after.tests[at].verdict == before.tests[at].verdict
+  }
+
+  an_easier_test_costs_no_more(earlier, later, at)
+  an_easier_test_costs_no_more(later, earlier, at)
+}
+
 spec fn limits_the_line(station: Station, stations: [Station]) -> Bool {
   every other in stations { other.measured <= station.measured }
 }

@@ -1,0 +1,78 @@
+// What must never happen to the money, proved for every project. Nothing calls this code.
+import ./fairness { a_retest_leaves_earlier_verdicts_alone, only_adds_tests }
+import ./project { Project }
+import ./settlement { TestResult, deducted_by, is_accepted_by, pays_in_turn, released_by, settle }
+import ./units { Amount }
+
+// The customer pays nothing for a line that has always fallen short, unless it has accepted it.
+pub proof fn nothing_is_released_before_acceptance(project: Project, at: Size) {
+  require at < project.tests.size, every index in 0..=at { not project.tests[index].accepted }
+  claim if settle(project) returns settled {
+    tolerance = project.contract.pricing.tolerance
+    has_passed = any index in 0..=at { settled.tests[index].shortfall <= tolerance }
+    has_passed or settled.tests[at].movement.release == 0
+  }
+}
+
+// Until the line is accepted, and on that day too, the deduction is the latest test's whole price.
+pub proof fn a_shortfall_is_charged_once_and_in_full(project: Project, at: Size) {
+  require at < project.tests.size
+  claim if settle(project) returns settled and not is_accepted_by(settled.tests[..at]) {
+    deducted_by(settled.tests[..at + 1]) == settled.tests[at].verdict.price().units
+  }
+}
+
+pub proof fn nothing_is_deducted_after_acceptance(project: Project, at: Size) {
+  require at < project.tests.size
+  claim if settle(project) returns settled and is_accepted_by(settled.tests[..at]) {
+    settled.tests[at].movement.deduct == 0
+  }
+
+  if settle(project) returns settled and at > 0 {
+    // The test before this one left nothing held, so there's nothing more to deduct from.
+    prove settled.tests[at - 1].pays_after(settled.tests[..at - 1], project.contract.holdback)
+    prove settled.tests[..at] == settled.tests[..at - 1] + [settled.tests[at - 1]]
+  }
+}
+
+pub proof fn accepting_leaves_nothing_held(project: Project) {
+  require any test in project.tests { test.accepted }
+  claim if settle(project) returns settled { settled.holdback.held == 0 }
+}
+
+// The parties have acted on the earlier statement, so running it again mustn't revise a payment.
+pub proof fn a_retest_leaves_earlier_payments_alone(earlier: Project, later: Project, at: Size) {
+  require only_adds_tests(earlier, later), at < earlier.tests.size
+  claim if settle(earlier) returns before and settle(later) returns after {
+    after.tests[at].movement == before.tests[at].movement
+  }
+
+  if settle(earlier) returns before and settle(later) returns after {
+    prove every index in 0..=at { before.tests[index].verdict == after.tests[index].verdict } by {
+      a_retest_leaves_earlier_verdicts_alone(earlier, later, index)
+    }
+
+    same_verdicts_pay_the_same(before.tests, after.tests, earlier.contract.holdback, at + 1)
+  }
+}
+
+// The rest of this file is the steps of those proofs.
+
+proof fn same_verdicts_pay_the_same(
+  first: [TestResult],
+  second: [TestResult],
+  holdback: Amount,
+  count: Size,
+) {
+  require count <= first.size, count <= second.size
+  require pays_in_turn(first, holdback), pays_in_turn(second, holdback)
+  require every index in 0..count { first[index].verdict == second[index].verdict }
+  claim released_by(first[..count]) == released_by(second[..count])
+  claim deducted_by(first[..count]) == deducted_by(second[..count])
+  claim is_accepted_by(first[..count]) == is_accepted_by(second[..count])
+  claim every index in 0..count { first[index].movement == second[index].movement }
+
+  if count > 0 {
+    same_verdicts_pay_the_same(first, second, holdback, count - 1)
+  }
+}
