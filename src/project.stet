@@ -71,8 +71,35 @@ pub Mismatch is Shown {
   }
 }
 
+// Every product and station that `times` names is in the contract.
+spec fn Contract.knows<T>(self, times: Map<Text, Map<Text, T>>) -> Bool {
+  every name, stations in times {
+    @products.get(name) is some(product)
+      and every station, _ in stations { product.guaranteed.has(station) }
+  }
+}
+
+spec fn Contract.is_measured_by(self, test: Test) -> Bool {
+  every name, product in @products {
+    every station, _ in product.guaranteed {
+      test.measured.get(name) is some(times) and times.has(station)
+    }
+  }
+}
+
+// No name is misspelled, no measurement is missing, and no test is dated before the one above it.
+pub spec fn Project.is_valid(self) -> Bool {
+  (every _, change in @changes { @contract.knows(change.added) })
+    and (every test in @tests {
+      @contract.knows(test.measured) and @contract.is_measured_by(test)
+    })
+    and every index in 1..@tests.size { @tests[index - 1].date <= @tests[index].date }
+}
+
 // A misspelled name is refused, since skipping it would cost the maker a change's allowance.
 fn Contract.check_names<T>(self, times: Map<Text, Map<Text, T>>, source: Source) {
+  claim succeeds == @knows(times)
+
   for name, stations in times {
     product = @products.get(name) else fail Mismatch.unknown_product(source, name)
     for station, _ in stations {
@@ -89,6 +116,8 @@ fn Test.time_at(self, product: Str, station: Str) -> CycleTime? {
 
 // A partial test is refused, since the station that it leaves out could be the bottleneck.
 fn Contract.check_complete(self, test: Test, source: Source) {
+  claim succeeds == @is_measured_by(test)
+
   for name, product in @products {
     for station, _ in product.guaranteed {
       if test.time_at(name, station) is none { fail Mismatch.not_measured(source, name, station) }
@@ -97,6 +126,8 @@ fn Contract.check_complete(self, test: Test, source: Source) {
 }
 
 pub fn Project.validate(self) {
+  claim succeeds == @is_valid()
+
   for name, change in @changes { @contract.check_names(change.added, :change(name)) }
 
   for index, test in @tests {

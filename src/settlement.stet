@@ -2,7 +2,7 @@
 import time { Date }
 import ./holdback { Holdback, Movement, Verdict }
 import ./output { Batch, Mix, Output, time_lost, time_spent }
-import ./project { Contract, Project, Test }
+import ./project { Contract, Mismatch, Project, Test }
 import ./units { Amount, Percent }
 
 pub data TestResult {
@@ -119,6 +119,7 @@ spec fn is_balance_after(tests: [TestResult], balance: Holdback) -> Bool {
 
 // Fails with a `project.Mismatch` or a `units.TooLarge`.
 pub fn settle(project: Project) -> Settlement {
+  claim (fails Mismatch) == not project.is_valid()
   claim if succeeds {
     result.tests.size == project.tests.size
       and every index, test in project.tests { result.tests[index].judges(project, test) }
