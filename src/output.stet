@@ -1,6 +1,6 @@
 // The line's output over the whole product mix, and the price of the maker's shortfall.
 import ./line { Pace, Stations }
-import ./units { Amount, Money, PartsPerHour, Percent, Points, Quantity, Seconds, TooLarge }
+import ./units { Amount, Delay, Money, PartsPerHour, Percent, Points, Quantity, TooLarge }
 
 // One product's part of the mix.
 pub type Batch {
@@ -26,10 +26,10 @@ pub fn Batch.new(product: Str, quantity: Quantity, take stations: Stations) -> B
 }
 
 // The time that the whole mix takes, in milliseconds, at the given time for each part.
-fn total_time(mix: Mix, per_part: pure fn(Pace) -> Seconds) -> Int {
-  claim if succeeds {
-    result == mix.sum(batch => batch.quantity * per_part(batch.pace).units)
-  }
+fn total_time(mix: Mix, per_part: pure fn(Pace) -> Delay) -> Int {
+  spec exact = mix.sum(batch => batch.quantity * per_part(batch.pace).units)
+  claim fails == (exact > Int.max_value())
+  claim if succeeds { result == exact }
 
   var total = 0
   for batch in mix {
@@ -40,13 +40,15 @@ fn total_time(mix: Mix, per_part: pure fn(Pace) -> Seconds) -> Int {
   total
 }
 
-fn parts_per_hour(mix: Mix, per_part: pure fn(Pace) -> Seconds) -> PartsPerHour {
+fn parts_per_hour(mix: Mix, per_part: pure fn(Pace) -> Delay) -> PartsPerHour {
   time = total_time(mix, per_part)
   parts = mix.sum(batch => batch.quantity)
   PartsPerHour(1h.ms()).mul_div(parts, time, :half_up) else panic("a part takes at least 1 ms")
 }
 
 pub fn output_of(mix: Mix) -> Output {
+  claim if fails { time_spent(mix) > Int.max_value() }
+
   Output {
     agreed: parts_per_hour(mix, pace => pace.agreed),
     restated: parts_per_hour(mix, pace => pace.restated),
@@ -65,6 +67,7 @@ pub spec fn time_spent(mix: [Batch]) -> Int {
 // The share of the output that's lost to the maker's delays, rounded down. A product that beats its
 // promise counts as just meeting it, so that it can't make up for a slow one.
 pub fn shortfall_of(mix: Mix) -> Percent {
+  claim fails == (time_spent(mix) > Int.max_value())
   claim if succeeds { result.units == 1_000_000 * time_lost(mix) / time_spent(mix) }
 
   lost = total_time(mix, pace => pace.maker_delay)

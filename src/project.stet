@@ -161,6 +161,7 @@ pub spec fn approved_time(project: Project, date: Date, product: Str, station: S
 }
 
 fn Project.added_time(self, date: Date, product: Str, station: Str) -> Delay {
+  claim fails == (approved_time(self, date, product, station) > Int.max_value())
   claim if succeeds { result.units == approved_time(self, date, product, station) }
 
   var total: Delay = 0
@@ -171,6 +172,34 @@ fn Project.added_time(self, date: Date, product: Str, station: Str) -> Delay {
   }
 
   total
+}
+
+spec fn longest(times: [Int]) -> Int {
+  claim every time in times { time <= result }
+  claim result >= 0 and (result == 0 or times.has(result))
+
+  last = times.last() else return 0
+  max(longest(times[..times.size - 1]), last)
+}
+
+// The milliseconds that one part takes: the longest of its stations' restated and measured times.
+pub spec fn Project.part_time(self, product: Str, test: Test) -> Int {
+  terms = @contract.products.get(product) else return 0
+  times = terms.guaranteed.entry_list().map(station => {
+    restated = station.value.units + approved_time(self, test.date, product, station.key)
+    if test.measured.get(product) is some(measured) and measured.get(station.key) is some(time) {
+      max(restated, time.units)
+    } else {
+      restated
+    }
+  })
+
+  longest(times)
+}
+
+// The milliseconds that the whole mix takes in that test.
+pub spec fn Project.mix_time(self, test: Test) -> Int {
+  @contract.products.entry_list().sum(entry => entry.value.quantity * @part_time(entry.key, test))
 }
 
 // `stations` are exactly the product's stations, each with its own three times.
@@ -190,6 +219,7 @@ pub spec fn Project.has_stations(self, product: Str, test: Test, stations: [Stat
 // passed `validate`.
 pub fn Project.stations_of(self, product: Str, test: Test) -> Stations {
   require @contract.products.has(product)
+  claim if fails { @part_time(product, test) > Int.max_value() }
   claim if succeeds { @has_stations(product, test, result) }
 
   @contract.products[product].guaranteed.map((name, guaranteed) => Station {

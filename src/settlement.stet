@@ -3,7 +3,7 @@ import time { Date }
 import ./holdback { Holdback, Movement, Verdict }
 import ./output { Batch, Mix, Output, time_lost, time_spent }
 import ./project { Contract, Mismatch, Project, Test }
-import ./units { Amount, Percent }
+import ./units { Amount, Percent, Quantity }
 
 pub data TestResult {
   date: Date,
@@ -31,12 +31,23 @@ spec fn is_mix_of(project: Project, test: Test, mix: [Batch]) -> Bool {
   }
 }
 
+fn batch_of(project: Project, test: Test, product: Str, quantity: Quantity) -> Batch {
+  claim if fails { project.part_time(product, test) > Int.max_value() }
+  claim if succeeds { result.product == product and result.quantity == quantity }
+  claim if succeeds { project.has_stations(product, test, result.stations) }
+  claim if succeeds {
+    max(result.pace.measured, result.pace.restated).units == project.part_time(product, test)
+  }
+
+  Batch(product, quantity, project.stations_of(product, test))
+}
+
 fn mix_of(project: Project, test: Test) -> Mix {
   claim if succeeds { is_mix_of(project, test, result) }
+  claim if succeeds { time_spent(result) == project.mix_time(test) }
+  claim if fails { project.mix_time(test) > Int.max_value() }
 
-  project.contract.products.map((name, product) => {
-    Batch(name, product.quantity, project.stations_of(name, test))
-  })
+  project.contract.products.map((name, product) => batch_of(project, test, name, product.quantity))
 }
 
 fn verdict_for(contract: Contract, shortfall: Percent, is_accepted: Bool) -> Verdict {
@@ -51,6 +62,7 @@ fn verdict_for(contract: Contract, shortfall: Percent, is_accepted: Bool) -> Ver
 }
 
 fn settle_test(project: Project, test: Test, edit balance: Holdback) -> TestResult {
+  claim fails == (project.mix_time(test) > Int.max_value())
   claim if succeeds { result.judges(project, test) }
   claim if succeeds {
     balance.deducted == min(result.verdict.price(), balance.original - old balance.released)
@@ -117,9 +129,16 @@ spec fn is_balance_after(tests: [TestResult], balance: Holdback) -> Bool {
     and balance.is_accepted == is_accepted_by(tests)
 }
 
+// In no test does the whole mix take 2^63 ms, which is some 292 million years.
+spec fn fits(project: Project) -> Bool {
+  every test in project.tests { project.mix_time(test) <= Int.max_value() }
+}
+
 // Fails with a `project.Mismatch` or a `units.TooLarge`.
 pub fn settle(project: Project) -> Settlement {
   claim (fails Mismatch) == not project.is_valid()
+  claim succeeds == (project.is_valid() and fits(project))
+
   claim if succeeds {
     result.tests.size == project.tests.size
       and every index, test in project.tests { result.tests[index].judges(project, test) }

@@ -1,5 +1,5 @@
 import ./fixtures { door_change, door_line, door_test }
-import ./project { Mismatch }
+import ./units { Seconds, TooLarge }
 
 fn verdicts(project: Project) -> List<Verdict> { settle(project).tests.map(test => test.verdict) }
 
@@ -58,4 +58,13 @@ test "a project whose parts don't fit isn't settled" {
   var project = door_line()
   project.tests = [door_test(day: 2, weld: 60), door_test(day: 1, weld: 60)]
   expect settle(project) fails Mismatch.out_of_order(:test(2))
+}
+
+test "a project is settled right up to the longest mix that can be added up" {
+  var project = door_line()
+  project.tests.push(door_test(day: 1, weld: Seconds.units(Int.max_value())))
+  expect verdicts(project) == [:failed(50_000)]
+
+  project.contract.products["door"].quantity = 2
+  expect settle(project) fails TooLarge {}
 }
