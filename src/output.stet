@@ -1,6 +1,8 @@
 // The line's output over the whole product mix, and the price of the maker's shortfall.
 import ./line { Pace, Stations }
-import ./units { Amount, Delay, Money, PartsPerHour, Percent, Points, Quantity, TooLarge }
+import ./units {
+  Amount, CycleTime, Delay, Money, PartsPerHour, Percent, Points, Quantity, TooLarge,
+}
 
 // One product's part of the mix.
 pub type Batch {
@@ -40,8 +42,11 @@ fn total_time(mix: Mix, per_part: pure fn(Pace) -> Delay) -> Int {
   total
 }
 
-fn parts_per_hour(mix: Mix, per_part: pure fn(Pace) -> Delay) -> PartsPerHour {
+fn parts_per_hour(mix: Mix, per_part: pure fn(Pace) -> CycleTime) -> PartsPerHour {
+  claim never panics
+
   time = total_time(mix, per_part)
+  proof sum_le(mix, batch => batch.quantity, batch => batch.quantity * per_part(batch.pace).units)
   parts = mix.sum(batch => batch.quantity)
   PartsPerHour(1h.ms()).mul_div(parts, time, :half_up) else panic("a part takes at least 1 ms")
 }

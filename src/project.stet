@@ -79,7 +79,7 @@ spec fn Contract.knows<T>(self, times: Map<Text, Map<Text, T>>) -> Bool {
   }
 }
 
-spec fn Contract.is_measured_by(self, test: Test) -> Bool {
+pub spec fn Contract.is_measured_by(self, test: Test) -> Bool {
   every name, product in @products {
     every station, _ in product.guaranteed {
       test.measured.get(name) is some(times) and times.has(station)
@@ -215,10 +215,11 @@ pub spec fn Project.has_stations(self, product: Str, test: Test, stations: [Stat
   }
 }
 
-// Sets each of a product's guarantees beside its added and measured times. The project must have
-// passed `validate`.
+// Sets each of a product's guarantees beside its added and measured times.
 pub fn Project.stations_of(self, product: Str, test: Test) -> Stations {
   require @contract.products.has(product)
+  proved require @contract.is_measured_by(test)
+  claim never panics
   claim if fails { @part_time(product, test) > Int.max_value() }
   claim if succeeds { @has_stations(product, test, result) }
 

@@ -32,6 +32,7 @@ spec fn is_mix_of(project: Project, test: Test, mix: [Batch]) -> Bool {
 }
 
 fn batch_of(project: Project, test: Test, product: Str, quantity: Quantity) -> Batch {
+  proved require project.contract.is_measured_by(test)
   claim if fails { project.part_time(product, test) > Int.max_value() }
   claim if succeeds { result.product == product and result.quantity == quantity }
   claim if succeeds { project.has_stations(product, test, result.stations) }
@@ -43,6 +44,7 @@ fn batch_of(project: Project, test: Test, product: Str, quantity: Quantity) -> B
 }
 
 fn mix_of(project: Project, test: Test) -> Mix {
+  proved require project.contract.is_measured_by(test)
   claim if succeeds { is_mix_of(project, test, result) }
   claim if succeeds { time_spent(result) == project.mix_time(test) }
   claim if fails { project.mix_time(test) > Int.max_value() }
@@ -62,6 +64,7 @@ fn verdict_for(contract: Contract, shortfall: Percent, is_accepted: Bool) -> Ver
 }
 
 fn settle_test(project: Project, test: Test, edit balance: Holdback) -> TestResult {
+  proved require project.contract.is_measured_by(test)
   claim fails == (project.mix_time(test) > Int.max_value())
   claim if succeeds { result.judges(project, test) }
   claim if succeeds {
@@ -136,6 +139,8 @@ spec fn fits(project: Project) -> Bool {
 
 // Fails with a `project.Mismatch` or a `units.TooLarge`.
 pub fn settle(project: Project) -> Settlement {
+  claim never panics
+  claim terminates
   claim (fails Mismatch) == not project.is_valid()
   claim succeeds == (project.is_valid() and fits(project))
 
