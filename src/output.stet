@@ -42,8 +42,23 @@ fn total_time(mix: Mix, per_part: pure fn(Pace) -> Delay) -> Int {
   total
 }
 
+// `rate` is the mix's parts for each hour of that many milliseconds, to the nearest hundredth.
+spec fn is_rate(rate: PartsPerHour, mix: [Batch], time: Int) -> Bool {
+  hundredths = 100 * 3_600_000 * mix.sum(batch => batch.quantity)
+  time > 0 and rate.units == (2 * hundredths + time) / (2 * time)
+}
+
+pub spec fn Output.describes(self, mix: [Batch]) -> Bool {
+  is_rate(@agreed, mix, mix.sum(batch => batch.quantity * batch.pace.agreed.units))
+    and is_rate(@restated, mix, mix.sum(batch => batch.quantity * batch.pace.restated.units))
+    and is_rate(@measured, mix, mix.sum(batch => batch.quantity * batch.pace.measured.units))
+}
+
 fn parts_per_hour(mix: Mix, per_part: pure fn(Pace) -> CycleTime) -> PartsPerHour {
   claim never panics
+  claim if succeeds {
+    is_rate(result, mix, mix.sum(batch => batch.quantity * per_part(batch.pace).units))
+  }
 
   time = total_time(mix, per_part)
   proof sum_le(mix, batch => batch.quantity, batch => batch.quantity * per_part(batch.pace).units)
@@ -53,6 +68,7 @@ fn parts_per_hour(mix: Mix, per_part: pure fn(Pace) -> CycleTime) -> PartsPerHou
 
 pub fn output_of(mix: Mix) -> Output {
   claim if fails { time_spent(mix) > Int.max_value() }
+  claim if succeeds { result.describes(mix) }
 
   Output {
     agreed: parts_per_hour(mix, pace => pace.agreed),

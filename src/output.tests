@@ -36,3 +36,8 @@ test "only the shortfall beyond the tolerance is priced, rounded down and up to 
   expect pricing.price_of(50, cap: 5000) == 5000
   expect Pricing { per_point: Money.units(Int.max_value()) }.price_of(100, cap: 5000) == 5000
 }
+
+test "parts an hour are rounded to the nearest hundredth, and a half goes up" {
+  expect output_of([batch_of(1, guaranteed: 28_800, added: 0.001, measured: 720_000.001)])
+    == Output { agreed: 0.13, restated: 0.12, measured: 0 }
+}

@@ -84,12 +84,14 @@ fn settle_test(project: Project, test: Test, edit balance: Holdback) -> TestResu
   }
 }
 
-// The result has that test's date and times, their shortfall, and the verdict and price for it.
+// The result has that test's date and times, their output and shortfall, and the verdict and price
+// for it.
 pub spec fn TestResult.judges(self, project: Project, test: Test) -> Bool {
   contract = project.contract
   is_short = @shortfall > contract.pricing.tolerance
   @date == test.date
     and is_mix_of(project, test, @mix)
+    and @output.describes(@mix)
     and time_spent(@mix) > 0
     and @shortfall.units == 1_000_000 * time_lost(@mix) / time_spent(@mix)
     and (@verdict is :passed) == not is_short
