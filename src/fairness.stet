@@ -1,5 +1,5 @@
 // What must never happen to either party, proved for every project. Nothing calls this code.
-import ./line { Station }
+import ./line { Station, slow_stations }
 import ./output { Batch, Mix, Pricing, shortfall_of, time_lost, time_spent }
 import ./project { Change, Project, Test, approved_time }
 import ./settlement { TestResult, settle }
@@ -98,6 +98,16 @@ pub proof fn approved_time_is_allowed_in_full(batch: Batch, station: Station) {
   require batch.stations.has(station), limits_the_line(station, batch.stations)
   claim batch.pace.maker_delay.units
     <= max(station.measured.units - station.guaranteed.units - station.added.units, 0)
+}
+
+// The maker is never blamed for a delay without being shown a station that accounts for all of it.
+pub proof fn a_delay_is_traced_to_a_slow_station(batch: Batch) {
+  require batch.pace.maker_delay > 0
+  claim any station in slow_stations(batch.stations) {
+    station.name == batch.pace.bottleneck
+      and station.limits_the_line
+      and station.over_by >= batch.pace.maker_delay
+  }
 }
 
 // Only the measured times differ, and only at stations that limit the line in neither.

@@ -21,7 +21,10 @@ pub data Pace {
   maker_delay: Delay,
 }
 
-pub fn Station.restated(self) -> CycleTime { @guaranteed.checked_add(@added) else fail TooLarge {} }
+// A station that missed its own restated guarantee, whether or not that cost anything.
+pub data SlowStation { name: Text, over_by: Delay, limits_the_line: Bool }
+
+fn Station.restated(self) -> CycleTime { @guaranteed.checked_add(@added) else fail TooLarge {} }
 
 // Of several stations that are equally slow, this takes the one with the least added time.
 fn find_bottleneck(stations: Stations) -> Station {
@@ -75,4 +78,29 @@ pub fn pace_of(stations: Stations) -> Pace {
     customer_delay: max(bottleneck.measured - agreed, 0) - maker_delay,
     maker_delay,
   }
+}
+
+spec fn overrun(station: Station) -> Int {
+  station.measured.units - station.guaranteed.units - station.added.units
+}
+
+// Lists the slow stations in order. Every station that ties for the slowest limits the line.
+pub fn slow_stations(stations: Stations) -> List<SlowStation> {
+  spec late = stations.filter(station => overrun(station) > 0)
+  claim never panics
+  claim result.size == late.size and every index, station in late {
+    result[index].name == station.name
+      and result[index].over_by.units == overrun(station)
+      and result[index].limits_the_line
+        == every other in stations { other.measured <= station.measured }
+  }
+
+  slowest = find_bottleneck(stations).measured
+  stations
+    .filter(station => station.measured - station.guaranteed > station.added)
+    .map(station => SlowStation {
+      name: station.name,
+      over_by: station.measured - station.guaranteed - station.added,
+      limits_the_line: station.measured == slowest,
+    })
 }

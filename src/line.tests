@@ -56,3 +56,17 @@ test "a fast line is nobody's delay" {
 test "a promise that's too long to hold is refused" {
   expect pace(weld: (Seconds.units(Int.max_value()), 60), pack: (0, 40)) fails TooLarge {}
 }
+
+test "a station is slow once it's over its own restated guarantee, and a tie limits the line" {
+  expect slow_stations([
+    Station { name: "load", guaranteed: 30, added: 5, measured: 35.001 },
+    Station { name: "seal", guaranteed: 40, added: 30, measured: 70 },
+    Station { name: "weld", guaranteed: 60, added: 4, measured: 70 },
+    Station { name: "pack", guaranteed: 40, added: 0, measured: 70 },
+  ])
+    == [
+      SlowStation { name: "load", over_by: 0.001, limits_the_line: false },
+      SlowStation { name: "weld", over_by: 6, limits_the_line: true },
+      SlowStation { name: "pack", over_by: 30, limits_the_line: true },
+    ]
+}

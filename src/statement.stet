@@ -1,6 +1,7 @@
 // A settlement as plain text, for both parties to read.
 import unicode { format_table }
 import ./holdback { Movement, Verdict }
+import ./line
 import ./output { Mix }
 import ./settlement { Settlement, TestResult }
 import ./units { Money }
@@ -32,16 +33,12 @@ fn product_table(mix: Mix) -> Text {
   format_table(rows, [:left, :left, :right, :right, :right, :right, :right])
 }
 
-// Lists every station that missed its own restated guarantee, whether or not that cost anything.
 fn slow_station_table(mix: Mix) -> Text? {
   var rows: List<List<Text>> = [["Product", "Slow station", "Over by", "Limits the line"]]
   for batch in mix {
-    for station in batch.stations {
-      over = station.measured - station.restated()
-      if over <= 0 { continue }
-
-      limits = if station.measured == batch.pace.measured { "yes" } else { "no" }
-      rows.push([batch.product, station.name, "{number(over)} s", limits])
+    for station in line.slow_stations(batch.stations) {
+      limits = if station.limits_the_line { "yes" } else { "no" }
+      rows.push([batch.product, station.name, "{number(station.over_by)} s", limits])
     }
   }
 
@@ -98,6 +95,8 @@ fn totals(settlement: Settlement) -> Text {
 }
 
 pub fn render(settlement: Settlement) -> Text {
+  claim never panics
+
   var text = ""
   for index, test in settlement.tests { text.add("{test_section(index + 1, test)}\n") }
 
