@@ -1,114 +1,122 @@
 // Compares whole settlements with a plain model, which shares no code with the library.
-import ./fixtures { march }
-import ./output { Pricing }
-import ./project { Change, Contract, Product, Project, Status, Test }
 import ./settlement
-import ./units { CycleTime, Delay, Money, Points, Seconds }
+import ./world { World, march_date }
 
-// Two products at three stations, with times in so small a range that ties are common.
-type Small = Int where 1 <= it <= 6
-type Grid = [[Small; 3]; 2]
-type ProductIndex = Int where 0 <= it < 2
-type StationIndex = Int where 0 <= it < 3
+// One product's cycle times in one trial.
+pub data Cycle { quantity: Int, agreed: Int, restated: Int, measured: Int }
 
-data Order {
-  status: Status,
-  day: Small,
-  product: ProductIndex,
-  station: StationIndex,
-  added: Small,
+pub type Outcome = passed | failed | accepted_short
+
+pub data Round {
+  cycles: List<Cycle>,
+  shortfall: Int,
+  outcome: Outcome,
+  deduct: Int,
+  give_back: Int,
+  release: Int,
 }
 
-data Trial { measured: Grid, accepted: Bool }
-
-// Trial n takes place on day n.
-data World {
-  guaranteed: Grid,
-  quantities: [Small; 2],
-  tolerance: Small,
-  orders: List<Order>,
-  trials: [Trial; 4],
+pub data Model {
+  rounds: List<Round> = [],
+  deducted: Int = 0,
+  released: Int = 0,
+  is_accepted: Bool = false,
 }
 
-const holdback_cents = 50_000
-const cents_per_point = 777
+fn cycles_of(world: World, trial: Int) -> List<Cycle> {
+  var cycles = List<Cycle>()
+  for index, part in world.parts {
+    var cycle = Cycle { quantity: part.quantity.number(), agreed: 0, restated: 0, measured: 0 }
+    for at, post in part.posts {
+      cycle.agreed = max(cycle.agreed, post.guaranteed.ms())
+      cycle.restated = max(cycle.restated, world.promised(trial, index, at))
+      cycle.measured = max(cycle.measured, world.measured(trial, index, at))
+    }
 
-fn times(row: [Small; 3]) -> Map<Text, CycleTime> {
-  var by_station = Map<Text, CycleTime>()
-  for station, time in row { by_station["{station}"] = Seconds(time) }
-  by_station
-}
-
-fn World.project(self) -> Project {
-  var products = Map<Text, Product>(), changes = Map<Text, Change>(), tests = List<Test>()
-  for product, row in @guaranteed {
-    products["{product}"] = Product { quantity: @quantities[product], guaranteed: times(row) }
+    cycles.push(cycle)
   }
 
-  for number, order in @orders {
-    var added = Map<Text, Map<Text, Delay>>()
-    added.get_or_insert("{order.product}", Map())["{order.station}"] = Seconds(order.added)
-    changes["{number}"] = Change { status: order.status, effective: march(order.day), added }
-  }
-
-  for index, trial in @trials {
-    measured: Map<Text, Map<Text, CycleTime>> =
-      Map.of_pairs([("1", times(trial.measured[1])), ("0", times(trial.measured[0]))])
-    tests.push(Test { date: march(index + 1), measured, accepted: trial.accepted })
-  }
-
-  pricing = Pricing { per_point: Money.units(cents_per_point), tolerance: Points(@tolerance) }
-  contract = Contract { price: 1000, holdback: Money.units(holdback_cents), pricing, products }
-  Project { contract, changes, tests }
+  cycles
 }
 
-fn World.added(self, day: Int, product: Int, station: Int) -> Int {
-  @orders
-    .filter(order => order.status == :approved and order.day <= day)
-    .filter(order => order.product == product and order.station == station)
-    .sum(order => order.added)
-}
-
-// Walks through each product's cycle a second at a time. Returns millionths of the output.
-fn World.shortfall(self, day: Int, trial: Trial) -> Int {
-  stations = [0, 1, 2]
-  var lost = 0, spent = 0
-  for product, measured in trial.measured {
-    guaranteed = @guaranteed[product]
-    added = stations.map(at => @added(day, product, at))
-    for second in 1..=6 + added.sum() {
-      is_promised = stations.any(at => second <= guaranteed[at] + added[at])
-      is_running = measured.any(time => second <= time)
-      if is_promised or is_running { spent += @quantities[product] }
-      if is_running and not is_promised { lost += @quantities[product] }
+// Walks through each product's cycle, from one station's promised or real finish to the next.
+// Returns millionths of the output.
+fn shortfall_of(world: World, trial: Int) -> Int {
+  var lost: i128 = 0, spent: i128 = 0
+  for index, part in world.parts {
+    promised = List.filled_by(part.posts.size, at => world.promised(trial, index, at))
+    measured = List.filled_by(part.posts.size, at => world.measured(trial, index, at))
+    var start = 0
+    for end in (promised + measured).sorted() {
+      stretch = i128(end - start) * part.quantity.number()
+      spent += stretch
+      if promised.all(time => time < end) { lost += stretch }
+      start = end
     }
   }
 
-  1_000_000 * lost / spent
+  Int(1_000_000 * lost / spent)
+}
+
+// Returns hundredths of a part, by rounding the thousandths as one would on paper.
+pub fn Round.parts_an_hour(self, time_of: fn(Cycle) -> Int) -> Int {
+  parts = @cycles.sum(cycle => cycle.quantity)
+  time = @cycles.sum(cycle => cycle.quantity * time_of(cycle))
+  (Int(i128(parts) * 3_600_000_000 / time) + 5) / 10
+}
+
+table outcome_of(is_short: Bool, is_accepted: Bool) -> Outcome {
+  false | _     => :passed
+  true  | false => :failed
+  true  | true  => :accepted_short
+}
+
+pub fn model_of(world: World) -> Model {
+  var model = Model {}
+  for index, trial in world.trials {
+    shortfall = shortfall_of(world, index)
+    charged = max(shortfall - world.tolerance.millionths(), 0)
+    most = if model.is_accepted { model.deducted } else { world.holdback() }
+    owed = min(Int(i128(charged) * world.per_point() / 10_000), most)
+    if charged == 0 or trial.is_accepted() { model.is_accepted = true }
+    paid = if model.is_accepted { world.holdback() - owed } else { 0 }
+
+    model.rounds.push(Round {
+      cycles: cycles_of(world, index),
+      shortfall,
+      outcome: outcome_of(is_short: charged > 0, is_accepted: trial.is_accepted()),
+      deduct: max(owed - model.deducted, 0),
+      give_back: max(model.deducted - owed, 0),
+      release: paid - model.released,
+    })
+
+    model.deducted = owed
+    model.released = paid
+  }
+
+  model
 }
 
 test "a settlement matches the model" (world: World) {
   settled = settlement.settle(world.project())
+  model = model_of(world)
   expect settled.tests.size == world.trials.size
 
-  var deducted = 0, released = 0, is_accepted = false
-  for index, trial in world.trials {
-    shortfall = world.shortfall(index + 1, trial)
-    charged = max(shortfall - world.tolerance * 10_000, 0)
-    owed =
-      min(charged * cents_per_point / 10_000, if is_accepted { deducted } else { holdback_cents })
-    if charged == 0 or trial.accepted { is_accepted = true }
-    paid = if is_accepted { holdback_cents - owed } else { 0 }
-
+  for index, round in model.rounds {
     actual = settled.tests[index]
-    expect actual.shortfall.units == shortfall
-    expect actual.movement.deduct.units == max(owed - deducted, 0)
-    expect actual.movement.give_back.units == max(deducted - owed, 0)
-    expect actual.movement.release.units == paid - released
-    deducted = owed
-    released = paid
+    expect "{actual.date}" == march_date(world.day(index))
+    expect actual.output.agreed.units == round.parts_an_hour(cycle => cycle.agreed)
+    expect actual.output.restated.units == round.parts_an_hour(cycle => cycle.restated)
+    expect actual.output.measured.units == round.parts_an_hour(cycle => cycle.measured)
+    expect actual.shortfall.units == round.shortfall
+    expect (actual.verdict is :passed) == (round.outcome == :passed)
+    expect (actual.verdict is :failed(_)) == (round.outcome == :failed)
+    expect actual.movement.deduct.units == round.deduct
+    expect actual.movement.give_back.units == round.give_back
+    expect actual.movement.release.units == round.release
   }
 
-  expect settled.holdback.held.units == holdback_cents - deducted - released
-  expect settled.adjusted_price.units == 100_000 - deducted
+  expect settled.holdback.held.units == world.holdback() - model.deducted - model.released
+  expect settled.holdback.is_accepted == model.is_accepted
+  expect settled.adjusted_price.units == world.price() - model.deducted
 }

@@ -1,0 +1,192 @@
+// Generated projects, in plain numbers. Times are in milliseconds, and money is in cents.
+import ./project { Project, Status }
+
+type Small = Int where 1 <= it <= 6
+type Large = Int where 1 <= it <= 100_000_000
+type Nudge = Int where -1 <= it <= 1
+type Index = Int where 0 <= it < 12
+type Gap = Int where 0 <= it <= 2
+type Cents = Int where 0 <= it <= 100_000_000_000
+type Millionths = Int where 0 <= it <= 1_000_000
+
+// Whole seconds from so small a range often tie, and a nudge just misses a tie.
+pub type Time = whole(Small) | nudged(Small, Nudge) | free(Large)
+
+// A station that's `promised` runs at its restated guarantee, give or take a millisecond.
+pub type Reading = timed(Time) | promised(Nudge)
+pub type Count = few(Small) | many(Large)
+pub type Tolerance = left_out | zero | points(Small) | free(Millionths)
+
+// Free amounts are often 0 or reach the cap at once, so the other cases keep the money moving.
+pub type Stakes = usual | scaled(Large) | free(holdback: Cents, per_point: Cents)
+
+// Each station has a reading for as many trials as there can be.
+pub data Post { guaranteed: Time, readings: [Reading; 5] }
+pub type Posts = List<Post> where 1 <= it.size <= 4
+pub data Part { quantity: Count, posts: Posts }
+pub type Parts = List<Part> where 1 <= it.size <= 3
+
+// The indexes wrap around, so that they always name a station. No time at all is `none`.
+pub data Addition { part: Index, post: Index, time: Time? }
+pub data Order { status: Status, day: Small, additions: List<Addition> }
+
+pub data Trial { days_later: Gap, die: Small }
+pub type Trials = List<Trial> where it.size <= 5
+
+pub data World {
+  parts: Parts,
+  orders: List<Order>,
+  trials: Trials,
+  stakes: Stakes,
+  paid_before: Cents,  // the rest of the price
+  tolerance: Tolerance,
+}
+
+pub fn Time.ms(self) -> Int {
+  match self {
+    :whole(seconds) => seconds * 1000
+    :nudged(seconds, nudge) => seconds * 1000 + nudge
+    :free(ms) => ms
+  }
+}
+
+pub fn Count.number(self) -> Int {
+  match self {
+    :few(number) => number
+    :many(number) => number
+  }
+}
+
+pub fn Tolerance.millionths(self) -> Int {
+  match self {
+    :left_out | :zero => 0
+    :points(points) => points * 10_000
+    :free(millionths) => millionths
+  }
+}
+
+// Few trials are accepted, so that there are long runs of failures too.
+pub fn Trial.is_accepted(self) -> Bool { @die == 6 }
+
+pub fn World.holdback(self) -> Int {
+  match @stakes {
+    :usual => 50_000
+    :scaled(scale) => 100_000 * scale
+    :free(holdback, _) => holdback
+  }
+}
+
+pub fn World.per_point(self) -> Int {
+  match @stakes {
+    :usual => 777
+    :scaled(scale) => 999 * scale
+    :free(_, per_point) => per_point
+  }
+}
+
+pub fn World.price(self) -> Int { @holdback() + @paid_before }
+
+// The day of March on which a trial takes place.
+pub fn World.day(self, trial: Int) -> Int { 1 + @trials[..trial + 1].sum(each => each.days_later) }
+
+// What an order adds at a station, if it names that station.
+fn World.added_by(self, order: Order, part: Int, post: Int) -> Int? {
+  addition = try order.additions.first_where(each => {
+    each.part % @parts.size == part and each.post % @parts[part].posts.size == post
+  })
+
+  addition.time?.ms() else 0
+}
+
+pub fn World.promised(self, trial: Int, part: Int, post: Int) -> Int {
+  added = @orders
+    .filter(order => order.status == :approved and order.day <= @day(trial))
+    .sum(order => @added_by(order, part, post) else 0)
+  @parts[part].posts[post].guaranteed.ms() + added
+}
+
+pub fn World.measured(self, trial: Int, part: Int, post: Int) -> Int {
+  match @parts[part].posts[post].readings[trial] {
+    :timed(time) => time.ms()
+    :promised(nudge) => max(@promised(trial, part, post) + nudge, 1)
+  }
+}
+
+pub fn decimal(units: Int, places: Int) -> Text {
+  scale = Int(10).pow(places)
+  "{units / scale}.{(units % scale).zero_pad(places)}"
+}
+
+pub fn march_date(day: Int) -> Text { "2027-03-{day.zero_pad(2)}" }
+
+fn object(fields: [Text]) -> Text { "\{" + fields.join(", ") + "}" }
+
+// Times by product and station, in the opposite order to the contract's.
+fn World.times_json(self, time_at: fn(Int, Int) -> Int?) -> Text {
+  var products = List<Text>()
+  for part in reverse 0..@parts.size {
+    var stations = List<Text>()
+    for post in reverse 0..@parts[part].posts.size {
+      if time_at(part, post) is some(ms) { stations.push("\"s{post}\": {decimal(ms, 3)}") }
+    }
+
+    if stations.size > 0 { products.push("\"p{part}\": {object(stations)}") }
+  }
+
+  object(products)
+}
+
+fn World.contract_json(self) -> Text {
+  var products = List<Text>()
+  for index, part in @parts {
+    var stations = List<Text>()
+    for at, post in part.posts {
+      stations.push("\"s{at}\": {decimal(post.guaranteed.ms(), 3)}")
+    }
+
+    terms = object(["\"quantity\": {part.quantity.number()}", "\"guaranteed\": {object(stations)}"])
+    products.push("\"p{index}\": {terms}")
+  }
+
+  var pricing: List<Text> = ["\"per_point\": {decimal(@per_point(), 2)}"]
+  if @tolerance != :left_out {
+    pricing.push("\"tolerance\": {decimal(@tolerance.millionths(), 4)}")
+  }
+
+  object([
+    "\"price\": {decimal(@price(), 2)}",
+    "\"holdback\": {decimal(@holdback(), 2)}",
+    "\"pricing\": {object(pricing)}",
+    "\"products\": {object(products)}",
+  ])
+}
+
+// This is written by hand, as README.md describes it, so that reading it is tested too.
+pub fn World.json(self) -> Text {
+  var changes = List<Text>(), tests = List<Text>()
+  for index, order in @orders {
+    change = object([
+      "\"status\": \"{order.status.name}\"",
+      "\"effective\": \"{march_date(order.day)}\"",
+      "\"added\": {@times_json((part, post) => @added_by(order, part, post))}",
+    ])
+    changes.push("\"CO-{index}\": {change}")
+  }
+
+  for index, trial in @trials {
+    var fields: List<Text> = [
+      "\"date\": \"{march_date(@day(index))}\"",
+      "\"measured\": {@times_json((part, post) => @measured(index, part, post))}",
+    ]
+    if trial.is_accepted() { fields.push("\"accepted\": true") }
+    tests.push(object(fields))
+  }
+
+  object([
+    "\"contract\": {@contract_json()}",
+    "\"changes\": {object(changes)}",
+    "\"tests\": [{tests.join(", ")}]",
+  ])
+}
+
+pub fn World.project(self) -> Project { project.parse(@json()) }
