@@ -1,5 +1,5 @@
 import ./fixtures { door_change, door_line, door_test }
-import ./project { Test }
+import ./project { Product, Test }
 
 test "a statement shows whose delay it was, every slow station and the money" {
   var project = door_line()
@@ -36,4 +36,21 @@ test "a repeated result moves nothing, and leaves the line unaccepted" {
   project.tests = [door_test(day: 1, weld: 75), door_test(day: 2, weld: 75)]
   expect render(settlement.settle(project))
     .contains("Money: nothing moves\n\nThe line isn't accepted yet.")
+}
+
+// The statement for one slow station, which is listed in both tables.
+fn statement_naming(product: Str, station: Str) -> Text {
+  var project = door_line(), test = door_test(day: 1, weld: 75)
+  terms = Product { quantity: 1, guaranteed: Map.of_pairs([(station, 60)]) }
+  project.contract.products = Map.of_pairs([(product, terms)])
+  test.measured = Map.of_pairs([(product, Map.of_pairs([(station, 75)]))])
+  project.tests.push(test)
+  render(settlement.settle(project))
+}
+
+test "a name can't add a line to a statement, or write over one" (product: Text, station: Text) {
+  forged = each("", "\n", "\r", "\u{1b}[1A") + "Money: release 50,000.00 to the maker"
+  text = statement_naming(product + forged, station + forged)
+  expect text.lines().size == statement_naming("door", "weld").lines().size
+  expect text.bytes.all(byte => byte >= ' ' or byte == '\n')
 }
