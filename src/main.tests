@@ -51,6 +51,50 @@ test "a project that's misspelled, incomplete or ambiguous is refused" with scen
   })
 }
 
+test "money and percentages with too many places are refused, and not rounded" with scenarios {
+  with_tool(() => {
+    for amount in [": 2000000", ": 200000", ": 10000"] {
+      expect refusal("{amount},", "{amount}.001,").ends_with("at most 2 digits after the point")
+    }
+
+    expect refusal(`"tolerance": 1`, `"tolerance": 1.00001`)
+      .ends_with("at most 4 digits after the point")
+  })
+}
+
+test "an unknown field is refused in every part of a project" with scenarios {
+  with_tool(() => {
+    for field in ["contract", "price", "per_point", "quantity", "status", "date"] {
+      expect refusal("\"{field}\":", "\"note\": 1, \"{field}\":").ends_with("isn't allowed here")
+    }
+  })
+}
+
+test "a repeated field, product or station is refused" with scenarios {
+  with_tool(() => {
+    for entry in [
+      `"holdback": 200000,`,
+      `"door": { "quantity": 3, "guaranteed": { "load": 30, "weld": 50, "inspect": 40 } },`,
+      `"weld": 50,`,
+      `"load": 36.5,`,
+    ] {
+      expect refusal(entry, "{entry} {entry}").ends_with("appears twice")
+    }
+
+    expect refusal(`"weld": 10`, `"weld": 10, "weld": 10`).ends_with("appears twice")
+  })
+}
+
+test "a wrong command line exits with 2" with scenarios {
+  with_tool(() => {
+    write_file("project.json", example)
+    for arguments in ["", "project.json project.json", "--force project.json"] {
+      run = run_command(arguments)
+      expect run.exit_code == 2 and run.stdout == ""
+    }
+  })
+}
+
 test "a missing file exits with 2" with scenarios {
   with_tool(() => {
     expect run_command("x")

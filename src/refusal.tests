@@ -1,0 +1,70 @@
+// Makes one mistake in a generated project, and expects the refusal to say exactly where it is.
+import ./fixtures { march }
+import ./project { Change, Mismatch, Project, Source, Status }
+import ./settlement { settle }
+import ./units { Delay }
+import ./world { World }
+
+type Mistake =
+  | product_in_change(Status)
+  | station_in_change(Status)
+  | product_in_test
+  | station_in_test
+  | missing_station
+  | missing_product
+  | early_date
+
+// These wrap around to a test, a product and a station.
+data Place { test: u8, product: u8, station: u8 }
+
+fn Project.add_change(edit self, status: Status, product: Str, station: Str) {
+  added: Map<Text, Map<Text, Delay>> = Map.of_pairs([(product, Map.of_pairs([(station, 1)]))])
+  @changes["new"] = Change { status, effective: march(31), added }
+}
+
+// Returns the refusal that's due, or none if the project has no test to make that mistake in.
+fn Project.spoil(edit self, mistake: Mistake, place: Place) -> Mismatch? {
+  product = "p{Int(place.product) % @contract.products.size}"
+  stations = @contract.products[product].guaranteed.size
+  station = "s{Int(place.station) % stations}"
+  unknown = "s{stations}"  // Another product may well have a station of this name.
+  index = Int(place.test) % max(@tests.size, 1)
+  source = Source.test(index + 1)
+  match mistake {
+    :product_in_change(status) => {
+      @add_change(status, product.upper_ascii(), station)
+      :unknown_product(:change("new"), product.upper_ascii())
+    }
+    :station_in_change(status) => {
+      @add_change(status, product, unknown)
+      :unknown_station(:change("new"), product, unknown)
+    }
+    :product_in_test => {
+      (try @tests.get(index)).measured["{product} "] = Map()
+      :unknown_product(source, "{product} ")
+    }
+    :station_in_test => {
+      (try @tests.get(index)).measured[product][unknown] = 1
+      :unknown_station(source, product, unknown)
+    }
+    :missing_station => {
+      _ = (try @tests.get(index)).measured[product].swap_remove(station)
+      :not_measured(source, product, station)
+    }
+    :missing_product => {
+      _ = (try @tests.get(index)).measured.swap_remove(product)
+      :not_measured(source, product, "s0")
+    }
+    :early_date => {
+      day_before = try (try @tests.get(index - 1)).date.plus_days(-1)
+      @tests[index].date = day_before
+      :out_of_order(source)
+    }
+  }
+}
+
+test "a refusal names the one mistake in a project" (world: World, mistake: Mistake, place: Place) {
+  var project = world.project()
+  refusal = project.spoil(mistake, place) else return
+  expect settle(project) fails Mismatch(actual) and actual == refusal
+}
