@@ -14,6 +14,8 @@ data Options {
 Options is cli.Cli { file as "FILE" }
 
 fn statement_for(source: [u8]) -> Text {
+  claim never panics
+
   statement.render(settlement.settle(project.parse(source)))
 }
 
