@@ -13,11 +13,16 @@
 7. A test passes only if the line meets its restated promise, within the tolerance.
 8. Making a station faster never raises a test's shortfall or price.
 9. With the same measurements, approving a change never raises a test's shortfall or price.
+10. Nothing is released until a test passes or is accepted, and nothing more is deducted after that.
+11. A shortfall is charged once: a test's price replaces the deduction before it.
+12. Adding a retest never changes an earlier test's verdict or movement.
 
 ## Other rules that a user would notice
-- Of several stations that are equally slow, the bottleneck is the one with the least added time.
+- Of several stations that are equally slow, the bottleneck is the one with the least added time, and then the first in the contract.
+- The statement lists every station that's over its own restated guarantee. One "limits the line" if no station is slower, even in a tie, or when the line still meets its restated promise.
+- A control character in a name is printed as U+FFFD in the statement, so that a name can't add a line to it.
 - A change only adds time at the contract's stations. It can't shorten a cycle, alter the mix or add a product.
 - A change counts from its `effective` day, whenever it was approved. Each run works out the whole history again, so a late approval also revises the earlier tests' movements. Go by the closing balances then.
 - Tests on the same day are taken in the order that they're listed. A test that's dated before the one above it is refused.
-- A project is refused if it has an unknown field, a repeated name, or a product or station that the contract lacks, even in a rejected change. So is one whose holdback exceeds its price, or whose times add up to 2^63 ms or more.
+- A project is refused if it has an unknown field, a repeated name, or a product or station that the contract lacks, even in a rejected change. So is one whose holdback exceeds its price, or whose mix takes 2^63 ms or more in some test, at its restated or measured cycles, whichever is longer for each product.
 - Money has two decimal places and no currency, times have three and percentages four. Input with more is refused, and not rounded.

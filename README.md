@@ -48,15 +48,37 @@ fn main() {
 
 ## What's proved
 
-These hold for every settlement that's returned:
+**Which projects are settled** (src/settlement.stet)
 
-- Each test is judged once, in order. It passes exactly when the share of the restated output that the line misses is within the tolerance. That share is rounded down to 0.0001%, and a fast product doesn't offset a slow one.
+- A project is refused as a mismatch exactly when a change or a test names a product or a station that the contract lacks, a measurement is missing, or a test is dated before the one above it.
+- Every other project is settled, unless its mix takes 2^63 ms or more in some test.
+- Settling always ends. No input makes reading, settling or writing out a statement panic, as long as memory lasts.
+
+**How each test is judged** (src/settlement.stet, src/fairness.stet)
+
+- Each test is judged once, in order, under its own date. It passes exactly when the share of the restated output that the line misses is within the tolerance. That share is rounded down to 0.0001%, and a fast product doesn't offset a slow one. Otherwise it's accepted with a shortfall if the customer accepted it, and fails if not.
+- Its cycle times, delays, shortfall and price are those of steps 1 to 3 above, and its parts an hour are right to the nearest hundredth.
+- The added time in a test is exactly that of the approved changes in effect that day.
 - Making stations faster never raises a test's shortfall or price. Nor does approving changes, with the same measurements. A smaller shortfall never has a higher price.
 - Approved time is allowed in full at its station: the maker's delay never exceeds the bottleneck's own overrun of its restated guarantee.
 - A station's measured time makes no difference to the shortfall while another station is slower.
 - A line whose stations all meet their restated guarantees has no shortfall. The customer's delay on a product is never more than the most time that it added at one station.
-- The added time in a test is exactly that of the approved changes in effect that day.
-- Released, deducted and held money add up to the holdback, and the movements add up to those balances. The adjusted price is the agreed one less what's deducted.
-- A test never takes back released money, and once one has passed, the whole holdback is released.
+- `line.slow_stations` lists exactly the stations that are over their restated guarantees, with how far over each is and whether it's the slowest. If the maker has a delay, the bottleneck is in that list.
 
-Only tested: reading JSON, which projects are refused, that the rest are settled without a panic, the parts-an-hour figures and the printed statement. That each test's price moves the money from where the test before left it is tested against a plain model. That no amount or time is negative is a rule of its type, checked at run time where the compiler doesn't prove it.
+**How the money moves** (src/settlement.stet, src/payments.stet)
+
+- Each test brings the deduction to its own price, or to all the unreleased money if that's less. It moves only the difference, so a shortfall is never charged twice.
+- Nothing is released until a test passes or is accepted. From then on, all that isn't deducted is released, and nothing more is deducted.
+- A test never takes back released money, and once one has passed, the whole holdback is released.
+- Released, deducted and held money add up to the holdback, none is negative, and the movements add up to those balances. The adjusted price is the agreed one less what's deducted.
+- Adding tests at the end changes no earlier verdict or movement. Editing the contract, a change or an earlier test can.
+
+## What's only tested
+
+The proofs of what's worked out start from a `Project`, and stop at a `Settlement` and its slow stations.
+
+- **That JSON is read as the right project.** Generated projects are written as JSON, and their settlements are compared with a plain model (src/model.tests). Refusing unknown fields, repeated names and numbers that are out of range is tested by examples.
+- **That the statement shows those figures in the right places.** Every word and figure is compared with the model's on generated projects (src/statement_model.tests). The layout is tested by examples.
+- **That a refusal names the right mistake** (src/refusal.tests), and the command's exit codes.
+
+The ranges of a project's numbers, such as that no time is negative, are checked at run time, as it's read or built.
