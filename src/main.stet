@@ -1,10 +1,9 @@
-// The command: it reads a project as JSON, and prints its settlement.
+// The command: it reads a project as JSON, and prints its settlement. It imports the library by
+// name, so it can use only what any other caller can.
 import cli
 import io
+import robot_line
 import system
-import ./project
-import ./settlement
-import ./statement
 
 // Settles a robot line's holdback from its acceptance tests.
 data Options {
@@ -16,7 +15,7 @@ Options is cli.Cli { file as "FILE" }
 fn statement_for(source: [u8]) -> Text {
   claim never panics
 
-  statement.render(settlement.settle(project.parse(source)))
+  robot_line.render(robot_line.settle(robot_line.parse(source)))
 }
 
 fn report_error(exit_code: u8, message: Str) -> u8 {

@@ -1,0 +1,52 @@
+// Uses the library by name, and so sees only what another project would.
+import json
+import robot_line {
+  Change, Contract, CycleTime, Mismatch, Movement, Pricing, Product, Project, SlowStation, Test,
+  TooLarge, parse, settle, slow_stations,
+}
+import time { Date }
+
+// Doors are promised in 60 s, a change adds 12 s, and one test measures them.
+fn doors(measured: CycleTime) -> Project {
+  date = Date.of(2027, 3, 1) else panic("March has that day")
+  door = Product { quantity: 1, guaranteed: Map.of_pairs([("weld", 60)]) }
+  change = Change {
+    status: :approved,
+    effective: date,
+    added: Map.of_pairs([("door", Map.of_pairs([("weld", 12)]))]),
+  }
+
+  Project {
+    contract: Contract {
+      price: 500_000,
+      holdback: 50_000,
+      pricing: Pricing { per_point: 1000 },
+      products: Map.of_pairs([("door", door)]),
+    },
+    changes: Map.of_pairs([("CO-1", change)]),
+    tests: [Test { date, measured: Map.of_pairs([("door", Map.of_pairs([("weld", measured)]))]) }],
+  }
+}
+
+test "a caller can build a project, and read each part of its settlement" {
+  settled = settle(doors(measured: 80))
+  first = settled.tests[0]
+  expect first.verdict == :failed(10_000)
+  expect first.movement == Movement { deduct: 10_000, give_back: 0, release: 0 }
+  expect first.output.restated == 50
+  expect first.mix[0].pace.customer_delay == 12
+  expect slow_stations(first.mix[0].stations)
+    == [SlowStation { name: "weld", over_by: 8, limits_the_line: true }]
+  expect settled.holdback.held == 40_000
+}
+
+test "a caller can tell each kind of refusal from the others" {
+  expect parse("[]") fails json.Error { .. }
+
+  var project = doors(measured: 80)
+  project.contract.products["door"].quantity = Int.max_value()
+  expect settle(project) fails TooLarge {}
+
+  project.tests[0].measured.clear()
+  expect settle(project) fails Mismatch.not_measured(:test(1), "door", "weld")
+}
