@@ -20,15 +20,14 @@ That reads [a project](examples/body-shop.json) and prints [its statement](examp
 
 ## The library
 
-Build a `Project` (src/project.stet) or parse one, and pass it to `settlement.settle`. The library reads no file and no clock. This program can go beside it in src/:
+To use it in another Stet project, run `stet add DIR owner/robot_line` there, where DIR is this folder. [robot_line.stet](robot_line.stet) lists all that it offers. Build a `Project` or parse one, and pass it to `settle`. The library reads no file and no clock.
 
 ```stet
 import io
-import ./project
-import ./settlement
+import owner/robot_line
 
 fn main() {
-  settled = settlement.settle(project.parse(io.read_stdin()))
+  settled = robot_line.settle(robot_line.parse(io.read_stdin()))
   for test in settled.tests {
     Console.print("{test.date}: {test.shortfall}% short, deduct {test.movement.deduct}")
   }

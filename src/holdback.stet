@@ -34,14 +34,14 @@ pub type Holdback {
 // the whole payment to the maker, so it includes whatever is given back and no longer held.
 pub data Movement { deduct: Amount, give_back: Amount, release: Amount }
 
-pub fn Holdback.new(original: Amount) -> Holdback {
+internal fn Holdback.new(original: Amount) -> Holdback {
   claim result.original == original and result.held == original and not result.is_accepted
 
   Holdback { original, released: 0, deducted: 0, held: original, is_accepted: false }
 }
 
 // Each verdict's price replaces the one before it, so a shortfall is never charged twice.
-pub fn Holdback.apply(edit self, verdict: Verdict) -> Movement {
+internal fn Holdback.apply(edit self, verdict: Verdict) -> Movement {
   claim @original == old @original
   claim @is_accepted == (old @is_accepted or verdict is not :failed(_))
   claim @deducted == min(verdict.price(), @original - old @released)

@@ -22,7 +22,7 @@ pub data Pricing {
   tolerance: Percent = 0,  // the largest shortfall that still passes
 }
 
-pub fn Batch.new(product: Str, quantity: Quantity, take stations: Stations) -> Batch {
+internal fn Batch.new(product: Str, quantity: Quantity, take stations: Stations) -> Batch {
   pace = line.pace_of(stations)
   Batch { product, quantity, stations, pace }
 }

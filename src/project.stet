@@ -125,7 +125,7 @@ fn Contract.check_complete(self, test: Test, source: Source) {
   }
 }
 
-pub fn Project.validate(self) {
+internal fn Project.validate(self) {
   claim succeeds == @is_valid()
 
   for name, change in @changes { @contract.check_names(change.added, :change(name)) }
@@ -216,7 +216,7 @@ pub spec fn Project.has_stations(self, product: Str, test: Test, stations: [Stat
 }
 
 // Sets each of a product's guarantees beside its added and measured times.
-pub fn Project.stations_of(self, product: Str, test: Test) -> Stations {
+internal fn Project.stations_of(self, product: Str, test: Test) -> Stations {
   require @contract.products.has(product)
   proved require @contract.is_measured_by(test)
   claim never panics

@@ -1,4 +1,4 @@
-// The library's entry point. `settle` judges each of a project's tests, and moves the money.
+// `settle` judges each of a project's tests, and moves the money.
 import time { Date }
 import ./holdback { Holdback, Movement, Verdict }
 import ./output { Batch, Mix, Output, time_lost, time_spent }
