@@ -1,5 +1,5 @@
 #!/bin/sh
-# A statement that can't be written mustn't look like a success.
+# Output that can't be written mustn't look like a success.
 set -eu
 
 if [ ! -c /dev/full ]; then
@@ -19,5 +19,10 @@ status=0
 }
 JSON
 
+test "$status" -eq 3
+grep -q '^settle: the output is incomplete' errors
+
+status=0
+"$PROGRAM" --help > /dev/full 2> errors || status=$?
 test "$status" -eq 3
 grep -q '^settle: the output is incomplete' errors
