@@ -22,14 +22,23 @@ fn report_error(exit_code: u8, message: Str) -> u8 {
   io.report(exit_code, "settle: {system.unquoted_line(message)}")
 }
 
+// All output goes through here, so that losing any of it has the same exit code.
+fn print(text: Str) -> u8 {
+  io.write_stdout(text) catch e { return report_error(3, "the output is incomplete: {e}") }
+
+  0
+}
+
 fn main() -> u8 {
-  options = cli.read<Options>("settle") catch e { return cli.report(e) }
+  options = cli.read<Options>("settle", prints_help: false) catch e {
+    if e.reason is not :help { return cli.report(e) }
+    return print(e.help.map(line => "{line}\n").join(""))
+  }
+
   source = io.reader_or_stdin(options.file.path()).read_all() catch e {
     return report_error(2, "{e}")
   }
 
   text = statement_for(source) catch e { return report_error(1, "{e}") }
-  io.write_stdout(text) catch e { return report_error(3, "the output is incomplete: {e}") }
-
-  0
+  print(text)
 }

@@ -85,6 +85,21 @@ test "a repeated field, product or station is refused" with scenarios {
   })
 }
 
+test "the help is printed on request" with scenarios {
+  help = """
+    usage: settle FILE
+    Settles a robot line's holdback from its acceptance tests.
+      FILE  the project as JSON, or - for standard input
+      -h, --help
+
+    """
+  with_tool(() => {
+    for arguments in ["-h", "--help", "project.json --help"] {
+      expect run_command(arguments) == CommandResult { stdout: help }
+    }
+  })
+}
+
 test "a wrong command line exits with 2" with scenarios {
   with_tool(() => {
     write_file("project.json", example)
