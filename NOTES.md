@@ -1,14 +1,19 @@
 # Notes
 
 ## Open questions for the owner
-1. **Should a miss of less than 0.0001% beyond the tolerance fail?** Not here, since the shortfall is rounded down to four places before it's compared with the tolerance. With no tolerance, a line that's promised at 1,000 s passes at 1,000.001 s, and fails at 1,000.002 s.
+The amounts here are for a holdback of 200,000, a point that costs 10,000, no tolerance, and doors that are promised in 60 s.
+
+1. **Should a project record what has been paid, so that a statement can say what's due now?** It doesn't, and each run works out the whole history again. Say that a line is accepted at 66 s while a change of 6 s is pending, and 109,091 is released. The change is then approved, and a retest passes. The new statement says "release 200,000.00" for the first test and "nothing moves" for the retest, when 90,909 is due. The parties have to compare the closing balances with what they've paid.
+2. **Should a late approval accept a line whose latest test fails?** It does here, if it turns an earlier test into a pass. Tests at 75 s and then 100 s deduct the whole holdback. Approving a change of 15 s releases all of it, though the line is still 25% short. The alternative is to count an approval only from the day that it was given.
+3. **Should a change be able to end?** It can't here. If the customer goes back to the old parts, the maker keeps the added time. Marking the change as rejected revises the earlier tests too, so that a pass which released 200,000 can become a failure which released nothing. The alternative is a last day for each change.
+4. **Should a miss of less than 0.0001% beyond the tolerance fail?** Not here, since the shortfall is rounded down to four places before it's compared with the tolerance. With no tolerance, a line that's promised at 1,000 s passes at 1,000.001 s, and fails at 1,000.002 s. A rare product can miss by more: one hood among 100,000 doors passes at 66 s against 60 s.
 
 ## Rules that must always hold
 1. Time added by an approved change never counts against the maker: it's allowed in full at its station, so the maker's delay never exceeds the bottleneck's own overrun of its restated guarantee.
 2. A slow station affects the deduction only when it limits the line.
 3. Released, deducted and still-held money always add up to the original holdback, and none of them is negative.
 4. A change excuses nothing unless it's approved and in effect on the day of the test.
-5. Money that has been released is never taken back.
+5. No test takes back money that an earlier one released.
 6. After a successful test the maker has the whole holdback, including all that was deducted before.
 7. A test passes only if the line meets its restated promise, within the tolerance.
 8. Making a station faster never raises a test's shortfall or price.
@@ -22,7 +27,8 @@
 - The statement lists every station that's over its own restated guarantee. One "limits the line" if no station is slower, even in a tie, or when the line still meets its restated promise.
 - A control character in a name is printed as U+FFFD in the statement, so that a name can't add a line to it.
 - A change only adds time at the contract's stations. It can't shorten a cycle, alter the mix or add a product.
-- A change counts from its `effective` day, whenever it was approved. Each run works out the whole history again, so a late approval also revises the earlier tests' movements. Go by the closing balances then.
+- A change counts from its `effective` day, whenever it was approved.
+- Names are compared exactly, so "CO-1" and "co-1" are two changes, and both add their time.
 - Tests on the same day are taken in the order that they're listed. A test that's dated before the one above it is refused.
 - A project is refused if it has an unknown field, a repeated name, or a product or station that the contract lacks, even in a rejected change. So is one whose holdback exceeds its price, or whose mix takes 2^63 ms or more in some test, at its restated or measured cycles, whichever is longer for each product.
 - Money has two decimal places and no currency, times have three and percentages four. Input with more is refused, and not rounded.

@@ -43,6 +43,8 @@ fn main() {
 3. **Price the shortfall.** It's the maker's delays as a share of the time that the whole mix takes, which is the share of output lost to them. A product that beats its promise counts as just meeting it. The shortfall and its price are rounded down, and the price stops at the holdback.
 4. **Move the money.** A failed test sets the deduction to its price, and the rest stays held. A pass gives the deduction back and releases everything. Accepting a slow line releases what isn't deducted. After a pass or an acceptance, a test can only lower the deduction.
 
+Each run works out the whole history again, and doesn't know what has been paid. So if you edit the contract, a change or an earlier test, as by approving a change late, don't act on the "Money" lines. Compare the closing balances with what you've paid.
+
 [NOTES.md](NOTES.md) has the choices that the spec left open.
 
 ## What's proved
@@ -51,7 +53,7 @@ fn main() {
 
 - A project is refused as a mismatch exactly when a change or a test names a product or a station that the contract lacks, a measurement is missing, or a test is dated before the one above it.
 - Every other project is settled, unless its mix takes 2^63 ms or more in some test.
-- Settling always ends. No input makes reading, settling or writing out a statement panic, as long as memory lasts.
+- Settling always ends. No input makes `parse`, `settle` or `render` panic, as long as memory lasts.
 
 **How each test is judged** (src/settlement.stet, src/fairness.stet)
 
@@ -62,7 +64,7 @@ fn main() {
 - Approved time is allowed in full at its station: the maker's delay never exceeds the bottleneck's own overrun of its restated guarantee.
 - A station's measured time makes no difference to the shortfall while another station is slower.
 - A line whose stations all meet their restated guarantees has no shortfall. The customer's delay on a product is never more than the most time that it added at one station.
-- `line.slow_stations` lists exactly the stations that are over their restated guarantees, with how far over each is and whether it's the slowest. If the maker has a delay, the bottleneck is in that list.
+- `slow_stations` lists exactly the stations that are over their restated guarantees, with how far over each is and whether it's the slowest. If the maker has a delay, the bottleneck is in that list.
 
 **How the money moves** (src/settlement.stet, src/payments.stet)
 
@@ -78,6 +80,7 @@ The proofs of what's worked out start from a `Project`, and stop at a `Settlemen
 
 - **That JSON is read as the right project.** Generated projects are written as JSON, and their settlements are compared with a plain model (src/model.tests). Refusing unknown fields, repeated names and numbers that are out of range is tested by examples.
 - **That the statement shows those figures in the right places.** Every word and figure is compared with the model's on generated projects (src/statement_model.tests). The layout is tested by examples.
+- **That robot_line.stet passes each call on** to the proved code in src/ (src/caller.tests), and that another project can add it (test/another-project.sh).
 - **That a refusal names the right mistake** (src/refusal.tests), and the command's exit codes.
 
-The ranges of a project's numbers, such as that no time is negative, are checked at run time, as it's read or built.
+The ranges of a project's numbers, such as that no time is negative, are checked at run time. `parse` refuses a number that's out of range, but code that puts one in a `Project` panics.
