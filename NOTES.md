@@ -4,9 +4,7 @@
 The amounts here are for a holdback of 200,000, a point that costs 10,000, no tolerance, and doors that are promised in 60 s.
 
 1. **Should a project record what has been paid, so that a statement can say what's due now?** It doesn't, and each run works out the whole history again. Say that a line is accepted at 66 s while a change of 6 s is pending, and 109,091 is released. The change is then approved, and a retest passes. The new statement says "release 200,000.00" for the first test and "nothing moves" for the retest, when 90,909 is due. The parties have to compare the closing balances with what they've paid.
-2. **Should a late approval accept a line whose latest test fails?** It does here, if it turns an earlier test into a pass. Tests at 75 s and then 100 s deduct the whole holdback. Approving a change of 15 s releases all of it, though the line is still 25% short. The alternative is to count an approval only from the day that it was given.
-3. **Should a change be able to end?** It can't here. If the customer goes back to the old parts, the maker keeps the added time. Marking the change as rejected revises the earlier tests too, so that a pass which released 200,000 can become a failure which released nothing. The alternative is a last day for each change.
-4. **Should a miss of less than 0.0001% beyond the tolerance fail?** Not here, since the shortfall is rounded down to four places before it's compared with the tolerance. With no tolerance, a line that's promised at 1,000 s passes at 1,000.001 s, and fails at 1,000.002 s. A rare product can miss by more: one hood among 100,000 doors passes at 66 s against 60 s.
+2. **Should a change be able to end?** It can't here. If the customer goes back to the old parts, the maker keeps the added time. Marking the change as rejected revises the earlier tests too, so that a pass which released 200,000 can become a failure which released nothing. The alternative is a last day for each change.
 
 ## Rules that must always hold
 1. Time added by an approved change never counts against the maker: it's allowed in full at its station, so the maker's delay never exceeds the bottleneck's own overrun of its restated guarantee.
@@ -15,19 +13,19 @@ The amounts here are for a holdback of 200,000, a point that costs 10,000, no to
 4. A change excuses nothing unless it's approved and in effect on the day of the test.
 5. No test takes back money that an earlier one released.
 6. After a successful test the maker has the whole holdback, including all that was deducted before.
-7. A test passes only if the line meets its restated promise, within the tolerance.
+7. A test passes only if the line meets its restated promise, within the tolerance. The shortfall that's printed, rounded down to 0.0001%, is the one that's judged and priced.
 8. Making a station faster never raises a test's shortfall or price.
 9. With the same measurements, approving a change never raises a test's shortfall or price.
 10. Nothing is released until a test passes or is accepted, and nothing more is deducted after that.
 11. A shortfall is charged once: a test's price replaces the deduction before it.
 12. Adding a retest never changes an earlier test's verdict or movement.
+13. An approval counts from the change's `effective` day, however late it's given. If that turns an earlier test into a pass, the line was accepted then, even if a later test fails.
 
 ## Other rules that a user would notice
 - Of several stations that are equally slow, the bottleneck is the one with the least added time, and then the first in the contract.
 - The statement lists every station that's over its own restated guarantee. One "limits the line" if no station is slower, even in a tie, or when the line still meets its restated promise.
 - A control character in a name is printed as U+FFFD in the statement, so that a name can't add a line to it.
 - A change only adds time at the contract's stations. It can't shorten a cycle, alter the mix or add a product.
-- A change counts from its `effective` day, whenever it was approved.
 - Names are compared exactly, so "CO-1" and "co-1" are two changes, and both add their time.
 - Tests on the same day are taken in the order that they're listed. A test that's dated before the one above it is refused.
 - A project is refused if it has an unknown field, a repeated name, or a product or station that the contract lacks, even in a rejected change. So is one whose holdback exceeds its price, or whose mix takes 2^63 ms or more in some test, at its restated or measured cycles, whichever is longer for each product.
