@@ -49,6 +49,7 @@ pub type Pace = line.Pace
 pub type Verdict = holdback.Verdict
 pub type Movement = holdback.Movement
 pub type Holdback = holdback.Holdback
+pub type Payment = holdback.Payment
 
 // Why a project is refused.
 pub type Mismatch = project.Mismatch

@@ -34,6 +34,9 @@ pub type Holdback {
 // the whole payment to the maker, so it includes whatever is given back and no longer held.
 pub data Movement { deduct: Amount, give_back: Amount, release: Amount }
 
+// The released money, set against what the customer has really paid the maker.
+pub data Payment { paid: Amount, due: Amount, overpaid: Amount }
+
 internal fn Holdback.new(original: Amount) -> Holdback {
   claim result.original == original and result.held == original and not result.is_accepted
 

@@ -56,6 +56,27 @@ pub proof fn a_retest_leaves_earlier_payments_alone(earlier: Project, later: Pro
   }
 }
 
+// Saying what's been paid, rightly or wrongly, can't change what either party is owed in all.
+pub proof fn what_is_paid_changes_no_other_figure(project: Project, paid: Amount?) {
+  claim if settle(project) returns before and settle(Project { ..project, paid }) returns after {
+    after.holdback == before.holdback
+      and after.adjusted_price == before.adjusted_price
+      and every index, test in before.tests {
+        after.tests[index].verdict == test.verdict and after.tests[index].movement == test.movement
+      }
+  }
+
+  other = Project { ..project, paid }
+  if settle(project) returns before and settle(other) returns after {
+    count = project.tests.size
+    prove every index in 0..count { before.tests[index].verdict == after.tests[index].verdict } by {
+      a_retest_leaves_earlier_verdicts_alone(project, other, index)
+    }
+
+    same_verdicts_pay_the_same(before.tests, after.tests, project.contract.holdback, count)
+  }
+}
+
 // The rest of this file is the steps of those proofs.
 
 proof fn same_verdicts_pay_the_same(

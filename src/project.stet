@@ -30,10 +30,14 @@ pub data Test {
   accepted: Bool = false,                     // The customer takes the line even if it fell short.
 }
 
-// `changes` goes by each change order's name, so that none can be counted twice.
-pub data Project { contract: Contract, changes: Map<Text, Change> = Map(), tests: List<Test> = [] }
+pub data Project {
+  contract: Contract,
+  changes: Map<Text, Change> = Map(),  // by name, so that none can be counted twice
+  tests: List<Test> = [],
+  paid: Amount? = none,  // all of the holdback that the maker has been paid so far
+}
 
-Project is Json
+Project is Json { null_is_none = false }
 
 // An unknown field is refused, so that a misspelled term can't fall back to its default.
 pub fn parse(source: [u8]) -> Project { json.decode_strict<Project>(source) }
@@ -87,13 +91,15 @@ pub spec fn Contract.is_measured_by(self, test: Test) -> Bool {
   }
 }
 
-// No name is misspelled, no measurement is missing, and no test is dated before the one above it.
+// No name is misspelled, no measurement is missing, no test is dated before the one above it, and
+// no more is paid than the holdback.
 pub spec fn Project.is_valid(self) -> Bool {
   (every _, change in @changes { @contract.knows(change.added) })
     and (every test in @tests {
       @contract.knows(test.measured) and @contract.is_measured_by(test)
     })
-    and every index in 1..@tests.size { @tests[index - 1].date <= @tests[index].date }
+    and (every index in 1..@tests.size { @tests[index - 1].date <= @tests[index].date })
+    and if @paid is some(paid) { paid <= @contract.holdback }
 }
 
 // A misspelled name is refused, since skipping it would cost the maker a change's allowance.

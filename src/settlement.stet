@@ -1,6 +1,6 @@
 // `settle` judges each of a project's tests, and moves the money.
 import time { Date }
-import ./holdback { Holdback, Movement, Verdict }
+import ./holdback { Holdback, Movement, Payment, Verdict }
 import ./output { Batch, Mix, Output, time_lost, time_spent }
 import ./project { Contract, Mismatch, Project, Test }
 import ./units { Amount, Percent, Quantity }
@@ -19,6 +19,7 @@ pub data Settlement {
   holdback: Holdback,
   agreed_price: Amount,
   adjusted_price: Amount,
+  payment: Payment? = none,  // if the project says what's been paid
 }
 
 // `mix` has each of the contract's products once, as that test found it.
@@ -163,6 +164,14 @@ pub fn settle(project: Project) -> Settlement {
   claim if succeeds { result.agreed_price == project.contract.price }
   claim if succeeds { pays_in_turn(result.tests, project.contract.holdback) }
   claim if succeeds { is_balance_after(result.tests, result.holdback) }
+
+  // Paying what's due, or returning what's overpaid, leaves the maker with just what's released.
+  claim if succeeds { result.payment?.paid == project.paid }
+  claim if succeeds and result.payment is some(payment) {
+    payment.paid.units + payment.due.units - payment.overpaid.units
+      == result.holdback.released.units
+      and (payment.due == 0 or payment.overpaid == 0)
+  }
 
   // Once a test has passed, the maker has the whole holdback, whatever came before or after.
   claim if succeeds

@@ -95,6 +95,17 @@ fn closing_lines(world: World, model: Model) -> List<Text> {
   ]
 }
 
+fn payment_lines(paid: Int, released: Int) -> List<Text> {
+  [
+    "Already paid|{money(paid)}",
+    if paid > released {
+      "Overpaid|{money(paid - released)}"
+    } else {
+      "Due to the maker|{money(released - paid)}"
+    },
+  ]
+}
+
 // Drops blank lines, and puts a bar between a table's cells. statement.tests has the layout.
 fn without_layout(text: Str) -> List<Text> {
   text.lines().filter(line => not line.is_blank()).map(line => {
@@ -108,5 +119,6 @@ test "a statement says what the model does, and nothing else" (world: World) {
   for trial, round in model.rounds { expected.append(test_lines(world, trial, round)) }
 
   expected.append(closing_lines(world, model))
+  if world.paid() is some(paid) { expected.append(payment_lines(paid, model.released)) }
   expect without_layout(statement.render(settlement.settle(world.project()))) == expected
 }

@@ -20,6 +20,9 @@ pub type Tolerance = left_out | zero | points(Small) | free(Millionths)
 // Free amounts are often 0 or reach the cap at once, so the other cases keep the money moving.
 pub type Stakes = usual | scaled(Large) | free(holdback: Cents, per_point: Cents)
 
+// `all` is the whole holdback, which is often just what's released, and `nearly_all` a cent less.
+pub type Paid = left_out | nothing | share(Millionths) | nearly_all | all
+
 // Each station has a reading for as many trials as there can be.
 pub data Post { guaranteed: Time, readings: [Reading; 5] }
 pub type Posts = List<Post> where 1 <= it.size <= 4
@@ -40,6 +43,7 @@ pub data World {
   stakes: Stakes,
   paid_before: Cents,  // the rest of the price
   tolerance: Tolerance,
+  holdback_paid: Paid,
 }
 
 pub fn Time.ms(self) -> Int {
@@ -85,6 +89,16 @@ pub fn World.per_point(self) -> Int {
 }
 
 pub fn World.price(self) -> Int { @holdback() + @paid_before }
+
+pub fn World.paid(self) -> Int? {
+  match @holdback_paid {
+    :left_out => none
+    :nothing => 0
+    :share(millionths) => Int(i128(@holdback()) * millionths / 1_000_000)
+    :nearly_all => max(@holdback() - 1, 0)
+    :all => @holdback()
+  }
+}
 
 // The day of March on which a trial takes place.
 pub fn World.day(self, trial: Int) -> Int { 1 + @trials[..trial + 1].sum(each => each.days_later) }
@@ -182,11 +196,13 @@ pub fn World.json(self) -> Text {
     tests.push(object(fields))
   }
 
-  object([
+  var fields: List<Text> = [
     "\"contract\": {@contract_json()}",
     "\"changes\": {object(changes)}",
     "\"tests\": [{tests.join(", ")}]",
-  ])
+  ]
+  if @paid() is some(paid) { fields.push("\"paid\": {decimal(paid, 2)}") }
+  object(fields)
 }
 
 pub fn World.project(self) -> Project { project.parse(@json()) }
