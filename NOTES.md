@@ -3,8 +3,7 @@
 ## Open questions for the owner
 The amounts here are for a holdback of 200,000, a point that costs 10,000, no tolerance, and doors that are promised in 60 s.
 
-1. **Should a project record what has been paid, so that a statement can say what's due now?** It doesn't, and each run works out the whole history again. Say that a line is accepted at 66 s while a change of 6 s is pending, and 109,091 is released. The change is then approved, and a retest passes. The new statement says "release 200,000.00" for the first test and "nothing moves" for the retest, when 90,909 is due. The parties have to compare the closing balances with what they've paid.
-2. **Should a change be able to end?** It can't here. If the customer goes back to the old parts, the maker keeps the added time. Marking the change as rejected revises the earlier tests too, so that a pass which released 200,000 can become a failure which released nothing. The alternative is a last day for each change.
+1. **Should a change be able to end?** It can't here. If the customer goes back to the old parts, the maker keeps the added time. Marking the change as rejected revises the earlier tests too, so that a pass which released 200,000 can become a failure which released nothing. The alternative is a last day for each change.
 
 ## Rules that must always hold
 1. Time added by an approved change never counts against the maker: it's allowed in full at its station, so the maker's delay never exceeds the bottleneck's own overrun of its restated guarantee.
@@ -20,6 +19,8 @@ The amounts here are for a holdback of 200,000, a point that costs 10,000, no to
 11. A shortfall is charged once: a test's price replaces the deduction before it.
 12. Adding a retest never changes an earlier test's verdict or movement.
 13. An approval counts from the change's `effective` day, however late it's given. If that turns an earlier test into a pass, the line was accepted then, even if a later test fails.
+14. What's paid, plus what's due, less what's overpaid, equals the released money. None is negative, and money is never both due and overpaid.
+15. `paid` changes no verdict, movement, balance or adjusted price.
 
 ## Other rules that a user would notice
 - Of several stations that are equally slow, the bottleneck is the one with the least added time, and then the first in the contract.
@@ -29,4 +30,5 @@ The amounts here are for a holdback of 200,000, a point that costs 10,000, no to
 - Names are compared exactly, so "CO-1" and "co-1" are two changes, and both add their time.
 - Tests on the same day are taken in the order that they're listed. A test that's dated before the one above it is refused.
 - A project is refused if it has an unknown field, a repeated name, or a product or station that the contract lacks, even in a rejected change. So is one whose holdback exceeds its price, or whose mix takes 2^63 ms or more in some test, at its restated or measured cycles, whichever is longer for each product.
+- A field that's optional can be left out, but is refused if it's `null`.
 - Money has two decimal places and no currency, times have three and percentages four. Input with more is refused, and not rounded.

@@ -17,6 +17,7 @@ That reads [a project](examples/body-shop.json) and prints [its statement](examp
 | `contract.products.NAME` | Its `quantity` in the mix, and the seconds `guaranteed` at each station |
 | `changes.NAME` | Its `status` (`approved`, `pending` or `rejected`), its `effective` date, and the seconds `added` by product and station |
 | `tests[N]` | Its `date`, and the seconds `measured` at every station of every product. `"accepted": true` says that the customer takes the line even if it fell short |
+| `paid` | The total of the holdback that the customer has paid the maker so far, which can't be more than the holdback. It may be left out |
 
 ## The library
 
@@ -43,7 +44,11 @@ fn main() {
 3. **Price the shortfall.** It's the maker's delays as a share of the time that the whole mix takes, which is the share of output lost to them. A product that beats its promise counts as just meeting it. The shortfall and its price are rounded down, and the price stops at the holdback.
 4. **Move the money.** A failed test sets the deduction to its price, and the rest stays held. A pass gives the deduction back and releases everything. Accepting a slow line releases what isn't deducted. After a pass or an acceptance, a test can only lower the deduction.
 
-Each run works out the whole history again, and doesn't know what has been paid. So if you edit the contract, a change or an earlier test, as by approving a change late, don't act on the "Money" lines. Compare the closing balances with what you've paid.
+## What to pay
+
+Give `paid`, even if it's 0, and **act on the statement's last line.** That's `Due to the maker`, which is the released money less what's already paid, or `Overpaid`, with the excess, if more was paid than is released. A caller of the library finds `paid`, `due` and `overpaid` in the settlement's `payment`. Without `paid` there's no such line, and `payment` is none.
+
+Don't pay from a test's "Money" line. Each run works out the whole history again, so those lines can change when you edit the contract, a change or an earlier test, as by approving a change late.
 
 [NOTES.md](NOTES.md) has the choices that the spec left open.
 
@@ -51,7 +56,7 @@ Each run works out the whole history again, and doesn't know what has been paid.
 
 **Which projects are settled** (src/settlement.stet)
 
-- A project is refused as a mismatch exactly when a change or a test names a product or a station that the contract lacks, a measurement is missing, or a test is dated before the one above it.
+- A project is refused as a mismatch exactly when a change or a test names a product or a station that the contract lacks, a measurement is missing, a test is dated before the one above it, or `paid` is more than the holdback.
 - Every other project is settled, unless its mix takes 2^63 ms or more in some test.
 - Settling always ends. No input makes `parse`, `settle` or `render` panic, as long as memory lasts.
 
@@ -72,6 +77,8 @@ Each run works out the whole history again, and doesn't know what has been paid.
 - Nothing is released until a test passes or is accepted. From then on, all that isn't deducted is released, and nothing more is deducted.
 - A test never takes back released money, and once one has passed, the whole holdback is released.
 - Released, deducted and held money add up to the holdback, none is negative, and the movements add up to those balances. The adjusted price is the agreed one less what's deducted.
+- A settlement has a `payment` exactly when the project gives `paid`. What's paid, plus what's due, less what's overpaid, equals the released money. None is negative, and money is never both due and overpaid.
+- `paid` changes no verdict, movement, balance or adjusted price.
 - Adding tests at the end changes no earlier verdict or movement. Editing the contract, a change or an earlier test can.
 
 ## What's only tested

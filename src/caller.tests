@@ -1,8 +1,8 @@
 // Uses the library by name, and so sees only what another project would.
 import json
 import robot_line {
-  Change, Contract, CycleTime, Mismatch, Movement, Pricing, Product, Project, SlowStation, Test,
-  TooLarge, parse, settle, slow_stations,
+  Change, Contract, CycleTime, Mismatch, Movement, Payment, Pricing, Product, Project, SlowStation,
+  Test, TooLarge, parse, settle, slow_stations,
 }
 import time { Date }
 
@@ -38,6 +38,14 @@ test "a caller can build a project, and read each part of its settlement" {
   expect slow_stations(first.mix[0].stations)
     == [SlowStation { name: "weld", over_by: 8, limits_the_line: true }]
   expect settled.holdback.held == 40_000
+}
+
+test "a caller who says what's paid is told what's due or overpaid" {
+  expect settle(doors(measured: 72)).payment is none
+  expect settle(Project { ..doors(measured: 72), paid: 20_000 }).payment
+    == Payment { paid: 20_000, due: 30_000, overpaid: 0 }
+  expect settle(Project { ..doors(measured: 80), paid: 20_000 }).payment
+    == Payment { paid: 20_000, due: 0, overpaid: 20_000 }
 }
 
 test "a caller can tell each kind of refusal from the others" {

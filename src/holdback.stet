@@ -70,3 +70,7 @@ internal fn Holdback.apply(edit self, verdict: Verdict) -> Movement {
   @held = unreleased - deducted - movement.release
   movement
 }
+
+internal fn Holdback.payment_after(self, paid: Amount) -> Payment {
+  Payment { paid, due: max(@released - paid, 0), overpaid: max(paid - @released, 0) }
+}

@@ -54,12 +54,13 @@ Source is Shown {
   }
 }
 
-// A change or a test that doesn't fit the rest of the project.
+// A change, a test or a payment that doesn't fit the rest of the project.
 pub type Mismatch =
   | unknown_product(source: Source, product: Text)
   | unknown_station(source: Source, product: Text, station: Text)
   | not_measured(source: Source, product: Text, station: Text)
   | out_of_order(source: Source)
+  | paid_over_holdback
 
 pub Mismatch is Shown {
   fn text(self) -> Text {
@@ -71,6 +72,7 @@ pub Mismatch is Shown {
       :not_measured(source, product, station) =>
         "{source}: {json.quote(product)} wasn't measured at {json.quote(station)}"
       :out_of_order(source) => "{source}: it's dated before the test above it"
+      :paid_over_holdback => `"paid": it's more than the holdback`
     }
   }
 }
@@ -142,6 +144,8 @@ internal fn Project.validate(self) {
     @contract.check_names(test.measured, source)
     @contract.check_complete(test, source)
   }
+
+  if @paid is some(paid) and paid > @contract.holdback { fail Mismatch.paid_over_holdback }
 }
 
 fn Change.counts_on(self, date: Date) -> Bool { @status is :approved and @effective <= date }

@@ -13,6 +13,7 @@ type Mistake =
   | missing_station
   | missing_product
   | early_date
+  | cent_too_much
 
 // These wrap around to a test, a product and a station.
 data Place { test: u8, product: u8, station: u8 }
@@ -59,6 +60,10 @@ fn Project.spoil(edit self, mistake: Mistake, place: Place) -> Mismatch? {
       day_before = try (try @tests.get(index - 1)).date.plus_days(-1)
       @tests[index].date = day_before
       :out_of_order(source)
+    }
+    :cent_too_much => {
+      @paid = @contract.holdback + 0.01
+      :paid_over_holdback
     }
   }
 }

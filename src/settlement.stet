@@ -169,7 +169,7 @@ pub fn settle(project: Project) -> Settlement {
   claim if succeeds { result.payment?.paid == project.paid }
   claim if succeeds and result.payment is some(payment) {
     payment.paid.units + payment.due.units - payment.overpaid.units
-      == result.holdback.released.units
+        == result.holdback.released.units
       and (payment.due == 0 or payment.overpaid == 0)
   }
 
@@ -196,5 +196,6 @@ pub fn settle(project: Project) -> Settlement {
     holdback: balance,
     agreed_price: project.contract.price,
     adjusted_price: project.contract.price - balance.deducted,
+    payment: project.paid.map(paid => balance.payment_after(paid)),
   }
 }

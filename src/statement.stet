@@ -83,7 +83,7 @@ fn totals(settlement: Settlement) -> Text {
     "The line isn't accepted yet."
   }
 
-  rows: List<List<Text>> = [
+  var rows: List<List<Text>> = [
     ["Released", money(balance.released)],
     ["Deducted", money(balance.deducted)],
     ["Still held", money(balance.held)],
@@ -91,6 +91,17 @@ fn totals(settlement: Settlement) -> Text {
     ["Agreed price", money(settlement.agreed_price)],
     ["Adjusted price", money(settlement.adjusted_price)],
   ]
+  if settlement.payment is some(payment) {
+    rows.push(["Already paid", money(payment.paid)])
+    rows.push(
+      if payment.overpaid > 0 {
+        ["Overpaid", money(payment.overpaid)]
+      } else {
+        ["Due to the maker", money(payment.due)]
+      }
+    )
+  }
+
   "{status}\n\n{format_table(rows, [:left, :right])}"
 }
 
