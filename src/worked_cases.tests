@@ -1,5 +1,5 @@
-// The owner's worked cases of what's due, as JSON on one line.
-import robot_line { parse, render, settle }
+// The owner's worked cases of what's due and of a change that ends, as JSON on one line.
+import robot_line { Movement, parse, render, settle }
 
 // Doors are promised in 60 s, and CO-1 adds time from 1 February. `change` is the rest of its
 // fields, and `more` is any more of the project's.
@@ -70,4 +70,39 @@ test "what's paid has to be an amount, and no more than the holdback" {
   expect refusal(accepted_short(`, "paid": 0.001`))
     == `"paid": must have at most 2 digits after the point`
   expect refusal(accepted_short(`, "paid": null`)) == `"paid": is null`
+}
+
+// CO-1 adds 15 s, and its last day is 1 March. The line is tested on that day and the next.
+fn ended_change(first_weld: Str) -> Text {
+  tests = [door_test("2027-03-01", first_weld), door_test("2027-03-02", "75")]
+  door_project(`"status": "approved", "until": "2027-03-01"`, "15", tests)
+}
+
+test "a change counts on its last day, and excuses nothing on the next" {
+  settled = settle(parse(ended_change(first_weld: "80")))
+  expect settled.tests.map(test => test.mix[0].pace.restated) == [75, 60]
+  expect settled.tests.map(test => test.shortfall) == [6.25, 20]
+  expect settled.tests.map(test => test.verdict) == [:failed(62_500), :failed(200_000)]
+  expect settled.tests.map(test => test.movement.deduct) == [62_500, 137_500]
+  expect settled.holdback.released == 0
+}
+
+test "a pass stands after the change that allowed it has ended" {
+  tests = settle(parse(ended_change(first_weld: "75"))).tests
+  expect tests.map(test => test.verdict) == [:passed, :failed(200_000)]
+  expect tests[0].movement == Movement { deduct: 0, give_back: 0, release: 200_000 }
+  expect tests[1].shortfall == 20
+  expect tests[1].movement == Movement { deduct: 0, give_back: 0, release: 0 }
+}
+
+test "a change can last for one day" {
+  tests = [door_test("2027-02-01", "75")]
+  project = door_project(`"status": "approved", "until": "2027-02-01"`, "15", tests)
+  expect settle(parse(project)).tests[0].verdict == :passed
+}
+
+test "a change can't end before it begins, whatever its status" {
+  status = each("approved", "pending", "rejected")
+  expect refusal(door_project("\"status\": \"{status}\", \"until\": \"2027-01-31\"", "15", []))
+    == `change "CO-1": "until" is before "effective"`
 }
