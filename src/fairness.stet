@@ -1,4 +1,5 @@
 // What must never happen to either party, proved for every project. Nothing calls this code.
+import time { Date }
 import ./line { Station, slow_stations }
 import ./output { Batch, Mix, Pricing, shortfall_of, time_lost, time_spent }
 import ./project { Change, Project, Test, approved_time }
@@ -28,6 +29,10 @@ pub proof fn passing_means_meeting_the_restated_promise(project: Project, at: Si
 
 spec fn costs_no_more(test: TestResult, other: TestResult) -> Bool {
   test.shortfall <= other.shortfall and test.verdict.price() <= other.verdict.price()
+}
+
+spec fn is_judged_alike(test: TestResult, other: TestResult) -> Bool {
+  test.shortfall == other.shortfall and test.verdict == other.verdict
 }
 
 // The tests are on the same day, and no station takes longer in `test` than in `other`.
@@ -69,6 +74,57 @@ pub proof fn approving_a_change_never_costs_more(unapproved: Project, approved: 
   }
 
   an_easier_test_costs_no_more(approved, unapproved, at)
+}
+
+// Each change in `second` is as it was in `first`, but for a last day that's no earlier than `date`
+// in either.
+pub spec fn differs_only_after(first: [Change], second: [Change], date: Date) -> Bool {
+  first.size == second.size and every index, change in first {
+    other = second[index]
+    identical(other, change)
+      or (identical(other, Change { ..change, until: other.until })
+        and (change.until else date) >= date
+        and (other.until else date) >= date)
+  }
+}
+
+// Through its last day, a change is allowed just as if it never ended.
+pub proof fn ending_a_change_leaves_earlier_verdicts_alone(
+  open: Project,
+  ended: Project,
+  at: Size,
+) {
+  require identical(ended.contract, open.contract)
+  require identical(ended.tests, open.tests), at < open.tests.size
+  require differs_only_after(open.changes.values(), ended.changes.values(), open.tests[at].date)
+  claim if settle(open) returns before and settle(ended) returns after {
+    is_judged_alike(after.tests[at], before.tests[at])
+  }
+
+  an_easier_test_costs_no_more(open, ended, at)
+  an_easier_test_costs_no_more(ended, open, at)
+}
+
+// Each change in `second` is as it was in `first`, or is rejected and isn't in use on that date.
+spec fn rejects_only_unused(first: [Change], second: [Change], date: Date) -> Bool {
+  first.size == second.size and every index, change in first {
+    is_unused = date < change.effective or (change.until else date) < date
+    identical(second[index], change)
+      or (is_unused and identical(second[index], Change { ..change, status: :rejected }))
+  }
+}
+
+// Before its first day and after its last, a change is worth no more than a rejected one.
+pub proof fn an_unused_change_excuses_nothing(kept: Project, rejected: Project, at: Size) {
+  require identical(rejected.contract, kept.contract)
+  require identical(rejected.tests, kept.tests), at < kept.tests.size
+  require rejects_only_unused(kept.changes.values(), rejected.changes.values(), kept.tests[at].date)
+  claim if settle(kept) returns before and settle(rejected) returns after {
+    is_judged_alike(after.tests[at], before.tests[at])
+  }
+
+  an_easier_test_costs_no_more(kept, rejected, at)
+  an_easier_test_costs_no_more(rejected, kept, at)
 }
 
 // `later` is the same project as `earlier`, perhaps with more tests at the end.

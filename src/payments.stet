@@ -1,5 +1,8 @@
 // What must never happen to the money, proved for every project. Nothing calls this code.
-import ./fairness { a_retest_leaves_earlier_verdicts_alone, only_adds_tests }
+import ./fairness {
+  a_retest_leaves_earlier_verdicts_alone, differs_only_after,
+  ending_a_change_leaves_earlier_verdicts_alone, only_adds_tests,
+}
 import ./project { Project }
 import ./settlement { TestResult, deducted_by, is_accepted_by, pays_in_turn, released_by, settle }
 import ./units { Amount }
@@ -56,6 +59,28 @@ pub proof fn a_retest_leaves_earlier_payments_alone(earlier: Project, later: Pro
   }
 }
 
+pub proof fn ending_a_change_leaves_earlier_payments_alone(
+  open: Project,
+  ended: Project,
+  at: Size,
+) {
+  require identical(ended.contract, open.contract)
+  require identical(ended.tests, open.tests), at < open.tests.size
+  require differs_only_after(open.changes.values(), ended.changes.values(), open.tests[at].date)
+  claim if settle(open) returns before and settle(ended) returns after {
+    after.tests[at].movement == before.tests[at].movement
+  }
+
+  if settle(open) returns before and settle(ended) returns after {
+    prove every index in 0..=at { before.tests[index].verdict == after.tests[index].verdict } by {
+      dates_are_in_order(open, index, at)
+      ending_a_change_leaves_earlier_verdicts_alone(open, ended, index)
+    }
+
+    same_verdicts_pay_the_same(before.tests, after.tests, open.contract.holdback, at + 1)
+  }
+}
+
 // Saying what's been paid, rightly or wrongly, can't change what either party is owed in all.
 pub proof fn what_is_paid_changes_no_other_figure(project: Project, paid: Amount?) {
   claim if settle(project) returns before and settle(Project { ..project, paid }) returns after {
@@ -78,6 +103,13 @@ pub proof fn what_is_paid_changes_no_other_figure(project: Project, paid: Amount
 }
 
 // The rest of this file is the steps of those proofs.
+
+proof fn dates_are_in_order(project: Project, first: Size, last: Size) {
+  require project.is_valid(), first <= last < project.tests.size
+  claim project.tests[first].date <= project.tests[last].date
+
+  if first < last { dates_are_in_order(project, first, last - 1) }
+}
 
 proof fn same_verdicts_pay_the_same(
   first: [TestResult],

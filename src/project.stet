@@ -21,6 +21,7 @@ pub type Status = approved | pending | rejected
 pub data Change {
   status: Status,
   effective: Date,                     // the first day on which the changed parts are used
+  until: Date? = none,                 // the last such day, if the change ends
   added: Map<Text, Map<Text, Delay>>,  // by product, and then by station
 }
 
@@ -93,10 +94,17 @@ pub spec fn Contract.is_measured_by(self, test: Test) -> Bool {
   }
 }
 
-// No name is misspelled, no measurement is missing, no test is dated before the one above it, and
-// no more is paid than the holdback.
+// The change hasn't ended before that date.
+spec fn Change.lasts_to(self, date: Date) -> Bool {
+  if @until is some(last_day) { date <= last_day }
+}
+
+// No name is misspelled, no change ends before it begins, no measurement is missing, no test is
+// dated before the one above it, and no more is paid than the holdback.
 pub spec fn Project.is_valid(self) -> Bool {
-  (every _, change in @changes { @contract.knows(change.added) })
+  (every _, change in @changes {
+    @contract.knows(change.added) and change.lasts_to(change.effective)
+  })
     and (every test in @tests {
       @contract.knows(test.measured) and @contract.is_measured_by(test)
     })
@@ -156,11 +164,12 @@ fn Change.time_at(self, product: Str, station: Str) -> Delay {
   stations.get(station) else 0
 }
 
-// The milliseconds that approved changes have added at a station by that date.
+// The milliseconds that the approved changes in effect on that date add at a station.
 pub spec fn approved_time(project: Project, date: Date, product: Str, station: Str) -> Int {
   project.changes.values().sum(change => {
     if change.status == :approved
         and change.effective <= date
+        and change.lasts_to(date)
         and change.added.get(product) is some(stations)
         and stations.get(station) is some(added) {
       added.units

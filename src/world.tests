@@ -31,7 +31,9 @@ pub type Parts = List<Part> where 1 <= it.size <= 3
 
 // The indexes wrap around, so that they always name a station. No time at all is `none`.
 pub data Addition { part: Index, post: Index, time: Time? }
-pub data Order { status: Status, day: Small, additions: List<Addition> }
+
+// An order's parts are used for `days` days, counting its first, or else for good.
+pub data Order { status: Status, day: Small, days: Small?, additions: List<Addition> }
 
 pub data Trial { days_later: Gap, die: Small }
 pub type Trials = List<Trial> where it.size <= 5
@@ -112,9 +114,14 @@ fn World.added_by(self, order: Order, part: Int, post: Int) -> Int? {
   addition.time?.ms() else 0
 }
 
+fn Order.is_used_on(self, date: Int) -> Bool {
+  days_before = date - @day
+  if @days is some(days) { 0 <= days_before < days } else { days_before >= 0 }
+}
+
 pub fn World.promised(self, trial: Int, part: Int, post: Int) -> Int {
   added = @orders
-    .filter(order => order.status == :approved and order.day <= @day(trial))
+    .filter(order => order.status == :approved and order.is_used_on(@day(trial)))
     .sum(order => @added_by(order, part, post) else 0)
   @parts[part].posts[post].guaranteed.ms() + added
 }
@@ -179,12 +186,16 @@ fn World.contract_json(self) -> Text {
 pub fn World.json(self) -> Text {
   var changes = List<Text>(), tests = List<Text>()
   for index, order in @orders {
-    change = object([
+    var fields: List<Text> = [
       "\"status\": \"{order.status.name}\"",
       "\"effective\": \"{march_date(order.day)}\"",
       "\"added\": {@times_json((part, post) => @added_by(order, part, post))}",
-    ])
-    changes.push("\"CO-{index}\": {change}")
+    ]
+    if order.days is some(days) {
+      fields.push("\"until\": \"{march_date(order.day + days - 1)}\"")
+    }
+
+    changes.push("\"CO-{index}\": {object(fields)}")
   }
 
   for index, trial in @trials {
