@@ -1,15 +1,10 @@
 # Notes
 
-## Open questions for the owner
-The amounts here are for a holdback of 200,000, a point that costs 10,000, no tolerance, and doors that are promised in 60 s.
-
-1. **Should a change be able to end?** It can't here. If the customer goes back to the old parts, the maker keeps the added time. Marking the change as rejected revises the earlier tests too, so that a pass which released 200,000 can become a failure which released nothing. The alternative is a last day for each change.
-
 ## Rules that must always hold
-1. Time added by an approved change never counts against the maker: it's allowed in full at its station, so the maker's delay never exceeds the bottleneck's own overrun of its restated guarantee.
+1. Time added by an approved change never counts against the maker: it's allowed in full at its station on every day that it's in effect, so the maker's delay never exceeds the bottleneck's own overrun of its restated guarantee.
 2. A slow station affects the deduction only when it limits the line.
 3. Released, deducted and still-held money always add up to the original holdback, and none of them is negative.
-4. A change excuses nothing unless it's approved and in effect on the day of the test.
+4. A change excuses nothing unless it's approved and in effect on the day of the test, which is from `effective` through `until`, both included. So ending a change never changes a test on or before its last day.
 5. No test takes back money that an earlier one released.
 6. After a successful test the maker has the whole holdback, including all that was deducted before.
 7. A test passes only if the line meets its restated promise, within the tolerance. The shortfall that's printed, rounded down to 0.0001%, is the one that's judged and priced.
@@ -27,8 +22,9 @@ The amounts here are for a holdback of 200,000, a point that costs 10,000, no to
 - The statement lists every station that's over its own restated guarantee. One "limits the line" if no station is slower, even in a tie, or when the line still meets its restated promise.
 - A control character in a name is printed as U+FFFD in the statement, so that a name can't add a line to it.
 - A change only adds time at the contract's stations. It can't shorten a cycle, alter the mix or add a product.
+- A change has one stretch of days. If its parts come back into use after `until`, that takes a second change.
 - Names are compared exactly, so "CO-1" and "co-1" are two changes, and both add their time.
 - Tests on the same day are taken in the order that they're listed. A test that's dated before the one above it is refused.
-- A project is refused if it has an unknown field, a repeated name, or a product or station that the contract lacks, even in a rejected change. So is one whose holdback exceeds its price, or whose mix takes 2^63 ms or more in some test, at its restated or measured cycles, whichever is longer for each product.
+- A project is refused if it has an unknown field, a repeated name, a product or station that the contract lacks, or an `until` before its `effective`, even in a rejected change. So is one whose holdback exceeds its price, or whose mix takes 2^63 ms or more in some test, at its restated or measured cycles, whichever is longer for each product.
 - A field that's optional can be left out, but is refused if it's `null`.
 - Money has two decimal places and no currency, times have three and percentages four. Input with more is refused, and not rounded.

@@ -15,7 +15,7 @@ That reads [a project](examples/body-shop.json) and prints [its statement](examp
 | `contract.pricing.per_point` | The deduction for each percentage point of shortfall beyond the tolerance |
 | `contract.pricing.tolerance` | The largest shortfall that passes, in percent. It's 0 if left out |
 | `contract.products.NAME` | Its `quantity` in the mix, and the seconds `guaranteed` at each station |
-| `changes.NAME` | Its `status` (`approved`, `pending` or `rejected`), its `effective` date, and the seconds `added` by product and station |
+| `changes.NAME` | Its `status` (`approved`, `pending` or `rejected`), its `effective` date, and the seconds `added` by product and station. If it ends, `until` is the last day on which its parts are used |
 | `tests[N]` | Its `date`, and the seconds `measured` at every station of every product. `"accepted": true` says that the customer takes the line even if it fell short |
 | `paid` | The total of the holdback that the customer has paid the maker so far, which can't be more than the holdback. It may be left out |
 
@@ -39,7 +39,7 @@ fn main() {
 
 ## How a test is settled
 
-1. **Restate the promise.** Approved changes that are in effect add their time to each station's guarantee. A product's cycle is that of its slowest station, whether agreed, restated or measured.
+1. **Restate the promise.** Approved changes that are in effect add their time to each station's guarantee. A change is in effect from `effective` through `until`, both included, or for good if it has no `until`. A product's cycle is that of its slowest station, whether agreed, restated or measured.
 2. **Split the delay.** The maker's delay is all the time by which the measured cycle exceeds the restated one. The rest of any time over the agreed cycle is the customer's. The maker guaranteed every station, so a change may use up a station's slack.
 3. **Price the shortfall.** It's the maker's delays as a share of the time that the whole mix takes, which is the share of output lost to them. A product that beats its promise counts as just meeting it. The shortfall and its price are rounded down, and the price stops at the holdback.
 4. **Move the money.** A failed test sets the deduction to its price, and the rest stays held. A pass gives the deduction back and releases everything. Accepting a slow line releases what isn't deducted. After a pass or an acceptance, a test can only lower the deduction.
@@ -56,7 +56,7 @@ Don't pay from a test's "Money" line. Each run works out the whole history again
 
 **Which projects are settled** (src/settlement.stet)
 
-- A project is refused as a mismatch exactly when a change or a test names a product or a station that the contract lacks, a measurement is missing, a test is dated before the one above it, or `paid` is more than the holdback.
+- A project is refused as a mismatch exactly when a change or a test names a product or a station that the contract lacks, a change ends before it begins, a measurement is missing, a test is dated before the one above it, or `paid` is more than the holdback.
 - Every other project is settled, unless its mix takes 2^63 ms or more in some test.
 - Settling always ends. No input makes `parse`, `settle` or `render` panic, as long as memory lasts.
 
@@ -65,6 +65,7 @@ Don't pay from a test's "Money" line. Each run works out the whole history again
 - Each test is judged once, in order, under its own date. It passes exactly when the share of the restated output that the line misses is within the tolerance. That share is rounded down to 0.0001%, and a fast product doesn't offset a slow one. Otherwise it's accepted with a shortfall if the customer accepted it, and fails if not.
 - Its cycle times, delays, shortfall and price are those of steps 1 to 3 above, and its parts an hour are right to the nearest hundredth.
 - The added time in a test is exactly that of the approved changes in effect that day.
+- Ending a change alters no shortfall, verdict or movement on or before its last day. On a day when it isn't in effect, a test has the same shortfall and verdict as if the change were rejected.
 - Making stations faster never raises a test's shortfall or price. Nor does approving changes, with the same measurements. A smaller shortfall never has a higher price.
 - Approved time is allowed in full at its station: the maker's delay never exceeds the bottleneck's own overrun of its restated guarantee.
 - A station's measured time makes no difference to the shortfall while another station is slower.

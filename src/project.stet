@@ -61,6 +61,7 @@ pub type Mismatch =
   | unknown_station(source: Source, product: Text, station: Text)
   | not_measured(source: Source, product: Text, station: Text)
   | out_of_order(source: Source)
+  | ends_before_it_begins(source: Source)
   | paid_over_holdback
 
 pub Mismatch is Shown {
@@ -73,6 +74,7 @@ pub Mismatch is Shown {
       :not_measured(source, product, station) =>
         "{source}: {json.quote(product)} wasn't measured at {json.quote(station)}"
       :out_of_order(source) => "{source}: it's dated before the test above it"
+      :ends_before_it_begins(source) => "{source}: \"until\" is before \"effective\""
       :paid_over_holdback => `"paid": it's more than the holdback`
     }
   }
@@ -144,7 +146,11 @@ fn Contract.check_complete(self, test: Test, source: Source) {
 internal fn Project.validate(self) {
   claim succeeds == @is_valid()
 
-  for name, change in @changes { @contract.check_names(change.added, :change(name)) }
+  for name, change in @changes {
+    source = Source.change(name)
+    @contract.check_names(change.added, source)
+    if change.has_ended_before(change.effective) { fail Mismatch.ends_before_it_begins(source) }
+  }
 
   for index, test in @tests {
     source = Source.test(index + 1)
@@ -156,7 +162,13 @@ internal fn Project.validate(self) {
   if @paid is some(paid) and paid > @contract.holdback { fail Mismatch.paid_over_holdback }
 }
 
-fn Change.counts_on(self, date: Date) -> Bool { @status is :approved and @effective <= date }
+fn Change.has_ended_before(self, date: Date) -> Bool {
+  @until is some(last_day) and last_day < date
+}
+
+fn Change.counts_on(self, date: Date) -> Bool {
+  @status is :approved and @effective <= date and not @has_ended_before(date)
+}
 
 // A change adds nothing at a station that it doesn't name.
 fn Change.time_at(self, product: Str, station: Str) -> Delay {

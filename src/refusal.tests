@@ -8,6 +8,7 @@ import ./world { World }
 type Mistake =
   | product_in_change(Status)
   | station_in_change(Status)
+  | early_end(Status)
   | product_in_test
   | station_in_test
   | missing_station
@@ -39,6 +40,11 @@ fn Project.spoil(edit self, mistake: Mistake, place: Place) -> Mismatch? {
     :station_in_change(status) => {
       @add_change(status, product, unknown)
       :unknown_station(:change("new"), product, unknown)
+    }
+    :early_end(status) => {
+      @add_change(status, product, station)
+      @changes["new"].until = march(30)
+      :ends_before_it_begins(:change("new"))
     }
     :product_in_test => {
       (try @tests.get(index)).measured["{product} "] = Map()
