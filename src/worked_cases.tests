@@ -1,4 +1,4 @@
-// The owner's worked cases of what's due and of a change that ends, as JSON on one line.
+// The owner's worked cases of what's due, a change that ends and a bad figure, as JSON on one line.
 import robot_line { Movement, parse, render, settle }
 
 // Doors are promised in 60 s, and CO-1 adds time from 1 February. `change` is the rest of its
@@ -105,4 +105,18 @@ test "a change can't end before it begins, whatever its status" {
   status = each("approved", "pending", "rejected")
   expect refusal(door_project("\"status\": \"{status}\", \"until\": \"2027-01-31\"", "15", []))
     == `change "CO-1": "until" is before "effective"`
+}
+
+test "a bad figure is refused with the names of its change, product and station" {
+  project = door_project(`"status": "approved"`, "6", [door_test("2027-03-01", "66")])
+  expect refusal(project.replace(": 66", ": -1"))
+    == `"tests[0].measured.door.weld": must be more than 0`
+  expect refusal(project.replace(": 66", ": 60.0001"))
+    == `"tests[0].measured.door.weld": must have at most 3 digits after the point`
+  expect refusal(project.replace(": 66", `: 66, "weld": 66`))
+    == `"tests[0].measured.door.weld": appears twice`
+  expect refusal(project.replace(": 6}", ": -1}"))
+    == `"changes.CO-1.added.door.weld": must be at least 0`
+  expect refusal(project.replace(`"quantity": 1`, `"quantity": 0`))
+    == `"contract.products.door.quantity": must be at least 1`
 }
