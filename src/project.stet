@@ -25,6 +25,8 @@ pub data Change {
   added: Map<Text, Map<Text, Delay>>,  // by product, and then by station
 }
 
+Change is Json { null_is_none = false }
+
 pub data Test {
   date: Date,
   measured: Map<Text, Map<Text, CycleTime>>,  // by product, and then by station

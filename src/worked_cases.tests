@@ -107,6 +107,11 @@ test "a change can't end before it begins, whatever its status" {
     == `change "CO-1": "until" is before "effective"`
 }
 
+test "a last day that's null is refused, like any other null" {
+  expect refusal(door_project(`"status": "approved", "until": null`, "15", []))
+    .ends_with(`.until": is null`)
+}
+
 test "a bad figure is refused with the names of its change, product and station" {
   project = door_project(`"status": "approved"`, "6", [door_test("2027-03-01", "66")])
   expect refusal(project.replace(": 66", ": -1"))
