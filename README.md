@@ -7,7 +7,7 @@ A library, with a small command, that adjusts a robot line's agreed price after 
     stet build
     tmp/main examples/body-shop.json
 
-That reads [a project](examples/body-shop.json) and prints [its statement](examples/body-shop.txt). A file of `-` is standard input. It exits with 0 whether or not the line passed, 1 if the project is refused, 2 for a wrong command line or a file that can't be read, and 3 if output was lost.
+That reads [a project](examples/body-shop.json) and prints [its statement](examples/body-shop.txt). A file of `-` is standard input. It exits with 0 whether or not the line passed, 1 if the project is refused, 2 for a wrong command line or a file that can't be read, and 3 if output was lost. A refusal is one line that says where the mistake is, as in `"tests[0].measured.door.weld": must be more than 0`, where `tests[0]` is the first test.
 
 | Field of a project | Meaning |
 |-|-|
@@ -89,6 +89,6 @@ The proofs of what's worked out start from a `Project`, and stop at a `Settlemen
 - **That JSON is read as the right project.** Generated projects are written as JSON, and their settlements are compared with a plain model (src/model.tests). Refusing unknown fields, repeated names and numbers that are out of range is tested by examples.
 - **That the statement shows those figures in the right places.** Every word and figure is compared with the model's on generated projects (src/statement_model.tests). The layout is tested by examples.
 - **That robot_line.stet passes each call on** to the proved code in src/ (src/caller.tests), and that another project can add it (test/another-project.sh).
-- **That a refusal names the right mistake** (src/refusal.tests), and the command's exit codes.
+- **That a refusal names the right mistake** (src/refusal.tests) and a bad figure's change, product and station (src/bad_figure.tests), and the command's exit codes.
 
 The ranges of a project's numbers, such as that no time is negative, are checked at run time. `parse` refuses a number that's out of range, but code that puts one in a `Project` panics.

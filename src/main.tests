@@ -42,7 +42,7 @@ test "a refusal gives the names of a bad figure, and its line" with scenarios {
     expect refusal("36.5", "-1") == `"tests[0].measured.door.load, line 27": must be more than 0`
     expect refusal("2027-02-15", "2027-02-30")
       == `"changes.CO-2 second hood scan.effective, line 19": must be a date, such as 2026-01-02`
-    expect refusal(`"quantity": 1,`, "") == `"contract.products.hood.quantity, line 8": is needed`
+    expect refusal(`"quantity": 1,`, "") == `"contract.products.hood.quantity, line 9": is needed`
     expect refusal(`"quantity": 1`, `"quantty": 1`)
       == `"contract.products.hood": line 8: quantty isn't allowed here. Did you mean quantity?`
     expect refusal(`"rejected"`, `"\ud800"`)

@@ -1,6 +1,7 @@
 // What a settlement starts from: the contract, the customer's changes and the tests.
 import json { Json }
 import time { Date }
+import ./json_path
 import ./line { Station, Stations }
 import ./output { Pricing }
 import ./units { Amount, CycleTime, Delay, Quantity, TooLarge }
@@ -43,7 +44,9 @@ pub data Project {
 Project is Json { null_is_none = false }
 
 // An unknown field is refused, so that a misspelled term can't fall back to its default.
-pub fn parse(source: [u8]) -> Project { json.decode_strict<Project>(source) }
+pub fn parse(source: [u8]) -> Project {
+  json.decode_strict<Project>(source) catch e { fail json_path.with_real_names(e, source) }
+}
 
 // A test is known by its number, counting from 1.
 pub type Source = change(Text) | test(Int)
