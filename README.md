@@ -7,7 +7,7 @@ A library, with a small command, that adjusts a robot line's agreed price after 
     stet build
     tmp/main examples/body-shop.json
 
-That reads [a project](examples/body-shop.json) and prints [its statement](examples/body-shop.txt). A file of `-` is standard input. It exits with 0 whether or not the line passed, 1 if the project is refused, 2 for a wrong command line or a file that can't be read, and 3 if output was lost. A refusal is one line that says where the mistake is, as in `"tests[0].measured.door.weld": must be more than 0`, where `tests[0]` is the first test.
+That reads [a project](examples/body-shop.json) and prints [its statement](examples/body-shop.txt). A file of `-` is standard input. It exits with 0 whether or not the line passed, 1 if the project is refused, 2 for a wrong command line or a file that can't be read, and 3 if output was lost. A refusal is one line. It names a figure that's bad or repeated, as in `"tests[0].measured.door.weld": must be more than 0`, where `tests[0]` is the first test.
 
 | Field of a project | Meaning |
 |-|-|
