@@ -1,14 +1,17 @@
 # Notes
 
+## Open question
+- Should a late approval be able to stop a statement? If it alters the approved time at a station between the test that measured it and a partial retest that carried it, the whole project is refused, as the ticket says. That's so even if the retest had passed and been paid, and a later test doesn't cure it. The parties have to give that retest a time for the station, or take the retest out. The same goes for an `until` that's added late.
+
 ## Rules that must always hold
 1. Time added by an approved change never counts against the maker: it's allowed in full at its station on every day that it's in effect, so the maker's delay never exceeds the bottleneck's own overrun of its restated guarantee.
 2. A slow station affects the deduction only when it limits the line.
 3. Released, deducted and still-held money always add up to the original holdback, and none of them is negative.
-4. A change excuses nothing unless it's approved and in effect on the day of the test, which is from `effective` through `until`, both included. So ending a change never changes a test on or before its last day.
+4. A change excuses nothing unless it's approved and in effect on the day of the test, which is from `effective` through `until`, both included. So ending a change never changes a test on or before its last day, though rule 18 may then refuse a later partial retest.
 5. No test takes back money that an earlier one released.
 6. After a successful test the maker has the whole holdback, including all that was deducted before.
 7. A test passes only if the line meets its restated promise, within the tolerance. The shortfall that's printed, rounded down to 0.0001%, is the one that's judged and priced.
-8. Making a station faster never raises a test's shortfall or price.
+8. Making a station faster never raises a test's shortfall or price, whether that test measured the station or carried it.
 9. With the same measurements, approving a change never raises a test's shortfall or price.
 10. Nothing is released until a test passes or is accepted, and nothing more is deducted after that.
 11. A shortfall is charged once: a test's price replaces the deduction before it.
@@ -16,6 +19,10 @@
 13. An approval counts from the change's `effective` day, however late it's given. If that turns an earlier test into a pass, the line was accepted then, even if a later test fails.
 14. What's paid, plus what's due, less what's overpaid, equals the released money. None is negative, and money is never both due and overpaid.
 15. `paid` changes no verdict, movement, balance or adjusted price.
+16. The customer's stoppages never count against the maker: lengthening a cycle and its stop by the same time changes no verdict and no money.
+17. Every verdict and amount is what complete tests, with the same station times written out and no `min_cycles`, would give.
+18. A time is never judged against a different allowance from the one in effect at its station on the day that it was measured. A partial retest that would do so is refused.
+19. No time is judged unless it comes from at least `min_cycles` cycles.
 
 ## Other rules that a user would notice
 - Of several stations that are equally slow, the bottleneck is the one with the least added time, and then the first in the contract.
@@ -25,6 +32,9 @@
 - A change has one stretch of days. If its parts come back into use after `until`, that takes a second change.
 - Names are compared exactly, so "CO-1" and "co-1" are two changes, and both add their time.
 - Tests on the same day are taken in the order that they're listed. A test that's dated before the one above it is refused.
+- A station is carried if its total approved time is the same on both days, even if other changes make up that total, or one came and went in between. If it differs, the retest is refused, and no older test is tried.
+- A list of one cycle is still a list, so it gets a row in the statement. An empty list is too few cycles, even in a partial test, and doesn't leave the station out.
+- A partial test still needs `measured`, even if it's empty. One that leaves nothing out is like any other test, and may be the first.
 - A project is refused if it has an unknown field, a repeated name, a product or station that the contract lacks, or an `until` before its `effective`, even in a rejected change. So is one whose holdback exceeds its price, or whose mix takes 2^63 ms or more in some test, at its restated or measured cycles, whichever is longer for each product.
 - A refusal of a value or a repeated name gives its path, such as `changes.CO-1.added.door.weld`. Quotes, backslashes and control characters in it are written as `\xNN`, and a path of over 1,000 bytes is cut short. Text that isn't JSON has no path.
 - A field that's optional can be left out, but is refused if it's `null`.
