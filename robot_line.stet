@@ -5,6 +5,7 @@ pub module
 import json
 import ./src/holdback
 import ./src/line
+import ./src/measurement
 import ./src/output
 import ./src/project
 import ./src/settlement
@@ -35,6 +36,8 @@ pub type Guarantees = project.Guarantees
 pub type Change = project.Change
 pub type Status = project.Status
 pub type Test = project.Test
+pub type Measurement = measurement.Measurement
+pub type Cycle = measurement.Cycle
 
 // What it finds.
 pub type Settlement = settlement.Settlement

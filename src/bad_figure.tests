@@ -9,17 +9,19 @@ type Piece = letter(Char) | sign(u8) | long
 type Name = List<Piece> where it.size <= 4
 
 // In a path, C, P and S stand for the change, the product and the station.
-table Place        | path: Str                          | when_negative: Str {
-  product          | "contract.products.P"              | "must be an object"
-  quantity         | "contract.products.P.quantity"     | "must be at least 1"
-  guaranteed       | "contract.products.P.guaranteed.S" | "must be more than 0"
-  change           | "changes.C"                        | "must be an object"
-  status           | "changes.C.status"                 | "must be approved, pending or rejected"
-  until            | "changes.C.until"                  | "must be a string"
-  added_product    | "changes.C.added.P"                | "must be an object"
-  added            | "changes.C.added.P.S"              | "must be at least 0"
-  measured_product | "tests[1].measured.P"              | "must be an object"
-  measured         | "tests[1].measured.P.S"            | "must be more than 0"
+table Place        | path: Str                                | when_negative: Str {
+  product          | "contract.products.P"                    | "must be an object"
+  quantity         | "contract.products.P.quantity"           | "must be at least 1"
+  guaranteed       | "contract.products.P.guaranteed.S"       | "must be more than 0"
+  change           | "changes.C"                              | "must be an object"
+  status           | "changes.C.status"                       | "must be approved, pending or rejected"
+  until            | "changes.C.until"                        | "must be a string"
+  added_product    | "changes.C.added.P"                      | "must be an object"
+  added            | "changes.C.added.P.S"                    | "must be at least 0"
+  measured_product | "tests[1].measured.P"                    | "must be an object"
+  measured         | "tests[1].measured.P.S"                  | "must be more than 0"
+  cycle_seconds    | "tests[1].measured.P.S[1].seconds"       | "must be more than 0"
+  cycle_stop       | "tests[1].measured.P.S[1].customer_stop" | "must be at least 0"
 }
 
 type Fault = negative | null | repeated
@@ -69,12 +71,12 @@ fn Draft.member(self, place: Place, name: Str, value: Str) -> Text {
 fn object(members: [Text]) -> Text { "\{" + members.join(", ") + "}" }
 
 // Good entries with like names come first, and mustn't be blamed.
-fn Draft.times(self, product_place: Place, station_place: Place) -> Text {
+fn Draft.times(self, product_place: Place, station_place: Place, value: Str) -> Text {
   (product, station) = (text_of(@product), text_of(@station))
   other = "{@quote("other {station}")}: 1"
   object([
     "{@quote("other {product}")}: {object([other])}",
-    @member(product_place, product, object([other, @member(station_place, station, "1")])),
+    @member(product_place, product, object([other, @member(station_place, station, value)])),
   ])
 }
 
@@ -90,10 +92,13 @@ fn Draft.json(self) -> Text {
   change = object([
     @member(:status, "status", `"approved"`),
     `"effective": "2027-03-01"`,
-    "\"added\": {@times(:added_product, :added)}",
+    "\"added\": {@times(:added_product, :added, "1")}",
     @member(:until, "until", `"2027-03-01"`),
   ])
-  test = object([`"date": "2027-03-01"`, "\"measured\": {@times(:measured_product, :measured)}"])
+  cycle =
+    object([@member(:cycle_seconds, "seconds", "2"), @member(:cycle_stop, "customer_stop", "1")])
+  measured = @times(:measured_product, :measured, "[\{\"seconds\": 1}, {cycle}]")
+  test = object([`"date": "2027-03-01"`, "\"measured\": {measured}"])
   mark = if @has_byte_order_mark { "\u{feff}" } else { "" }
   mark + object([
     "\"contract\": {contract}",
@@ -107,6 +112,7 @@ test "a refusal names the member that's wrong, and says why on one line" (draft:
     "C" => text_of(draft.change)
     "P" => text_of(draft.product)
     "S" => text_of(draft.station)
+    "S[1]" => text_of(draft.station) + "[1]"
     else => Text(step)
   })
 

@@ -24,7 +24,12 @@ fn doors(measured: CycleTime) -> Project {
       products: Map.of_pairs([("door", door)]),
     },
     changes: Map.of_pairs([("CO-1", change)]),
-    tests: [Test { date, measured: Map.of_pairs([("door", Map.of_pairs([("weld", measured)]))]) }],
+    tests: [
+      Test {
+        date,
+        measured: Map.of_pairs([("door", Map.of_pairs([("weld", :single(measured))]))]),
+      },
+    ],
   }
 }
 

@@ -41,7 +41,7 @@ spec fn is_no_slower(test: Test, other: Test) -> Bool {
     every station, time in times {
       if other.measured.get(product) is some(other_times)
           and other_times.get(station) is some(other_time) {
-        time <= other_time
+        time.mean_time() <= other_time.mean_time()
       }
     }
   }

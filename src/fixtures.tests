@@ -30,6 +30,8 @@ pub fn door_change(status: Status, day: Int, station: Str, added: Delay) -> Chan
 pub fn door_test(day: Int, weld: CycleTime, pack: CycleTime = 40) -> Test {
   Test {
     date: march(day),
-    measured: Map.of_pairs([("door", Map.of_pairs([("weld", weld), ("pack", pack)]))]),
+    measured: Map.of_pairs([
+      ("door", Map.of_pairs([("weld", :single(weld)), ("pack", :single(pack))])),
+    ]),
   }
 }

@@ -3,6 +3,7 @@ import json { Json }
 import time { Date }
 import ./json_path
 import ./line { Station, Stations }
+import ./measurement { Measurement }
 import ./output { Pricing }
 import ./units { Amount, CycleTime, Delay, Quantity, TooLarge }
 
@@ -30,8 +31,8 @@ Change is Json { null_is_none = false }
 
 pub data Test {
   date: Date,
-  measured: Map<Text, Map<Text, CycleTime>>,  // by product, and then by station
-  accepted: Bool = false,                     // The customer takes the line even if it fell short.
+  measured: Map<Text, Map<Text, Measurement>>,  // by product, and then by station
+  accepted: Bool = false,  // The customer takes the line even if it fell short.
 }
 
 pub data Project {
@@ -65,6 +66,8 @@ pub type Mismatch =
   | unknown_product(source: Source, product: Text)
   | unknown_station(source: Source, product: Text, station: Text)
   | not_measured(source: Source, product: Text, station: Text)
+  | too_few_cycles(source: Source, product: Text, station: Text)
+  | stop_too_long(source: Source, product: Text, station: Text, cycle: Int)  // counting from 1
   | out_of_order(source: Source)
   | ends_before_it_begins(source: Source)
   | paid_over_holdback
@@ -78,6 +81,11 @@ pub Mismatch is Shown {
         "{source}: {json.quote(product)} has no station {json.quote(station)}"
       :not_measured(source, product, station) =>
         "{source}: {json.quote(product)} wasn't measured at {json.quote(station)}"
+      :too_few_cycles(source, product, station) =>
+        "{source}: {json.quote(product)} has no cycles at {json.quote(station)}"
+      :stop_too_long(source, product, station, cycle) =>
+        "{source}: in cycle {cycle} of {json.quote(product)} at {json.quote(station)}, "
+          + `"customer_stop" must be less than "seconds"`
       :out_of_order(source) => "{source}: it's dated before the test above it"
       :ends_before_it_begins(source) => "{source}: \"until\" is before \"effective\""
       :paid_over_holdback => `"paid": it's more than the holdback`
@@ -96,7 +104,9 @@ spec fn Contract.knows<T>(self, times: Map<Text, Map<Text, T>>) -> Bool {
 pub spec fn Contract.is_measured_by(self, test: Test) -> Bool {
   every name, product in @products {
     every station, _ in product.guaranteed {
-      test.measured.get(name) is some(times) and times.has(station)
+      test.measured.get(name) is some(times)
+        and times.get(station) is some(measurement)
+        and measurement.is_usable()
     }
   }
 }
@@ -106,8 +116,8 @@ spec fn Change.lasts_to(self, date: Date) -> Bool {
   if @until is some(last_day) { date <= last_day }
 }
 
-// No name is misspelled, no change ends before it begins, no measurement is missing, no test is
-// dated before the one above it, and no more is paid than the holdback.
+// No name is misspelled, no change ends before it begins, no measurement is missing or unusable,
+// no test is dated before the one above it, and no more is paid than the holdback.
 pub spec fn Project.is_valid(self) -> Bool {
   (every _, change in @changes {
     @contract.knows(change.added) and change.lasts_to(change.effective)
@@ -133,8 +143,17 @@ fn Contract.check_names<T>(self, times: Map<Text, Map<Text, T>>, source: Source)
   }
 }
 
-fn Test.time_at(self, product: Str, station: Str) -> CycleTime? {
+fn Test.measurement_at(self, product: Str, station: Str) -> read Measurement? {
   (try @measured.get(product)).get(station)
+}
+
+fn check_cycles(measurement: Measurement, source: Source, product: Str, station: Str) {
+  claim succeeds == measurement.is_usable()
+
+  if measurement.cycle_count() == 0 { fail Mismatch.too_few_cycles(source, product, station) }
+  if measurement.find_overlong_stop() is some(index) {
+    fail Mismatch.stop_too_long(source, product, station, index + 1)
+  }
 }
 
 // A partial test is refused, since the station that it leaves out could be the bottleneck.
@@ -143,7 +162,9 @@ fn Contract.check_complete(self, test: Test, source: Source) {
 
   for name, product in @products {
     for station, _ in product.guaranteed {
-      if test.time_at(name, station) is none { fail Mismatch.not_measured(source, name, station) }
+      measurement =
+        test.measurement_at(name, station) else fail Mismatch.not_measured(source, name, station)
+      check_cycles(measurement, source, name, station)
     }
   }
 }
@@ -224,7 +245,7 @@ pub spec fn Project.part_time(self, product: Str, test: Test) -> Int {
   times = terms.guaranteed.entry_list().map(station => {
     restated = station.value.units + approved_time(self, test.date, product, station.key)
     if test.measured.get(product) is some(measured) and measured.get(station.key) is some(time) {
-      max(restated, time.units)
+      max(restated, time.mean_time())
     } else {
       restated
     }
@@ -247,7 +268,8 @@ pub spec fn Project.has_stations(self, product: Str, test: Test, stations: [Stat
     station.name == guarantees[index].key
       and station.guaranteed == guarantees[index].value
       and station.added.units == approved_time(self, test.date, product, station.name)
-      and measured.get(station.name) == station.measured
+      and measured.get(station.name) is some(measurement)
+      and station.measured.units == measurement.mean_time()
   }
 }
 
@@ -263,6 +285,7 @@ internal fn Project.stations_of(self, product: Str, test: Test) -> Stations {
     name,
     guaranteed,
     added: @added_time(test.date, product, name),
-    measured: test.time_at(product, name) else panic("a valid test measures every station"),
+    measured: test.measurement_at(product, name)?.time()
+      else panic("a valid test measures every station"),
   })
 }

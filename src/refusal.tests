@@ -1,5 +1,6 @@
 // Makes one mistake in a generated project, and expects the refusal to say exactly where it is.
 import ./fixtures { march }
+import ./measurement { Cycle }
 import ./project { Change, Mismatch, Project, Source, Status }
 import ./settlement { settle }
 import ./units { Delay }
@@ -13,6 +14,8 @@ type Mistake =
   | station_in_test
   | missing_station
   | missing_product
+  | no_cycles
+  | whole_cycle_stopped(is_over: Bool)
   | early_date
   | cent_too_much
 
@@ -51,7 +54,7 @@ fn Project.spoil(edit self, mistake: Mistake, place: Place) -> Mismatch? {
       :unknown_product(source, "{product} ")
     }
     :station_in_test => {
-      (try @tests.get(index)).measured[product][unknown] = 1
+      (try @tests.get(index)).measured[product][unknown] = :single(1)
       :unknown_station(source, product, unknown)
     }
     :missing_station => {
@@ -61,6 +64,16 @@ fn Project.spoil(edit self, mistake: Mistake, place: Place) -> Mismatch? {
     :missing_product => {
       _ = (try @tests.get(index)).measured.swap_remove(product)
       :not_measured(source, product, "s0")
+    }
+    :no_cycles => {
+      (try @tests.get(index)).measured[product][station] = :cycles([])
+      :too_few_cycles(source, product, station)
+    }
+    :whole_cycle_stopped(is_over) => {
+      stopped = Cycle { seconds: 60, customer_stop: if is_over { 60.001 } else { 60 } }
+      (try @tests.get(index)).measured[product][station] =
+        :cycles([Cycle { seconds: 600 }, stopped])
+      :stop_too_long(source, product, station, 2)
     }
     :early_date => {
       day_before = try (try @tests.get(index - 1)).date.plus_days(-1)

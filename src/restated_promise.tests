@@ -24,7 +24,9 @@ fn seal_line(added: Delay, status: Status = :approved) -> Project {
 fn Project.measure(edit self, seal: CycleTime, weld: CycleTime) {
   @tests.push(Test {
     date: march(2 + @tests.size),
-    measured: Map.of_pairs([("door", Map.of_pairs([("seal", seal), ("weld", weld)]))]),
+    measured: Map.of_pairs([
+      ("door", Map.of_pairs([("seal", :single(seal)), ("weld", :single(weld))])),
+    ]),
   })
 }
 
@@ -101,7 +103,7 @@ test "a fast hood doesn't make up for doors that miss their restated promise" {
   }
 
   project.measure(seal: 70, weld: 69)
-  project.tests[0].measured["hood"] = Map.of_pairs([("press", 80)])
+  project.tests[0].measured["hood"] = Map.of_pairs([("press", :single(80))])
   first = settle(project).tests[0]
   expect first.verdict == :failed(100_000)
   expect first.shortfall == 10

@@ -43,7 +43,7 @@ fn statement_naming(product: Str, station: Str) -> Text {
   var project = door_line(), test = door_test(day: 1, weld: 75)
   terms = Product { quantity: 1, guaranteed: Map.of_pairs([(station, 60)]) }
   project.contract.products = Map.of_pairs([(product, terms)])
-  test.measured = Map.of_pairs([(product, Map.of_pairs([(station, 75)]))])
+  test.measured = Map.of_pairs([(product, Map.of_pairs([(station, :single(75))]))])
   project.tests.push(test)
   render(settlement.settle(project))
 }

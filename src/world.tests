@@ -13,7 +13,15 @@ type Millionths = Int where 0 <= it <= 1_000_000
 pub type Time = whole(Small) | nudged(Small, Nudge) | free(Large)
 
 // A station that's `promised` runs at its restated guarantee, give or take a millisecond.
-pub type Reading = timed(Time) | promised(Nudge)
+pub type Speed = timed(Time) | promised(Nudge)
+
+// A lap is one cycle, whose stop comes on top of its speed. A `plain` one is written as a number,
+// and the others as objects.
+pub type Stop = plain | left_out | zero | lasting(Time)
+pub data Lap { speed: Speed, stop: Stop }
+pub type Laps = List<Lap> where 1 <= it.size <= 4
+pub type Reading = single(Speed) | logged(Laps)
+
 pub type Count = few(Small) | many(Large)
 pub type Tolerance = left_out | zero | points(Small) | free(Millionths)
 
@@ -126,10 +134,26 @@ pub fn World.promised(self, trial: Int, part: Int, post: Int) -> Int {
   @parts[part].posts[post].guaranteed.ms() + added
 }
 
-pub fn World.measured(self, trial: Int, part: Int, post: Int) -> Int {
-  match @parts[part].posts[post].readings[trial] {
+fn Speed.ms(self, promised: Int) -> Int {
+  match self {
     :timed(time) => time.ms()
-    :promised(nudge) => max(@promised(trial, part, post) + nudge, 1)
+    :promised(nudge) => max(promised + nudge, 1)
+  }
+}
+
+fn Stop.ms(self) -> Int {
+  if self is :lasting(time) { time.ms() } else { 0 }
+}
+
+fn World.reading(self, trial: Int, part: Int, post: Int) -> Reading {
+  @parts[part].posts[post].readings[trial]
+}
+
+pub fn World.measured(self, trial: Int, part: Int, post: Int) -> Int {
+  promised = @promised(trial, part, post)
+  match @reading(trial, part, post) {
+    :single(speed) => speed.ms(promised)
+    :logged(laps) => laps.sum(lap => lap.speed.ms(promised)) / laps.size
   }
 }
 
@@ -142,13 +166,31 @@ pub fn march_date(day: Int) -> Text { "2027-03-{day.zero_pad(2)}" }
 
 fn object(fields: [Text]) -> Text { "\{" + fields.join(", ") + "}" }
 
+fn Lap.json(self, promised: Int) -> Text {
+  seconds = decimal(@speed.ms(promised) + @stop.ms(), 3)
+  match @stop {
+    :plain => seconds
+    :left_out => object(["\"seconds\": {seconds}"])
+    :zero | :lasting(_) =>
+      object(["\"customer_stop\": {decimal(@stop.ms(), 3)}", "\"seconds\": {seconds}"])
+  }
+}
+
+fn World.reading_json(self, trial: Int, part: Int, post: Int) -> Text {
+  promised = @promised(trial, part, post)
+  match @reading(trial, part, post) {
+    :single(speed) => decimal(speed.ms(promised), 3)
+    :logged(laps) => "[{laps.map(lap => lap.json(promised)).join(", ")}]"
+  }
+}
+
 // Times by product and station, in the opposite order to the contract's.
-fn World.times_json(self, time_at: fn(Int, Int) -> Int?) -> Text {
+fn World.times_json(self, time_at: fn(Int, Int) -> Text?) -> Text {
   var products = List<Text>()
   for part in reverse 0..@parts.size {
     var stations = List<Text>()
     for post in reverse 0..@parts[part].posts.size {
-      if time_at(part, post) is some(ms) { stations.push("\"s{post}\": {decimal(ms, 3)}") }
+      if time_at(part, post) is some(time) { stations.push("\"s{post}\": {time}") }
     }
 
     if stations.size > 0 { products.push("\"p{part}\": {object(stations)}") }
@@ -186,10 +228,11 @@ fn World.contract_json(self) -> Text {
 pub fn World.json(self) -> Text {
   var changes = List<Text>(), tests = List<Text>()
   for index, order in @orders {
+    added = @times_json((part, post) => decimal(try @added_by(order, part, post), 3))
     var fields: List<Text> = [
       "\"status\": \"{order.status.name}\"",
       "\"effective\": \"{march_date(order.day)}\"",
-      "\"added\": {@times_json((part, post) => @added_by(order, part, post))}",
+      "\"added\": {added}",
     ]
     if order.days is some(days) {
       fields.push("\"until\": \"{march_date(order.day + days - 1)}\"")
@@ -201,7 +244,7 @@ pub fn World.json(self) -> Text {
   for index, trial in @trials {
     var fields: List<Text> = [
       "\"date\": \"{march_date(@day(index))}\"",
-      "\"measured\": {@times_json((part, post) => @measured(index, part, post))}",
+      "\"measured\": {@times_json((part, post) => @reading_json(index, part, post))}",
     ]
     if trial.is_accepted() { fields.push("\"accepted\": true") }
     tests.push(object(fields))

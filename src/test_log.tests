@@ -1,0 +1,100 @@
+// The owner's worked cases of timed cycles, stoppages and partial retests, as JSON on one line.
+import robot_line { Movement, Settlement, parse, settle }
+
+// Doors are loaded in 50 s and welded in 60 s. Each of `tests` is a test's fields but for its date,
+// and they're a day apart from 1 March.
+fn door_project(tests: [Text], changes: Str = "") -> Text {
+  dated = List.filled_by(tests.size, at => "\{\"date\": \"2027-03-0{at + 1}\", {tests[at]}}")
+  `{"contract": {"price": 2000000, "holdback": 200000, "pricing": {"per_point": 10000}, `
+    + `"products": {"door": {"quantity": 1, "guaranteed": {"load": 50, "weld": 60}}}}, `
+    + "\"changes\": \{{changes}}, \"tests\": [{dated.join(", ")}]}"
+}
+
+fn complete(load: Str, weld: Str) -> Text {
+  "\"measured\": \{\"door\": \{\"load\": {load}, \"weld\": {weld}}}"
+}
+
+fn change(status: Str, days: Str, station: Str, added: Int) -> Text {
+  "\"CO-1\": \{\"status\": \"{status}\", {days}, \"added\": \{\"door\": \{\"{station}\": {added}}}}"
+}
+
+fn settled(project: Str) -> Settlement { settle(parse(project)) }
+
+fn refusal(project: Str) -> Text {
+  _ = settled(project) catch e { return "{e}" }
+  "it was settled"
+}
+
+// One test, in which loading takes three cycles of just the time that's promised.
+fn welded(weld: Str) -> Text { door_project([complete("[50, 50, 50]", weld)]) }
+
+test "a wait for the customer's parts is taken out of its cycle" {
+  log = `[59, 61, {"seconds": 360, "customer_stop": 300}]`
+  first = settled(door_project([complete("50", log)])).tests[0]
+  expect first.mix[0].pace.measured == 60 and first.mix[0].pace.customer_delay == 0
+  expect first.verdict == :passed
+  expect first.movement == Movement { deduct: 0, give_back: 0, release: 200_000 }
+}
+
+test "the maker's own stoppage stays in" {
+  third = each("360", `{"seconds": 360}`, `{"seconds": 360, "customer_stop": 0}`)
+  first = settled(door_project([complete("50", "[59, 61, {third}]")])).tests[0]
+  expect first.mix[0].pace.measured == 160 and first.shortfall == 62.5
+  expect first.verdict == :failed(200_000) and first.movement.deduct == 200_000
+}
+
+test "the mean is rounded down to the millisecond" {
+  on_time = settled(door_project([complete("50", "[60, 60, 60.002]")])).tests[0]
+  expect on_time.mix[0].pace.measured == 60 and on_time.verdict == :passed
+
+  late = settled(door_project([complete("50", "[60, 60, 60.003]")])).tests[0]
+  expect late.mix[0].pace.measured == 60.001 and late.shortfall == 0.0016
+  expect late.verdict == :failed(16) and late.movement.deduct == 16
+}
+
+test "a stop is no part of the customer's delay, and uses up none of a change's allowance" {
+  first = settled(
+    door_project(
+      [complete("50", `[79, {"seconds": 100, "customer_stop": 19}]`)],
+      change("approved", `"effective": "2027-02-01"`, "weld", 15),
+    )
+  ).tests[0]
+  pace = first.mix[0].pace
+  expect pace.measured == 80 and pace.customer_delay == 15 and pace.maker_delay == 5
+  expect first.shortfall == 6.25
+  expect first.verdict == :failed(62_500) and first.movement.deduct == 62_500
+}
+
+test "cycles too long to add up in `Seconds` still have a mean" {
+  longest = "9223372036854775.807"
+  first = settled(welded("[{longest}, {longest}, {longest}]")).tests[0]
+  expect first.mix[0].pace.measured.units == Int.max_value()
+}
+
+test "a bad cycle is refused with its test, product and station" {
+  expect refusal(welded("[]")) == `test 1: "door" has no cycles at "weld"`
+  expect refusal(welded("[60, -1]")) == `"tests[0].measured.door.weld[1]": must be more than 0`
+  expect refusal(welded(`[{"seconds": 60, "customer_stop": 60}]`))
+    == `test 1: in cycle 1 of "door" at "weld", "customer_stop" must be less than "seconds"`
+  expect refusal(welded(`[{"seconds": 60, "customer_stop": 59.999}]`)) == "it was settled"
+}
+
+test "so is a cycle of the wrong shape" {
+  (cycle, rest) = each(
+    ("null", `": is null`),
+    ("[60]", `": must be a number or an object`),
+    ("60.0001", `": must have at most 3 digits after the point`),
+    (`{"customer_stop": 1}`, `.seconds": is needed`),
+    (`{"seconds": 60, "seconds": 60}`, `.seconds": appears twice`),
+    (`{"seconds": 60, "customer_stop": -1}`, `.customer_stop": must be at least 0`),
+    (`{"seconds": 60, "customer_stop": null}`, `.customer_stop": is null`),
+  )
+  expect refusal(welded("[\{\"seconds\": 60}, {cycle}]"))
+    == `"tests[0].measured.door.weld[1]` + rest
+}
+
+test "a misspelled stop is refused, so that it can't count against the maker" {
+  message = refusal(welded(`[{"seconds": 60, "stop": 1}]`))
+  expect message.starts_with(`"tests[0].measured.door.weld[0]": `)
+  expect message.ends_with("isn't allowed here. Did you mean customer_stop?")
+}
