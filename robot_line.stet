@@ -66,6 +66,7 @@ pub type Seconds = units.Seconds
 pub type CycleTime = units.CycleTime
 pub type Delay = units.Delay
 pub type Quantity = units.Quantity
+pub type MinCycles = units.MinCycles
 pub type PartsPerHour = units.PartsPerHour
 pub type Points = units.Points
 pub type Percent = units.Percent

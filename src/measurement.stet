@@ -1,6 +1,6 @@
 // What a test measured at one station, and the time that's judged for it.
 import json { Json }
-import ./units { CycleTime, Delay, Seconds }
+import ./units { CycleTime, Delay, MinCycles, Seconds }
 
 pub data Cycle {
   seconds: CycleTime,
@@ -30,10 +30,12 @@ pub type Measurement = single(CycleTime) | cycles(List<Cycle>)
 
 pub Measurement is Json { tag = :untagged }
 
-// There's a cycle to take the mean of, and the station ran for some part of each.
-pub spec fn Measurement.is_usable(self) -> Bool {
-  if self is :cycles(cycles) {
-    cycles.size >= 1 and every cycle in cycles { cycle.customer_stop < cycle.seconds }
+// There are enough cycles, and the station ran for some part of each.
+pub spec fn Measurement.is_usable(self, min_cycles: MinCycles) -> Bool {
+  match self {
+    :single(_) => min_cycles == 1
+    :cycles(cycles) => cycles.size >= min_cycles
+      and every cycle in cycles { cycle.customer_stop < cycle.seconds }
   }
 }
 
@@ -60,7 +62,7 @@ internal fn Measurement.find_overlong_stop(self) -> Int? {
 }
 
 internal fn Measurement.time(self) -> CycleTime {
-  proved require @is_usable()
+  proved require @is_usable(min_cycles: 1)
   claim result.units == @mean_time()
 
   match self {

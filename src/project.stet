@@ -5,7 +5,7 @@ import ./json_path
 import ./line { Station, Stations }
 import ./measurement { Measurement }
 import ./output { Pricing }
-import ./units { Amount, CycleTime, Delay, Quantity, TooLarge }
+import ./units { Amount, CycleTime, Delay, MinCycles, Quantity, TooLarge }
 
 // Cycle times by the name of the station.
 pub type Guarantees = Map<Text, CycleTime> where it.size > 0, "needs at least one station"
@@ -15,8 +15,13 @@ pub data Product { quantity: Quantity, guaranteed: Guarantees }
 
 pub type Products = Map<Text, Product> where it.size > 0, "needs at least one product"
 
-pub data Contract { price: Amount, holdback: Amount, pricing: Pricing, products: Products }
-  where holdback <= price, "the holdback is more than the price"
+pub data Contract {
+  price: Amount,
+  holdback: Amount,
+  pricing: Pricing,
+  products: Products,
+  min_cycles: MinCycles = 1,  // for each station that a test measures
+} where holdback <= price, "the holdback is more than the price"
 
 pub type Status = approved | pending | rejected
 
@@ -66,7 +71,7 @@ pub type Mismatch =
   | unknown_product(source: Source, product: Text)
   | unknown_station(source: Source, product: Text, station: Text)
   | not_measured(source: Source, product: Text, station: Text)
-  | too_few_cycles(source: Source, product: Text, station: Text)
+  | too_few_cycles(source: Source, product: Text, station: Text, count: Int, needed: Int)
   | stop_too_long(source: Source, product: Text, station: Text, cycle: Int)  // counting from 1
   | out_of_order(source: Source)
   | ends_before_it_begins(source: Source)
@@ -81,8 +86,9 @@ pub Mismatch is Shown {
         "{source}: {json.quote(product)} has no station {json.quote(station)}"
       :not_measured(source, product, station) =>
         "{source}: {json.quote(product)} wasn't measured at {json.quote(station)}"
-      :too_few_cycles(source, product, station) =>
-        "{source}: {json.quote(product)} has no cycles at {json.quote(station)}"
+      :too_few_cycles(source, product, station, count, needed) =>
+        "{source}: {json.quote(product)} has {count.with_noun("cycle", "cycles")} at "
+          + "{json.quote(station)}, and needs at least {needed}"
       :stop_too_long(source, product, station, cycle) =>
         "{source}: in cycle {cycle} of {json.quote(product)} at {json.quote(station)}, "
           + `"customer_stop" must be less than "seconds"`
@@ -106,7 +112,7 @@ pub spec fn Contract.is_measured_by(self, test: Test) -> Bool {
     every station, _ in product.guaranteed {
       test.measured.get(name) is some(times)
         and times.get(station) is some(measurement)
-        and measurement.is_usable()
+        and measurement.is_usable(@min_cycles)
     }
   }
 }
@@ -147,10 +153,20 @@ fn Test.measurement_at(self, product: Str, station: Str) -> read Measurement? {
   (try @measured.get(product)).get(station)
 }
 
-fn check_cycles(measurement: Measurement, source: Source, product: Str, station: Str) {
-  claim succeeds == measurement.is_usable()
+fn Contract.check_cycles(
+  self,
+  measurement: Measurement,
+  source: Source,
+  product: Str,
+  station: Str,
+) {
+  claim succeeds == measurement.is_usable(@min_cycles)
 
-  if measurement.cycle_count() == 0 { fail Mismatch.too_few_cycles(source, product, station) }
+  count = measurement.cycle_count()
+  if count < @min_cycles {
+    fail Mismatch.too_few_cycles(source, product, station, count, @min_cycles)
+  }
+
   if measurement.find_overlong_stop() is some(index) {
     fail Mismatch.stop_too_long(source, product, station, index + 1)
   }
@@ -164,7 +180,7 @@ fn Contract.check_complete(self, test: Test, source: Source) {
     for station, _ in product.guaranteed {
       measurement =
         test.measurement_at(name, station) else fail Mismatch.not_measured(source, name, station)
-      check_cycles(measurement, source, name, station)
+      @check_cycles(measurement, source, name, station)
     }
   }
 }

@@ -14,7 +14,7 @@ type Mistake =
   | station_in_test
   | missing_station
   | missing_product
-  | no_cycles
+  | cycle_too_few
   | whole_cycle_stopped(is_over: Bool)
   | early_date
   | cent_too_much
@@ -35,6 +35,7 @@ fn Project.spoil(edit self, mistake: Mistake, place: Place) -> Mismatch? {
   unknown = "s{stations}"  // Another product may well have a station of this name.
   index = Int(place.test) % max(@tests.size, 1)
   source = Source.test(index + 1)
+  needed = @contract.min_cycles
   match mistake {
     :product_in_change(status) => {
       @add_change(status, product.upper_ascii(), station)
@@ -65,15 +66,16 @@ fn Project.spoil(edit self, mistake: Mistake, place: Place) -> Mismatch? {
       _ = (try @tests.get(index)).measured.swap_remove(product)
       :not_measured(source, product, "s0")
     }
-    :no_cycles => {
-      (try @tests.get(index)).measured[product][station] = :cycles([])
-      :too_few_cycles(source, product, station)
+    :cycle_too_few => {
+      cycles = List.filled(needed - 1, Cycle { seconds: 60 })
+      (try @tests.get(index)).measured[product][station] = :cycles(cycles)
+      :too_few_cycles(source, product, station, needed - 1, needed)
     }
     :whole_cycle_stopped(is_over) => {
       stopped = Cycle { seconds: 60, customer_stop: if is_over { 60.001 } else { 60 } }
       (try @tests.get(index)).measured[product][station] =
-        :cycles([Cycle { seconds: 600 }, stopped])
-      :stop_too_long(source, product, station, 2)
+        :cycles(List.filled(needed, Cycle { seconds: 600 }) + [stopped])
+      :stop_too_long(source, product, station, needed + 1)
     }
     :early_date => {
       day_before = try (try @tests.get(index - 1)).date.plus_days(-1)

@@ -72,7 +72,7 @@ test "cycles too long to add up in `Seconds` still have a mean" {
 }
 
 test "a bad cycle is refused with its test, product and station" {
-  expect refusal(welded("[]")) == `test 1: "door" has no cycles at "weld"`
+  expect refusal(welded("[]")) == `test 1: "door" has 0 cycles at "weld", and needs at least 1`
   expect refusal(welded("[60, -1]")) == `"tests[0].measured.door.weld[1]": must be more than 0`
   expect refusal(welded(`[{"seconds": 60, "customer_stop": 60}]`))
     == `test 1: in cycle 1 of "door" at "weld", "customer_stop" must be less than "seconds"`
@@ -97,4 +97,24 @@ test "a misspelled stop is refused, so that it can't count against the maker" {
   message = refusal(welded(`[{"seconds": 60, "stop": 1}]`))
   expect message.starts_with(`"tests[0].measured.door.weld[0]": `)
   expect message.ends_with("isn't allowed here. Did you mean customer_stop?")
+}
+
+fn with_min_cycles(project: Str, min_cycles: Str) -> Text {
+  project.replace(`"price":`, "\"min_cycles\": {min_cycles}, \"price\":")
+}
+
+test "a station needs as many cycles as the contract says, and a single time is one" {
+  expect refusal(with_min_cycles(welded("[60, 60]"), "3"))
+    == `test 1: "door" has 2 cycles at "weld", and needs at least 3`
+  expect refusal(with_min_cycles(welded("60"), "3"))
+    == `test 1: "door" has 1 cycle at "weld", and needs at least 3`
+  expect settled(with_min_cycles(welded("[60, 60, 60]"), "3")).tests[0].verdict == :passed
+  expect settled(with_min_cycles(welded("60"), "1")).tests[0].verdict == :passed
+}
+
+test "the fewest cycles is a whole number of at least 1" {
+  expect refusal(with_min_cycles(welded("60"), "0")) == `"contract.min_cycles": must be at least 1`
+  expect refusal(with_min_cycles(welded("60"), "null")) == `"contract.min_cycles": is null`
+  expect refusal(with_min_cycles(welded("60"), "1.5"))
+    == `"contract.min_cycles": must be a whole number`
 }

@@ -19,7 +19,7 @@ pub type Speed = timed(Time) | promised(Nudge)
 // and the others as objects.
 pub type Stop = plain | left_out | zero | lasting(Time)
 pub data Lap { speed: Speed, stop: Stop }
-pub type Laps = List<Lap> where 1 <= it.size <= 4
+pub type Laps = List<Lap> where 1 <= it.size <= 6
 pub type Reading = single(Speed) | logged(Laps)
 
 pub type Count = few(Small) | many(Large)
@@ -30,6 +30,9 @@ pub type Stakes = usual | scaled(Large) | free(holdback: Cents, per_point: Cents
 
 // `all` is the whole holdback, which is often just what's released, and `nearly_all` a cent less.
 pub type Paid = left_out | nothing | share(Millionths) | nearly_all | all
+
+// The fewest cycles that the contract asks for.
+pub type Minimum = left_out | one | few(Small)
 
 // Each station has a reading for as many trials as there can be.
 pub data Post { guaranteed: Time, readings: [Reading; 5] }
@@ -54,6 +57,7 @@ pub data World {
   paid_before: Cents,  // the rest of the price
   tolerance: Tolerance,
   holdback_paid: Paid,
+  minimum: Minimum,
 }
 
 pub fn Time.ms(self) -> Int {
@@ -145,8 +149,20 @@ fn Stop.ms(self) -> Int {
   if self is :lasting(time) { time.ms() } else { 0 }
 }
 
+fn World.min_cycles(self) -> Int {
+  if @minimum is :few(count) { count } else { 1 }
+}
+
+// A reading that's too short for the contract is repeated until it's just long enough.
 fn World.reading(self, trial: Int, part: Int, post: Int) -> Reading {
-  @parts[part].posts[post].readings[trial]
+  drawn = @parts[part].posts[post].readings[trial]
+  laps: List<Lap> = match drawn {
+    :single(speed) => [Lap { speed, stop: :plain }]
+    :logged(logged) => logged
+  }
+
+  if laps.size >= @min_cycles() { return drawn }
+  :logged(List.filled_by(@min_cycles(), at => laps[at % laps.size]))
 }
 
 pub fn World.measured(self, trial: Int, part: Int, post: Int) -> Int {
@@ -216,12 +232,14 @@ fn World.contract_json(self) -> Text {
     pricing.push("\"tolerance\": {decimal(@tolerance.millionths(), 4)}")
   }
 
-  object([
+  var fields: List<Text> = [
     "\"price\": {decimal(@price(), 2)}",
     "\"holdback\": {decimal(@holdback(), 2)}",
     "\"pricing\": {object(pricing)}",
     "\"products\": {object(products)}",
-  ])
+  ]
+  if @minimum != :left_out { fields.push("\"min_cycles\": {@min_cycles()}") }
+  object(fields)
 }
 
 // This is written by hand, as README.md describes it, so that reading it is tested too.
