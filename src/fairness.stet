@@ -2,7 +2,7 @@
 import time { Date }
 import ./line { Station, slow_stations }
 import ./output { Batch, Mix, Pricing, shortfall_of, time_lost, time_spent }
-import ./project { Change, Project, Test, approved_time }
+import ./project { Change, Project, approved_time }
 import ./settlement { TestResult, settle }
 import ./units { Amount, Percent }
 
@@ -35,21 +35,21 @@ spec fn is_judged_alike(test: TestResult, other: TestResult) -> Bool {
   test.shortfall == other.shortfall and test.verdict == other.verdict
 }
 
-// The tests are on the same day, and no station takes longer in `test` than in `other`.
-spec fn is_no_slower(test: Test, other: Test) -> Bool {
-  test.date == other.date and every product, times in test.measured {
-    every station, time in times {
-      if other.measured.get(product) is some(other_times)
-          and other_times.get(station) is some(other_time) {
-        time.mean_time() <= other_time.mean_time()
+// The tests at `at` are on the same day, and no station takes longer in `project` than in `other`,
+// whether it's measured or carried.
+spec fn is_no_slower(project: Project, other: Project, at: Size) -> Bool {
+  at < min(project.tests.size, other.tests.size)
+    and project.tests[at].date == other.tests[at].date
+    and every product, terms in project.contract.products {
+      every station, _ in terms.guaranteed {
+        project.station_time(at, product, station) <= other.station_time(at, product, station)
       }
     }
-  }
 }
 
 pub proof fn a_faster_station_never_costs_more(slow: Project, fast: Project, at: Size) {
   require identical(fast.contract, slow.contract), identical(fast.changes, slow.changes)
-  require at < slow.tests.size, at < fast.tests.size, is_no_slower(fast.tests[at], slow.tests[at])
+  require is_no_slower(fast, slow, at)
   claim if settle(slow) returns before and settle(fast) returns after {
     costs_no_more(after.tests[at], before.tests[at])
   }
@@ -268,8 +268,7 @@ proof fn shortfall_is_no_worse(mix: Mix, other: Mix) {
 // The test at that position has no less added time in `easy`, and no slower a station.
 spec fn is_no_harder(easy: Project, hard: Project, at: Size) -> Bool {
   identical(easy.contract, hard.contract)
-    and at < min(easy.tests.size, hard.tests.size)
-    and is_no_slower(easy.tests[at], hard.tests[at])
+    and is_no_slower(easy, hard, at)
     and every product: Text, station: Text {
       date = easy.tests[at].date
       approved_time(easy, date, product, station) >= approved_time(hard, date, product, station)
@@ -284,8 +283,8 @@ proof fn an_easier_batch_is_no_worse(
   other: Batch,
 ) {
   require is_no_harder(easy, hard, at), batch.quantity == other.quantity
-  require easy.has_stations(batch.product, easy.tests[at], batch.stations)
-  require hard.has_stations(batch.product, hard.tests[at], other.stations)
+  require easy.has_stations(batch.product, at, batch.stations)
+  require hard.has_stations(batch.product, at, other.stations)
   claim is_no_worse(batch, other)
 }
 

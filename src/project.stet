@@ -38,6 +38,7 @@ pub data Test {
   date: Date,
   measured: Map<Text, Map<Text, Measurement>>,  // by product, and then by station
   accepted: Bool = false,  // The customer takes the line even if it fell short.
+  partial: Bool = false,  // A station that's left out is carried from a test above.
 }
 
 pub data Project {
@@ -71,6 +72,8 @@ pub type Mismatch =
   | unknown_product(source: Source, product: Text)
   | unknown_station(source: Source, product: Text, station: Text)
   | not_measured(source: Source, product: Text, station: Text)
+  | nothing_to_carry(source: Source, product: Text, station: Text)
+  | allowance_changed(source: Source, product: Text, station: Text)
   | too_few_cycles(source: Source, product: Text, station: Text, count: Int, needed: Int)
   | stop_too_long(source: Source, product: Text, station: Text, cycle: Int)  // counting from 1
   | out_of_order(source: Source)
@@ -86,6 +89,12 @@ pub Mismatch is Shown {
         "{source}: {json.quote(product)} has no station {json.quote(station)}"
       :not_measured(source, product, station) =>
         "{source}: {json.quote(product)} wasn't measured at {json.quote(station)}"
+      :nothing_to_carry(source, product, station) =>
+        "{source}: {json.quote(product)} wasn't measured at {json.quote(station)}, "
+          + "in this test or any above it"
+      :allowance_changed(source, product, station) =>
+        "{source}: {json.quote(product)} must be measured again at {json.quote(station)}, "
+          + "because its approved time has changed"
       :too_few_cycles(source, product, station, count, needed) =>
         "{source}: {json.quote(product)} has {count.with_noun("cycle", "cycles")} at "
           + "{json.quote(station)}, and needs at least {needed}"
@@ -107,13 +116,42 @@ spec fn Contract.knows<T>(self, times: Map<Text, Map<Text, T>>) -> Bool {
   }
 }
 
-pub spec fn Contract.is_measured_by(self, test: Test) -> Bool {
-  every name, product in @products {
-    every station, _ in product.guaranteed {
-      test.measured.get(name) is some(times)
-        and times.get(station) is some(measurement)
-        and measurement.is_usable(@min_cycles)
-    }
+// What the test itself gives for a station.
+pub spec fn Test.given(self, product: Str, station: Str) -> Measurement? {
+  times = @measured.get(product) else return none
+  times.get(station)
+}
+
+// The position of the latest test, down to the one at `at`, that really measured a station.
+pub spec fn Project.measured_in(self, at: Int, product: Str, station: Str) -> Int? {
+  if not (0 <= at < @tests.size) { return none }
+  @tests[..at + 1].find_last_where(test => test.given(product, station) is not none)
+}
+
+// A station's milliseconds in the test at `at`, whether it's measured or carried.
+pub spec fn Project.station_time(self, at: Int, product: Str, station: Str) -> Int {
+  origin = @measured_in(at, product, station) else return 0
+  measurement = @tests[origin].given(product, station) else return 0
+  measurement.mean_time()
+}
+
+// The test measures the station well enough. Or else it's partial, and the station has the same
+// approved time as when it was last measured.
+pub spec fn Project.has_time(self, at: Int, product: Str, station: Str) -> Bool {
+  test = @tests.get(at) else return false
+  if test.given(product, station) is some(measurement) {
+    return measurement.is_usable(@contract.min_cycles)
+  }
+
+  test.partial
+    and @measured_in(at, product, station) is some(origin)
+    and approved_time(self, @tests[origin].date, product, station)
+      == approved_time(self, test.date, product, station)
+}
+
+spec fn Project.has_all_times(self, at: Int) -> Bool {
+  every name, product in @contract.products {
+    every station, _ in product.guaranteed { @has_time(at, name, station) }
   }
 }
 
@@ -122,15 +160,13 @@ spec fn Change.lasts_to(self, date: Date) -> Bool {
   if @until is some(last_day) { date <= last_day }
 }
 
-// No name is misspelled, no change ends before it begins, no measurement is missing or unusable,
-// no test is dated before the one above it, and no more is paid than the holdback.
+// No name is misspelled, no change ends before it begins, every test has a time for every
+// station, no test is dated before the one above it, and no more is paid than the holdback.
 pub spec fn Project.is_valid(self) -> Bool {
   (every _, change in @changes {
     @contract.knows(change.added) and change.lasts_to(change.effective)
   })
-    and (every test in @tests {
-      @contract.knows(test.measured) and @contract.is_measured_by(test)
-    })
+    and (every index, test in @tests { @contract.knows(test.measured) and @has_all_times(index) })
     and (every index in 1..@tests.size { @tests[index - 1].date <= @tests[index].date })
     and if @paid is some(paid) { paid <= @contract.holdback }
 }
@@ -153,6 +189,13 @@ fn Test.measurement_at(self, product: Str, station: Str) -> read Measurement? {
   (try @measured.get(product)).get(station)
 }
 
+fn Project.find_origin(self, at: Size, product: Str, station: Str) -> Int? {
+  proved require at < @tests.size
+  claim result == @measured_in(at, product, station)
+
+  @tests[..at + 1].find_last_where(test => test.measurement_at(product, station) is not none)
+}
+
 fn Contract.check_cycles(
   self,
   measurement: Measurement,
@@ -172,16 +215,31 @@ fn Contract.check_cycles(
   }
 }
 
-// A partial test is refused, since the station that it leaves out could be the bottleneck.
-fn Contract.check_complete(self, test: Test, source: Source) {
-  claim succeeds == @is_measured_by(test)
+// No station is skipped, since the one that's left out could be the bottleneck.
+fn Project.check_time(self, at: Size, product: Str, station: Str) {
+  proved require at < @tests.size
+  claim succeeds == @has_time(at, product, station)
 
-  for name, product in @products {
-    for station, _ in product.guaranteed {
-      measurement =
-        test.measurement_at(name, station) else fail Mismatch.not_measured(source, name, station)
-      @check_cycles(measurement, source, name, station)
-    }
+  test = @tests[at]
+  source = Source.test(at + 1)
+  if test.measurement_at(product, station) is some(measurement) {
+    return @contract.check_cycles(measurement, source, product, station)
+  }
+
+  if not test.partial { fail Mismatch.not_measured(source, product, station) }
+  origin =
+    @find_origin(at, product, station) else fail Mismatch.nothing_to_carry(source, product, station)
+  if not @has_same_allowance(@tests[origin].date, test.date, product, station) {
+    fail Mismatch.allowance_changed(source, product, station)
+  }
+}
+
+fn Project.check_all_times(self, at: Size) {
+  proved require at < @tests.size
+  claim succeeds == @has_all_times(at)
+
+  for name, product in @contract.products {
+    for station, _ in product.guaranteed { @check_time(at, name, station) }
   }
 }
 
@@ -198,7 +256,7 @@ internal fn Project.validate(self) {
     source = Source.test(index + 1)
     if index > 0 and test.date < @tests[index - 1].date { fail Mismatch.out_of_order(source) }
     @contract.check_names(test.measured, source)
-    @contract.check_complete(test, source)
+    @check_all_times(index)
   }
 
   if @paid is some(paid) and paid > @contract.holdback { fail Mismatch.paid_over_holdback }
@@ -247,6 +305,22 @@ fn Project.added_time(self, date: Date, product: Str, station: Str) -> Delay {
   total
 }
 
+// Only the changes that began or ended in between are looked up, since lookups are the slow part.
+fn Project.has_same_allowance(self, first: Date, second: Date, product: Str, station: Str) -> Bool {
+  claim result
+    == (approved_time(self, first, product, station)
+      == approved_time(self, second, product, station))
+
+  var gained: i128 = 0
+  for _, change in @changes {
+    if change.counts_on(first) == change.counts_on(second) { continue }
+    added = i128(change.time_at(product, station).units)
+    gained += if change.counts_on(second) { added } else { -added }
+  }
+
+  gained == 0
+}
+
 spec fn longest(times: [Int]) -> Int {
   claim every time in times { time <= result }
   claim result >= 0 and (result == 0 or times.has(result))
@@ -256,52 +330,51 @@ spec fn longest(times: [Int]) -> Int {
 }
 
 // The milliseconds that one part takes: the longest of its stations' restated and measured times.
-pub spec fn Project.part_time(self, product: Str, test: Test) -> Int {
+pub spec fn Project.part_time(self, product: Str, at: Int) -> Int {
+  test = @tests.get(at) else return 0
   terms = @contract.products.get(product) else return 0
   times = terms.guaranteed.entry_list().map(station => {
     restated = station.value.units + approved_time(self, test.date, product, station.key)
-    if test.measured.get(product) is some(measured) and measured.get(station.key) is some(time) {
-      max(restated, time.mean_time())
-    } else {
-      restated
-    }
+    max(restated, @station_time(at, product, station.key))
   })
 
   longest(times)
 }
 
-// The milliseconds that the whole mix takes in that test.
-pub spec fn Project.mix_time(self, test: Test) -> Int {
-  @contract.products.entry_list().sum(entry => entry.value.quantity * @part_time(entry.key, test))
+// The milliseconds that the whole mix takes in the test at `at`.
+pub spec fn Project.mix_time(self, at: Int) -> Int {
+  @contract.products.entry_list().sum(entry => entry.value.quantity * @part_time(entry.key, at))
 }
 
 // `stations` are exactly the product's stations, each with its own three times.
-pub spec fn Project.has_stations(self, product: Str, test: Test, stations: [Station]) -> Bool {
+pub spec fn Project.has_stations(self, product: Str, at: Int, stations: [Station]) -> Bool {
+  test = @tests.get(at) else return false
   terms = @contract.products.get(product) else return false
-  measured = test.measured.get(product) else return false
   guarantees = terms.guaranteed.entry_list()
   stations.size == guarantees.size and every index, station in stations {
     station.name == guarantees[index].key
       and station.guaranteed == guarantees[index].value
       and station.added.units == approved_time(self, test.date, product, station.name)
-      and measured.get(station.name) is some(measurement)
-      and station.measured.units == measurement.mean_time()
+      and station.measured.units == @station_time(at, product, station.name)
   }
 }
 
-// Sets each of a product's guarantees beside its added and measured times.
-internal fn Project.stations_of(self, product: Str, test: Test) -> Stations {
+// Sets each of a product's guarantees beside its added and measured times in the test at `at`.
+internal fn Project.stations_of(self, product: Str, at: Size) -> Stations {
   require @contract.products.has(product)
-  proved require @contract.is_measured_by(test)
+  proved require at < @tests.size, @is_valid()
   claim never panics
-  claim if fails { @part_time(product, test) > Int.max_value() }
-  claim if succeeds { @has_stations(product, test, result) }
+  claim if fails { @part_time(product, at) > Int.max_value() }
+  claim if succeeds { @has_stations(product, at, result) }
 
-  @contract.products[product].guaranteed.map((name, guaranteed) => Station {
-    name,
-    guaranteed,
-    added: @added_time(test.date, product, name),
-    measured: test.measurement_at(product, name)?.time()
-      else panic("a valid test measures every station"),
+  @contract.products[product].guaranteed.map((name, guaranteed) => {
+    origin = @find_origin(at, product, name) else panic("a valid test has a time for every station")
+    measurement = @tests[origin].measurement_at(product, name) else never
+    Station {
+      name,
+      guaranteed,
+      added: @added_time(@tests[at].date, product, name),
+      measured: measurement.time(),
+    }
   })
 }

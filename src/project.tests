@@ -8,7 +8,8 @@ test "approved changes add up from the day that they take effect, and no others 
   project.changes["later"] = door_change(:approved, day: 11, station: "weld", added: 4)
   project.changes["pending"] = door_change(:pending, day: 1, station: "weld", added: 8)
   project.changes["rejected"] = door_change(:rejected, day: 1, station: "weld", added: 16)
-  expect project.stations_of("door", door_test(day: 10, weld: 70, pack: 41)) == [
+  project.tests.push(door_test(day: 10, weld: 70, pack: 41))
+  expect project.stations_of("door", 0) == [
     Station { name: "weld", guaranteed: 60, added: 3, measured: 70 },
     Station { name: "pack", guaranteed: 40, added: 0, measured: 41 },
   ]
@@ -49,5 +50,6 @@ test "changes that are too long to add up are refused" {
     project.changes[name] = door_change(:approved, 1, "weld", Seconds.units(Int.max_value()))
   }
 
-  expect project.stations_of("door", door_test(day: 1, weld: 60)) fails TooLarge {}
+  project.tests.push(door_test(day: 1, weld: 60))
+  expect project.stations_of("door", 0) fails TooLarge {}
 }

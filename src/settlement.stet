@@ -2,7 +2,7 @@
 import time { Date }
 import ./holdback { Holdback, Movement, Payment, Verdict }
 import ./output { Batch, Mix, Output, time_lost, time_spent }
-import ./project { Contract, Mismatch, Project, Test }
+import ./project { Contract, Mismatch, Project }
 import ./units { Amount, Percent, Quantity }
 
 pub data TestResult {
@@ -22,35 +22,35 @@ pub data Settlement {
   payment: Payment? = none,  // if the project says what's been paid
 }
 
-// `mix` has each of the contract's products once, as that test found it.
-spec fn is_mix_of(project: Project, test: Test, mix: [Batch]) -> Bool {
+// `mix` has each of the contract's products once, as the test at `at` found it.
+spec fn is_mix_of(project: Project, at: Int, mix: [Batch]) -> Bool {
   products = project.contract.products.entry_list()
   mix.size == products.size and every index, batch in mix {
     batch.product == products[index].key
       and batch.quantity == products[index].value.quantity
-      and project.has_stations(batch.product, test, batch.stations)
+      and project.has_stations(batch.product, at, batch.stations)
   }
 }
 
-fn batch_of(project: Project, test: Test, product: Str, quantity: Quantity) -> Batch {
-  proved require project.contract.is_measured_by(test)
-  claim if fails { project.part_time(product, test) > Int.max_value() }
+fn batch_of(project: Project, at: Size, product: Str, quantity: Quantity) -> Batch {
+  proved require at < project.tests.size, project.is_valid()
+  claim if fails { project.part_time(product, at) > Int.max_value() }
   claim if succeeds { result.product == product and result.quantity == quantity }
-  claim if succeeds { project.has_stations(product, test, result.stations) }
+  claim if succeeds { project.has_stations(product, at, result.stations) }
   claim if succeeds {
-    max(result.pace.measured, result.pace.restated).units == project.part_time(product, test)
+    max(result.pace.measured, result.pace.restated).units == project.part_time(product, at)
   }
 
-  Batch(product, quantity, project.stations_of(product, test))
+  Batch(product, quantity, project.stations_of(product, at))
 }
 
-fn mix_of(project: Project, test: Test) -> Mix {
-  proved require project.contract.is_measured_by(test)
-  claim if succeeds { is_mix_of(project, test, result) }
-  claim if succeeds { time_spent(result) == project.mix_time(test) }
-  claim if fails { project.mix_time(test) > Int.max_value() }
+fn mix_of(project: Project, at: Size) -> Mix {
+  proved require at < project.tests.size, project.is_valid()
+  claim if succeeds { is_mix_of(project, at, result) }
+  claim if succeeds { time_spent(result) == project.mix_time(at) }
+  claim if fails { project.mix_time(at) > Int.max_value() }
 
-  project.contract.products.map((name, product) => batch_of(project, test, name, product.quantity))
+  project.contract.products.map((name, product) => batch_of(project, at, name, product.quantity))
 }
 
 fn verdict_for(contract: Contract, shortfall: Percent, is_accepted: Bool) -> Verdict {
@@ -64,15 +64,16 @@ fn verdict_for(contract: Contract, shortfall: Percent, is_accepted: Bool) -> Ver
   if is_accepted { :accepted_short(price) } else { :failed(price) }
 }
 
-fn settle_test(project: Project, test: Test, edit balance: Holdback) -> TestResult {
-  proved require project.contract.is_measured_by(test)
-  claim fails == (project.mix_time(test) > Int.max_value())
-  claim if succeeds { result.judges(project, test) }
+fn settle_test(project: Project, at: Size, edit balance: Holdback) -> TestResult {
+  proved require at < project.tests.size, project.is_valid()
+  claim fails == (project.mix_time(at) > Int.max_value())
+  claim if succeeds { result.judges(project, at) }
   claim if succeeds {
     balance.deducted == min(result.verdict.price(), balance.original - old balance.released)
   }
 
-  mix = mix_of(project, test)
+  test = project.tests[at]
+  mix = mix_of(project, at)
   shortfall = output.shortfall_of(mix)
   verdict = verdict_for(project.contract, shortfall, test.accepted)
   TestResult {
@@ -85,13 +86,14 @@ fn settle_test(project: Project, test: Test, edit balance: Holdback) -> TestResu
   }
 }
 
-// The result has that test's date and times, their output and shortfall, and the verdict and price
-// for it.
-pub spec fn TestResult.judges(self, project: Project, test: Test) -> Bool {
+// The result has the date and times of the test at `at`, their output and shortfall, and the
+// verdict and price for it.
+pub spec fn TestResult.judges(self, project: Project, at: Int) -> Bool {
+  test = project.tests.get(at) else return false
   contract = project.contract
   is_short = @shortfall > contract.pricing.tolerance
   @date == test.date
-    and is_mix_of(project, test, @mix)
+    and is_mix_of(project, at, @mix)
     and @output.describes(@mix)
     and time_spent(@mix) > 0
     and @shortfall.units == 1_000_000 * time_lost(@mix) / time_spent(@mix)
@@ -137,7 +139,7 @@ spec fn is_balance_after(tests: [TestResult], balance: Holdback) -> Bool {
 
 // In no test does the whole mix take 2^63 ms, which is some 292 million years.
 spec fn fits(project: Project) -> Bool {
-  every test in project.tests { project.mix_time(test) <= Int.max_value() }
+  every at in 0..project.tests.size { project.mix_time(at) <= Int.max_value() }
 }
 
 // Fails with a `project.Mismatch` or a `units.TooLarge`.
@@ -149,7 +151,7 @@ pub fn settle(project: Project) -> Settlement {
 
   claim if succeeds {
     result.tests.size == project.tests.size
-      and every index, test in project.tests { result.tests[index].judges(project, test) }
+      and every index, test in result.tests { test.judges(project, index) }
   }
 
   claim if succeeds {
@@ -182,13 +184,13 @@ pub fn settle(project: Project) -> Settlement {
   project.validate()
 
   var balance = Holdback(project.contract.holdback), tests = List<TestResult>()
-  for at, test in project.tests {
+  for at in 0..project.tests.size {
     invariant tests.size == at and balance.original == project.contract.holdback
-    invariant every index, done in tests { done.judges(project, project.tests[index]) }
+    invariant every index, done in tests { done.judges(project, index) }
     invariant is_balance_after(tests, balance)
     invariant pays_in_turn(tests, project.contract.holdback)
 
-    tests.push(settle_test(project, test, edit balance))
+    tests.push(settle_test(project, at, edit balance))
   }
 
   Settlement {

@@ -1,4 +1,5 @@
 import ./fixtures { door_change, door_line, door_test }
+import ./project { Test }
 import ./units { Seconds, TooLarge }
 
 fn verdicts(project: Project) -> List<Verdict> { settle(project).tests.map(test => test.verdict) }

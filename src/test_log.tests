@@ -1,5 +1,5 @@
 // The owner's worked cases of timed cycles, stoppages and partial retests, as JSON on one line.
-import robot_line { Movement, Settlement, parse, settle }
+import robot_line { Movement, Settlement, parse, render, settle }
 
 // Doors are loaded in 50 s and welded in 60 s. Each of `tests` is a test's fields but for its date,
 // and they're a day apart from 1 March.
@@ -117,4 +117,100 @@ test "the fewest cycles is a whole number of at least 1" {
   expect refusal(with_min_cycles(welded("60"), "null")) == `"contract.min_cycles": is null`
   expect refusal(with_min_cycles(welded("60"), "1.5"))
     == `"contract.min_cycles": must be a whole number`
+}
+
+fn partial(door: Str) -> Text { "\"partial\": true, \"measured\": \{\"door\": \{{door}}}" }
+
+const nothing_timed = `"partial": true, "measured": {}`
+
+// Both stations are slow, and then the weld is repaired and timed again.
+fn weld_repaired() -> List<Text> {
+  [complete(`[62, {"seconds": 70, "customer_stop": 4}]`, "75"), partial(`"weld": 60`)]
+}
+
+test "a partial retest carries each other station from the latest test that measured it" {
+  tests = settled(door_project(weld_repaired() + [partial(`"load": 50`)])).tests
+  expect tests.map(test => test.shortfall) == [20, 6.25, 0]
+  expect tests.map(test => test.verdict) == [:failed(200_000), :failed(62_500), :passed]
+  expect tests[1].mix[0].pace.bottleneck == "load"
+  expect tests.map(test => test.movement) == [
+    Movement { deduct: 200_000, give_back: 0, release: 0 },
+    Movement { deduct: 0, give_back: 137_500, release: 0 },
+    Movement { deduct: 0, give_back: 62_500, release: 200_000 },
+  ]
+}
+
+test "the customer can accept a line later without timing it again" {
+  third = settled(door_project(weld_repaired() + [nothing_timed + `, "accepted": true`])).tests[2]
+  expect third.verdict == :accepted_short(62_500) and third.shortfall == 6.25
+  expect third.movement == Movement { deduct: 0, give_back: 0, release: 137_500 }
+}
+
+test "an acceptance isn't carried" {
+  tests = settled(door_project([complete("64", "60") + `, "accepted": true`, nothing_timed])).tests
+  expect tests.map(test => test.verdict) == [:accepted_short(62_500), :failed(62_500)]
+}
+
+const measure_load_again =
+  `"door" must be measured again at "load", because its approved time has changed`
+
+test "a station must be measured again if a change to it has begun or ended" {
+  days = each(`"effective": "2027-03-02"`, `"effective": "2027-02-01", "until": "2027-03-01"`)
+  expect refusal(door_project(weld_repaired(), change("approved", days, "load", 4)))
+    == "test 2: {measure_load_again}"
+}
+
+test "a change that isn't approved, or is at another station, stops nothing from being carried" {
+  days = `"effective": "2027-03-02"`
+  expect render(settled(door_project(weld_repaired(), change("pending", days, "load", 4))))
+    == render(settled(door_project(weld_repaired())))
+
+  second = settled(door_project(weld_repaired(), change("approved", days, "weld", 4))).tests[1]
+  expect second.mix[0].pace.restated == 64 and second.verdict == :passed
+}
+
+test "only the total approved time on the two days matters" {
+  ended = change("approved", `"effective": "2027-02-01", "until": "2027-03-01"`, "load", 4)
+  begun = change("approved", `"effective": "2027-03-02"`, "load", 4).replace("CO-1", "CO-2")
+  expect refusal(door_project(weld_repaired(), "{ended}, {begun}")) == "it was settled"
+
+  between = change("approved", `"effective": "2027-03-02", "until": "2027-03-02"`, "load", 4)
+  expect refusal(
+    door_project(weld_repaired(), between).replace(`"date": "2027-03-02"`, `"date": "2027-03-03"`)
+  ) == "it was settled"
+}
+
+test "an older time isn't carried in place of the latest, even if its allowance would fit" {
+  between = change("approved", `"effective": "2027-03-02", "until": "2027-03-02"`, "load", 4)
+  tests = [complete("50", "75"), partial(`"load": 70`), partial(`"weld": 60`)]
+  expect refusal(door_project(tests, between)) == "test 3: {measure_load_again}"
+}
+
+// Hoods are slow as well as doors, and only the door's weld is timed again.
+fn doors_and_hoods() -> Text {
+  door_project([
+    `"measured": {"hood": {"weld": 100}, "door": {"weld": 70, "load": 50}}`,
+    partial(`"weld": 60`),
+  ])
+    .replace(
+      `"weld": 60}}}}, `,
+      `"weld": 60}}, "hood": {"quantity": 1, "guaranteed": {"weld": 90}}}}, `,
+    )
+}
+
+test "a whole product can be carried" {
+  tests = settled(doors_and_hoods()).tests
+  expect tests.map(test => test.shortfall) == [11.7647, 6.25]
+  expect tests.map(test => test.verdict) == [:failed(117_647), :failed(62_500)]
+  expect tests[0].movement.deduct == 117_647 and tests[1].movement.give_back == 55_147
+}
+
+test "a station can be left out only of a partial test, and only once it's been measured" {
+  expect refusal(door_project([partial(`"load": [50, 50, 50]`), complete("50", "60")]))
+    == `test 1: "door" wasn't measured at "weld", in this test or any above it`
+  expect refusal(
+    door_project(weld_repaired()).replace(`"partial": true, `, each("", `"partial": false, `))
+  ) == `test 2: "door" wasn't measured at "load"`
+  expect refusal(door_project([complete("50", "60"), partial(`"weld": []`)]))
+    == `test 2: "door" has 0 cycles at "weld", and needs at least 1`
 }
