@@ -89,8 +89,43 @@ fn Project.spoil(edit self, mistake: Mistake, place: Place) -> Mismatch? {
   }
 }
 
+// The same world, in which the trial at that place measures every station.
+fn complete_at(take world: World, place: Place) -> World {
+  index = Int(place.test) % max(world.trials.size, 1)
+  if edit world.trials.get(index) is some(trial) { trial.is_partial = false }
+  world
+}
+
 test "a refusal names the one mistake in a project" (world: World, mistake: Mistake, place: Place) {
-  var project = world.project()
+  var project = complete_at(world, place).project()
   refusal = project.spoil(mistake, place) else return
   expect settle(project) fails Mismatch(actual) and actual == refusal
+}
+
+test "a partial test may leave out just the stations that can be carried" (world: World) {
+  if world.trials.is_empty() { return }
+  trial = world.trials.size - 1
+  whole = world.project()
+  for part in 0..world.parts.size {
+    for post in 0..world.parts[part].posts.size {
+      (source, product, station) = (Source.test(trial + 1), "p{part}", "s{post}")
+      var project = copy whole
+      project.tests[trial].partial = true
+      if edit project.tests[trial].measured.get(product) is some(times) {
+        times.swap_remove(station)
+      }
+
+      if trial == 0 {
+        expect settle(project) fails Mismatch(actual)
+          and actual == :nothing_to_carry(source, product, station)
+      } else if world.promised(world.origin(trial - 1, part, post), part, post)
+          != world.promised(trial, part, post) {
+        expect settle(project) fails Mismatch(actual)
+          and actual == :allowance_changed(source, product, station)
+      } else {
+        expect settle(project).tests[trial].mix[part].stations[post].measured.units
+          == world.measured(trial - 1, part, post)
+      }
+    }
+  }
 }

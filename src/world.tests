@@ -34,8 +34,9 @@ pub type Paid = left_out | nothing | share(Millionths) | nearly_all | all
 // The fewest cycles that the contract asks for.
 pub type Minimum = left_out | one | few(Small)
 
-// Each station has a reading for as many trials as there can be.
-pub data Post { guaranteed: Time, readings: [Reading; 5] }
+// Each station has a reading for as many trials as there can be. A partial trial leaves it out if
+// it `skips` that trial, and may be carried.
+pub data Post { guaranteed: Time, readings: [Reading; 5], skips: [Bool; 5] }
 pub type Posts = List<Post> where 1 <= it.size <= 4
 pub data Part { quantity: Count, posts: Posts }
 pub type Parts = List<Part> where 1 <= it.size <= 3
@@ -46,7 +47,7 @@ pub data Addition { part: Index, post: Index, time: Time? }
 // An order's parts are used for `days` days, counting its first, or else for good.
 pub data Order { status: Status, day: Small, days: Small?, additions: List<Addition> }
 
-pub data Trial { days_later: Gap, die: Small }
+pub data Trial { days_later: Gap, die: Small, is_partial: Bool }
 pub type Trials = List<Trial> where it.size <= 5
 
 pub data World {
@@ -165,9 +166,22 @@ fn World.reading(self, trial: Int, part: Int, post: Int) -> Reading {
   :logged(List.filled_by(@min_cycles(), at => laps[at % laps.size]))
 }
 
+// The trial whose reading counts at a station in this one.
+pub fn World.origin(self, trial: Int, part: Int, post: Int) -> Int {
+  var origin = 0
+  for later in 1..=trial {
+    is_skipped = @trials[later].is_partial and @parts[part].posts[post].skips[later]
+    may_be_carried = @promised(later, part, post) == @promised(origin, part, post)
+    if not (is_skipped and may_be_carried) { origin = later }
+  }
+
+  origin
+}
+
 pub fn World.measured(self, trial: Int, part: Int, post: Int) -> Int {
-  promised = @promised(trial, part, post)
-  match @reading(trial, part, post) {
+  origin = @origin(trial, part, post)
+  promised = @promised(origin, part, post)
+  match @reading(origin, part, post) {
     :single(speed) => speed.ms(promised)
     :logged(laps) => laps.sum(lap => lap.speed.ms(promised)) / laps.size
   }
@@ -192,7 +206,9 @@ fn Lap.json(self, promised: Int) -> Text {
   }
 }
 
-fn World.reading_json(self, trial: Int, part: Int, post: Int) -> Text {
+fn World.reading_json(self, trial: Int, part: Int, post: Int) -> Text? {
+  if @origin(trial, part, post) != trial { return none }
+
   promised = @promised(trial, part, post)
   match @reading(trial, part, post) {
     :single(speed) => decimal(speed.ms(promised), 3)
@@ -265,6 +281,7 @@ pub fn World.json(self) -> Text {
       "\"measured\": {@times_json((part, post) => @reading_json(index, part, post))}",
     ]
     if trial.is_accepted() { fields.push("\"accepted\": true") }
+    if trial.is_partial { fields.push("\"partial\": true") }
     tests.push(object(fields))
   }
 
