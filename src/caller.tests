@@ -1,8 +1,8 @@
 // Uses the library by name, and so sees only what another project would.
 import json
 import robot_line {
-  Change, Contract, CycleTime, Mismatch, Movement, Payment, Pricing, Product, Project, SlowStation,
-  Test, TooLarge, parse, settle, slow_stations,
+  Change, Contract, Cycle, CycleTime, Mismatch, Movement, Payment, Pricing, Product, Project,
+  SlowStation, Test, Timing, TooLarge, parse, settle, slow_stations,
 }
 import time { Date }
 
@@ -43,6 +43,24 @@ test "a caller can build a project, and read each part of its settlement" {
   expect slow_stations(first.mix[0].stations)
     == [SlowStation { name: "weld", over_by: 8, limits_the_line: true }]
   expect settled.holdback.held == 40_000
+}
+
+test "a caller can give a log and a partial retest, and read where each time came from" {
+  var project = doors(measured: 80)
+  project.contract.min_cycles = 2
+  project.tests[0].measured["door"]["weld"] =
+    :cycles([Cycle { seconds: 79 }, Cycle { seconds: 100, customer_stop: 19 }])
+  project.tests.push(Test {
+    date: project.tests[0].date,
+    measured: Map(),
+    partial: true,
+    accepted: true,
+  })
+
+  second = settle(project).tests[1]
+  weld = second.mix[0].stations[0]
+  expect second.verdict == :accepted_short(10_000) and weld.measured == 80
+  expect weld.timing == Timing { cycles: 2, customer_stops_ms: 19_000, from_test: 1 }
 }
 
 test "a caller who says what's paid is told what's due or overpaid" {

@@ -7,6 +7,14 @@ pub data Station {
   guaranteed: CycleTime,
   added: Delay,  // by the customer's approved changes
   measured: CycleTime,
+  timing: Timing? = none,  // unless this test gave the station a single time
+}
+
+// How a station's measured time was arrived at.
+pub data Timing {
+  cycles: Int,
+  customer_stops_ms: i128,  // the total that was taken out, which needn't fit in `Seconds`
+  from_test: Int,           // the test that measured it, counting from 1
 }
 
 pub type Stations = List<Station> where it.size > 0

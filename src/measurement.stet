@@ -55,6 +55,11 @@ internal fn Measurement.cycle_count(self) -> Size {
   }
 }
 
+internal fn Measurement.customer_stops_ms(self) -> i128 {
+  :cycles(cycles) = self else return 0
+  cycles.sum(cycle => i128(cycle.customer_stop.units))
+}
+
 // The position of the first cycle whose stop leaves no time for the station to run.
 internal fn Measurement.find_overlong_stop(self) -> Int? {
   :cycles(cycles) = self else return none

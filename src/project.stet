@@ -2,7 +2,7 @@
 import json { Json }
 import time { Date }
 import ./json_path
-import ./line { Station, Stations }
+import ./line { Station, Stations, Timing }
 import ./measurement { Measurement }
 import ./output { Pricing }
 import ./units { Amount, CycleTime, Delay, MinCycles, Quantity, TooLarge }
@@ -346,7 +346,20 @@ pub spec fn Project.mix_time(self, at: Int) -> Int {
   @contract.products.entry_list().sum(entry => entry.value.quantity * @part_time(entry.key, at))
 }
 
-// `stations` are exactly the product's stations, each with its own three times.
+// A station that was given as a list or was carried has the count and the stops of the cycles that
+// it's judged by, and the number of their test. No other has a timing.
+spec fn Project.is_timing_of(self, at: Int, product: Str, station: Str, timing: Timing?) -> Bool {
+  origin = @measured_in(at, product, station) else return false
+  measurement = @tests[origin].given(product, station) else return false
+  shown = timing else return origin == at and measurement is :single(_)
+  shown.from_test == origin + 1 and match measurement {
+    :single(_) => origin < at and shown.cycles == 1 and shown.customer_stops_ms == 0
+    :cycles(cycles) => shown.cycles == cycles.size
+      and shown.customer_stops_ms == cycles.sum(cycle => cycle.customer_stop.units)
+  }
+}
+
+// `stations` are exactly the product's stations, each with its own three times and its timing.
 pub spec fn Project.has_stations(self, product: Str, at: Int, stations: [Station]) -> Bool {
   test = @tests.get(at) else return false
   terms = @contract.products.get(product) else return false
@@ -356,6 +369,15 @@ pub spec fn Project.has_stations(self, product: Str, at: Int, stations: [Station
       and station.guaranteed == guarantees[index].value
       and station.added.units == approved_time(self, test.date, product, station.name)
       and station.measured.units == @station_time(at, product, station.name)
+      and @is_timing_of(at, product, station.name, station.timing)
+  }
+}
+
+fn timing_of(measurement: Measurement, origin: Size) -> Timing {
+  Timing {
+    cycles: measurement.cycle_count(),
+    customer_stops_ms: measurement.customer_stops_ms(),
+    from_test: origin + 1,
   }
 }
 
@@ -375,6 +397,11 @@ internal fn Project.stations_of(self, product: Str, at: Size) -> Stations {
       guaranteed,
       added: @added_time(@tests[at].date, product, name),
       measured: measurement.time(),
+      timing: if origin == at and measurement is :single(_) {
+        none
+      } else {
+        timing_of(measurement, origin)
+      },
     }
   })
 }

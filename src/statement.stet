@@ -10,6 +10,10 @@ fn money(amount: Money) -> Text { amount.text().with_commas() }
 
 fn number<D: Decimal>(value: D) -> Text { value.text().without_trailing_zeros() }
 
+fn seconds_in(ms: i128) -> Text {
+  "{ms / 1000}.{Int(ms % 1000).zero_pad(3)}".without_trailing_zeros()
+}
+
 table outcome(verdict: Verdict) -> Str {
   :passed            => "passed"
   :failed(_)         => "failed"
@@ -45,6 +49,31 @@ fn slow_station_table(mix: Mix) -> Text? {
   if rows.size > 1 { format_table(rows, [:left, :left, :right]) } else { none }
 }
 
+fn timing_table(mix: Mix) -> Text? {
+  var rows: List<List<Text>> = [
+    ["Product", "Station", "Time", "Cycles", "Customer stops", "From test"],
+  ]
+  for batch in mix {
+    for station in batch.stations {
+      timing = station.timing else continue
+      rows.push([
+        batch.product,
+        station.name,
+        "{number(station.measured)} s",
+        "{timing.cycles}",
+        "{seconds_in(timing.customer_stops_ms)} s",
+        "{timing.from_test}",
+      ])
+    }
+  }
+
+  if rows.size > 1 {
+    format_table(rows, [:left, :left, :right, :right, :right, :right])
+  } else {
+    none
+  }
+}
+
 fn instruction(movement: Movement) -> Text {
   var actions = List<Text>()
   if movement.deduct > 0 { actions.push("deduct {money(movement.deduct)}") }
@@ -65,6 +94,7 @@ fn test_section(test_number: Int, test: TestResult) -> Text {
     product_table(test.mix),
   ]
   if slow_station_table(test.mix) is some(slow) { parts.push(slow) }
+  if timing_table(test.mix) is some(timings) { parts.push(timings) }
 
   rates = test.output
   parts.push(

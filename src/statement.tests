@@ -1,4 +1,5 @@
 import ./fixtures { door_change, door_line, door_test }
+import ./measurement { Cycle }
 import ./project { Product, Test }
 
 test "a statement shows whose delay it was, every slow station and the money" {
@@ -38,12 +39,34 @@ test "a repeated result moves nothing, and leaves the line unaccepted" {
     .contains("Money: nothing moves\n\nThe line isn't accepted yet.")
 }
 
-// The statement for one slow station, which is listed in both tables.
+test "a statement shows where each listed or carried time came from, just above the parts an hour" {
+  var project = door_line()
+  project.tests = [
+    door_test(day: 1, weld: 75, pack: 44.5),
+    Test { ..door_test(day: 2, weld: 60), partial: true },
+  ]
+  project.tests[1].measured["door"] = Map.of_pairs([
+    ("weld", :cycles([Cycle { seconds: 59 }, Cycle { seconds: 361.05, customer_stop: 300.05 }])),
+  ])
+  expect render(settlement.settle(project)).contains("""
+    Product  Slow station  Over by  Limits the line
+    door     pack            4.5 s  no
+
+    Product  Station    Time  Cycles  Customer stops  From test
+    door     weld       60 s       2        300.05 s          2
+    door     pack     44.5 s       1             0 s          1
+
+    Parts an hour: 60.00 agreed, 60.00 restated, 60.00 measured
+    """)
+}
+
+// The statement for one slow station, which is listed in all three tables.
 fn statement_naming(product: Str, station: Str) -> Text {
   var project = door_line(), test = door_test(day: 1, weld: 75)
   terms = Product { quantity: 1, guaranteed: Map.of_pairs([(station, 60)]) }
   project.contract.products = Map.of_pairs([(product, terms)])
-  test.measured = Map.of_pairs([(product, Map.of_pairs([(station, :single(75))]))])
+  test.measured =
+    Map.of_pairs([(product, Map.of_pairs([(station, :cycles([Cycle { seconds: 75 }]))]))])
   project.tests.push(test)
   render(settlement.settle(project))
 }

@@ -54,6 +54,27 @@ fn slow_station_rows(world: World, trial: Int, round: Round) -> List<Text> {
   rows
 }
 
+fn timing_rows(world: World, trial: Int) -> List<Text> {
+  var rows = List<Text>()
+  for index, part in world.parts {
+    for at in 0..part.posts.size {
+      origin = world.origin(trial, index, at)
+      start = "p{index}|s{at}|{seconds(world.measured(trial, index, at))}"
+      if world.reading(origin, index, at) is :logged(laps) {
+        rows.push("{start}|{laps.size}|{seconds(laps.sum(lap => lap.stop.ms()))}|{origin + 1}")
+      } else if origin < trial {
+        rows.push("{start}|1|0 s|{origin + 1}")
+      }
+    }
+  }
+
+  if rows.size > 0 {
+    rows.insert(0, "Product|Station|Time|Cycles|Customer stops|From test")
+  }
+
+  rows
+}
+
 fn instruction(round: Round) -> Text {
   deduct = "deduct {money(round.deduct)}"
   give_back = "give back {money(round.give_back)} to the holdback"
@@ -77,6 +98,7 @@ fn test_lines(world: World, trial: Int, round: Round) -> List<Text> {
   ]
   lines.append(product_rows(world, trial, round))
   lines.append(slow_station_rows(world, trial, round))
+  lines.append(timing_rows(world, trial))
   lines.push("Parts an hour: {agreed} agreed, {restated} restated, {measured} measured")
   lines.push("Maker's shortfall: {shortest(round.shortfall, 4)}%")
   lines.push("Money: {instruction(round)}")

@@ -214,3 +214,34 @@ test "a station can be left out only of a partial test, and only once it's been 
   expect refusal(door_project([complete("50", "60"), partial(`"weld": []`)]))
     == `test 2: "door" has 0 cycles at "weld", and needs at least 1`
 }
+
+// The rows of that test's table of timings, with a comma between cells.
+fn timing_rows(project: Str, test_number: Int) -> List<Text> {
+  section = render(settled(project)).split_text("Parts an hour").list()[test_number - 1]
+  (_, some(below)) = section.cut_text("From test\n") else return []
+  below.trim().lines().map(row => row.words().list().join(", ").replace(", s", " s"))
+}
+
+test "a station that's given as a list has a row, even for one cycle, and a single time has none" {
+  log = `[59, 61, {"seconds": 360, "customer_stop": 300}]`
+  expect timing_rows(door_project([complete("50", log)]), 1) == ["door, weld, 60 s, 3, 300 s, 1"]
+  expect timing_rows(door_project([complete("50", "[60]")]), 1) == ["door, weld, 60 s, 1, 0 s, 1"]
+  expect not render(settled(door_project([complete("50", "60")]))).contains("From test")
+}
+
+test "a carried row has the cycles, stops and number of the test that measured it" {
+  load_repaired = door_project(weld_repaired() + [partial(`"load": 50`)])
+  expect timing_rows(load_repaired, 2) == ["door, load, 64 s, 2, 4 s, 1"]
+  expect timing_rows(load_repaired, 3) == ["door, weld, 60 s, 1, 0 s, 2"]
+  expect timing_rows(door_project(weld_repaired() + [nothing_timed + `, "accepted": true`]), 3)
+    == ["door, load, 64 s, 2, 4 s, 1", "door, weld, 60 s, 1, 0 s, 2"]
+  expect timing_rows(doors_and_hoods(), 2)
+    == ["door, load, 50 s, 1, 0 s, 1", "hood, weld, 100 s, 1, 0 s, 1"]
+}
+
+test "stops too long to add up in `Seconds` are shown in full, and cost nothing" {
+  cycle = `{"seconds": 9000000000000060.001, "customer_stop": 9000000000000000.001}`
+  project = door_project([complete("50", "[{cycle}, {cycle}]")])
+  expect timing_rows(project, 1) == ["door, weld, 60 s, 2, 18000000000000000.002 s, 1"]
+  expect settled(project).tests[0].verdict == :passed
+}

@@ -146,7 +146,7 @@ fn Speed.ms(self, promised: Int) -> Int {
   }
 }
 
-fn Stop.ms(self) -> Int {
+pub fn Stop.ms(self) -> Int {
   if self is :lasting(time) { time.ms() } else { 0 }
 }
 
@@ -155,7 +155,7 @@ fn World.min_cycles(self) -> Int {
 }
 
 // A reading that's too short for the contract is repeated until it's just long enough.
-fn World.reading(self, trial: Int, part: Int, post: Int) -> Reading {
+pub fn World.reading(self, trial: Int, part: Int, post: Int) -> Reading {
   drawn = @parts[part].posts[post].readings[trial]
   laps: List<Lap> = match drawn {
     :single(speed) => [Lap { speed, stop: :plain }]
