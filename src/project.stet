@@ -270,8 +270,9 @@ fn Change.counts_on(self, date: Date) -> Bool {
   @status is :approved and @effective <= date and not @has_ended_before(date)
 }
 
-// A change adds nothing at a station that it doesn't name.
-fn Change.time_at(self, product: Str, station: Str) -> Delay {
+// A change adds nothing at a station that it doesn't name. This is inlined for speed, since it
+// runs for every change at every station.
+inline fn Change.time_at(self, product: Str, station: Str) -> Delay {
   stations = @added.get(product) else return 0
   stations.get(station) else 0
 }
@@ -389,13 +390,14 @@ internal fn Project.stations_of(self, product: Str, at: Size) -> Stations {
   claim if fails { @part_time(product, at) > Int.max_value() }
   claim if succeeds { @has_stations(product, at, result) }
 
+  date = @tests[at].date
   @contract.products[product].guaranteed.map((name, guaranteed) => {
     origin = @find_origin(at, product, name) else panic("a valid test has a time for every station")
     measurement = @tests[origin].measurement_at(product, name) else never
     Station {
       name,
       guaranteed,
-      added: @added_time(@tests[at].date, product, name),
+      added: @added_time(date, product, name),
       measured: measurement.time(),
       timing: if origin == at and measurement is :single(_) {
         none
