@@ -229,7 +229,7 @@ fn Project.check_time(self, at: Size, product: Str, station: Str) {
   if not test.partial { fail Mismatch.not_measured(source, product, station) }
   origin =
     @find_origin(at, product, station) else fail Mismatch.nothing_to_carry(source, product, station)
-  if not @has_same_allowance(@tests[origin].date, test.date, product, station) {
+  if @time_gained(@tests[origin].date, test.date, product, station) != 0 {
     fail Mismatch.allowance_changed(source, product, station)
   }
 }
@@ -306,11 +306,11 @@ fn Project.added_time(self, date: Date, product: Str, station: Str) -> Delay {
   total
 }
 
-// Only the changes that began or ended in between are looked up, since lookups are the slow part.
-fn Project.has_same_allowance(self, first: Date, second: Date, product: Str, station: Str) -> Bool {
+// The milliseconds by which a station's approved time is longer on the second day. Only the changes
+// that began or ended in between are looked up, since lookups are the slow part.
+fn Project.time_gained(self, first: Date, second: Date, product: Str, station: Str) -> i128 {
   claim result
-    == (approved_time(self, first, product, station)
-      == approved_time(self, second, product, station))
+    == approved_time(self, second, product, station) - approved_time(self, first, product, station)
 
   var gained: i128 = 0
   for _, change in @changes {
@@ -319,7 +319,7 @@ fn Project.has_same_allowance(self, first: Date, second: Date, product: Str, sta
     gained += if change.counts_on(second) { added } else { -added }
   }
 
-  gained == 0
+  gained
 }
 
 spec fn longest(times: [Int]) -> Int {
@@ -374,12 +374,25 @@ pub spec fn Project.has_stations(self, product: Str, at: Int, stations: [Station
   }
 }
 
-fn timing_of(measurement: Measurement, origin: Size) -> Timing {
-  Timing {
+// The time that's judged for a station in the test at `at`, and how it was arrived at.
+fn Project.reading_of(self, at: Size, product: Str, station: Str) -> (CycleTime, Timing?) {
+  proved require at < @tests.size, @is_valid()
+  proved require @contract.products.get(product) is some(terms) and terms.guaranteed.has(station)
+  claim result.0.units == @station_time(at, product, station)
+  claim @is_timing_of(at, product, station, result.1)
+
+  origin =
+    @find_origin(at, product, station) else panic("a valid test has a time for every station")
+  measurement = @tests[origin].measurement_at(product, station) else never
+  if origin == at and measurement is :single(time) { return (time, none) }
+
+  timing = Timing {
     cycles: measurement.cycle_count(),
     customer_stops_ms: measurement.customer_stops_ms(),
     from_test: origin + 1,
   }
+
+  (measurement.time(), timing)
 }
 
 // Sets each of a product's guarantees beside its added and measured times in the test at `at`.
@@ -392,18 +405,7 @@ internal fn Project.stations_of(self, product: Str, at: Size) -> Stations {
 
   date = @tests[at].date
   @contract.products[product].guaranteed.map((name, guaranteed) => {
-    origin = @find_origin(at, product, name) else panic("a valid test has a time for every station")
-    measurement = @tests[origin].measurement_at(product, name) else never
-    Station {
-      name,
-      guaranteed,
-      added: @added_time(date, product, name),
-      measured: measurement.time(),
-      timing: if origin == at and measurement is :single(_) {
-        none
-      } else {
-        timing_of(measurement, origin)
-      },
-    }
+    (measured, timing) = @reading_of(at, product, name)
+    Station { name, guaranteed, added: @added_time(date, product, name), measured, timing }
   })
 }
