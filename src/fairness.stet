@@ -2,7 +2,7 @@
 import time { Date }
 import ./line { Station, slow_stations }
 import ./output { Batch, Mix, Pricing, shortfall_of, time_lost, time_spent }
-import ./project { Change, Project, approved_time }
+import ./project { Change, Contract, Project, approved_time }
 import ./settlement { TestResult, settle }
 import ./units { Amount, Percent }
 
@@ -265,9 +265,14 @@ proof fn shortfall_is_no_worse(mix: Mix, other: Mix) {
   share_is_no_larger(time_lost(mix), time_spent(mix), time_lost(other), time_spent(other))
 }
 
+// The contracts are the same but for `min_cycles`.
+pub spec fn has_same_terms(first: Contract, second: Contract) -> Bool {
+  identical(second, Contract { ..first, min_cycles: second.min_cycles })
+}
+
 // The test at that position has no less added time in `easy`, and no slower a station.
 spec fn is_no_harder(easy: Project, hard: Project, at: Size) -> Bool {
-  identical(easy.contract, hard.contract)
+  has_same_terms(easy.contract, hard.contract)
     and is_no_slower(easy, hard, at)
     and every product: Text, station: Text {
       date = easy.tests[at].date
@@ -288,7 +293,7 @@ proof fn an_easier_batch_is_no_worse(
   claim is_no_worse(batch, other)
 }
 
-proof fn an_easier_test_costs_no_more(easy: Project, hard: Project, at: Size) {
+internal proof fn an_easier_test_costs_no_more(easy: Project, hard: Project, at: Size) {
   require is_no_harder(easy, hard, at)
   claim if settle(easy) returns easier and settle(hard) returns harder {
     costs_no_more(easier.tests[at], harder.tests[at])

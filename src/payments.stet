@@ -111,7 +111,7 @@ proof fn dates_are_in_order(project: Project, first: Size, last: Size) {
   if first < last { dates_are_in_order(project, first, last - 1) }
 }
 
-proof fn same_verdicts_pay_the_same(
+internal proof fn same_verdicts_pay_the_same(
   first: [TestResult],
   second: [TestResult],
   holdback: Amount,

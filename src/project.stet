@@ -109,7 +109,7 @@ pub Mismatch is Shown {
 }
 
 // Every product and station that `times` names is in the contract.
-spec fn Contract.knows<T>(self, times: Map<Text, Map<Text, T>>) -> Bool {
+pub spec fn Contract.knows<T>(self, times: Map<Text, Map<Text, T>>) -> Bool {
   every name, stations in times {
     @products.get(name) is some(product)
       and every station, _ in stations { product.guaranteed.has(station) }

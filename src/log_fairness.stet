@@ -1,0 +1,142 @@
+// What a log of cycles or a partial retest must never do to either party, proved for every project.
+// Nothing calls this code.
+import ./fairness { an_easier_test_costs_no_more, has_same_terms }
+import ./line { Station }
+import ./payments { same_verdicts_pay_the_same }
+import ./project { Project, approved_time }
+import ./settlement { Settlement, settle }
+
+// The station's time was really measured in the test that's given for it, in enough cycles, and it
+// has the allowance that was in effect there on that day.
+spec fn is_as_measured(project: Project, at: Size, product: Str, station: Station) -> Bool {
+  number = station.timing?.from_test else (at + 1)
+  1 <= number <= at + 1
+    and project.tests.get(number - 1) is some(origin)
+    and origin.given(product, station.name) is some(measurement)
+    and measurement.is_usable(project.contract.min_cycles)
+    and station.measured.units == measurement.mean_time()
+    and station.added.units == approved_time(project, origin.date, product, station.name)
+}
+
+pub proof fn a_time_keeps_the_allowance_of_its_day(project: Project, at: Size) {
+  require at < project.tests.size
+  claim if settle(project) returns settled {
+    every batch in settled.tests[at].mix {
+      every station in batch.stations { is_as_measured(project, at, batch.product, station) }
+    }
+  }
+
+  if settle(project) returns settled {
+    prove every batch in settled.tests[at].mix {
+      every station in batch.stations { is_as_measured(project, at, batch.product, station) }
+    } by {
+      stations_are_as_measured(project, at, batch.product, batch.stations)
+    }
+  }
+}
+
+spec fn is_settled_alike(first: Settlement, second: Settlement) -> Bool {
+  first.holdback == second.holdback
+    and first.adjusted_price == second.adjusted_price
+    and first.payment == second.payment
+    and first.tests.size == second.tests.size
+    and every index, test in first.tests {
+      other = second.tests[index]
+      test.shortfall == other.shortfall
+        and test.verdict == other.verdict
+        and test.movement == other.movement
+    }
+}
+
+// The projects are the same but for `min_cycles`, and what their tests measure or leave out.
+spec fn differs_only_in_timing(first: Project, second: Project) -> Bool {
+  has_same_terms(first.contract, second.contract)
+    and identical(first.changes, second.changes)
+    and first.paid == second.paid
+    and first.tests.size == second.tests.size
+    and every index, test in first.tests {
+      test.date == second.tests[index].date and test.accepted == second.tests[index].accepted
+    }
+}
+
+// `plain` has no minimum, and each of its tests gives every station's time as a single figure.
+spec fn is_written_out(project: Project, plain: Project) -> Bool {
+  differs_only_in_timing(project, plain)
+    and plain.contract.min_cycles == 1
+    and every index, test in plain.tests {
+      plain.contract.knows(test.measured) and every product, terms in plain.contract.products {
+        every station, _ in terms.guaranteed {
+          test.given(product, station) is some(:single(time))
+            and time.units == project.station_time(index, product, station)
+        }
+      }
+    }
+}
+
+pub proof fn writing_the_times_out_changes_nothing(project: Project, plain: Project) {
+  require is_written_out(project, plain)
+  claim if settle(project) returns logged {
+    settle(plain) returns written and is_settled_alike(logged, written)
+  }
+
+  same_times_are_settled_alike(project, plain)
+}
+
+// The rest of this file is the steps of those proofs.
+
+proof fn stations_are_as_measured(project: Project, at: Size, product: Str, stations: [Station]) {
+  require project.is_valid(), project.has_stations(product, at, stations)
+  claim every station in stations { is_as_measured(project, at, product, station) }
+
+  prove every station in stations { is_as_measured(project, at, product, station) } by {
+    prove project.has_time(at, product, station.name)
+    if project.measured_in(at, product, station.name) is some(origin) {
+      prove project.has_time(origin, product, station.name)
+    }
+  }
+}
+
+spec fn has_same_times(first: Project, second: Project) -> Bool {
+  every at in 0..first.tests.size {
+    every product, terms in first.contract.products {
+      every station, _ in terms.guaranteed {
+        first.station_time(at, product, station) == second.station_time(at, product, station)
+      }
+    }
+  }
+}
+
+proof fn same_times_take_as_long(first: Project, second: Project, at: Size) {
+  require differs_only_in_timing(first, second),
+    has_same_times(first, second),
+    at < first.tests.size
+  claim first.mix_time(at) == second.mix_time(at)
+
+  prove every product, _ in first.contract.products {
+    first.part_time(product, at) == second.part_time(product, at)
+  }
+}
+
+proof fn same_times_are_settled_alike(first: Project, second: Project) {
+  require differs_only_in_timing(first, second), has_same_times(first, second)
+  claim if settle(first) returns one and second.is_valid() {
+    settle(second) returns other and is_settled_alike(one, other)
+  }
+
+  count = first.tests.size
+  prove every at in 0..count { first.mix_time(at) == second.mix_time(at) } by {
+    same_times_take_as_long(first, second, at)
+  }
+
+  if settle(first) returns one and settle(second) returns other {
+    prove every at in 0..count {
+      one.tests[at].shortfall == other.tests[at].shortfall
+        and one.tests[at].verdict == other.tests[at].verdict
+    } by {
+      an_easier_test_costs_no_more(first, second, at)
+      an_easier_test_costs_no_more(second, first, at)
+    }
+
+    same_verdicts_pay_the_same(one.tests, other.tests, first.contract.holdback, count)
+  }
+}
