@@ -2,9 +2,11 @@
 // Nothing calls this code.
 import ./fairness { an_easier_test_costs_no_more, has_same_terms }
 import ./line { Station }
+import ./measurement { Measurement }
 import ./payments { same_verdicts_pay_the_same }
-import ./project { Project, approved_time }
+import ./project { Contract, Project, Test, approved_time }
 import ./settlement { Settlement, settle }
+import ./units { MinCycles }
 
 // The station's time was really measured in the test that's given for it, in enough cycles, and it
 // has the allowance that was in effect there on that day.
@@ -82,6 +84,55 @@ pub proof fn writing_the_times_out_changes_nothing(project: Project, plain: Proj
   same_times_are_settled_alike(project, plain)
 }
 
+// The milliseconds of each cycle that weren't a stop of the customer's.
+spec fn running_times(measurement: Measurement) -> [Int] {
+  match measurement {
+    :single(time) => [time.units]
+    :cycles(cycles) => cycles.map(cycle => cycle.seconds.units - cycle.customer_stop.units)
+  }
+}
+
+// The tests time the same cycles, and any that's longer in one has a stop that's longer by as much.
+spec fn differs_only_by_stops(first: Test, second: Test) -> Bool {
+  first.partial == second.partial
+    and first.measured.keys() == second.measured.keys()
+    and every product: Text, station: Text {
+      match (first.given(product, station), second.given(product, station)) {
+        (some(one), some(other)) => running_times(one) == running_times(other)
+        (none, none) => true
+        else => false
+      }
+    }
+}
+
+pub proof fn a_customer_stop_changes_nothing(project: Project, stopped: Project) {
+  require identical(stopped.contract, project.contract), differs_only_in_timing(project, stopped)
+  require every index, test in project.tests { differs_only_by_stops(test, stopped.tests[index]) }
+  claim if settle(project) returns before {
+    settle(stopped) returns after and is_settled_alike(before, after)
+  }
+
+  prove every at in 0..project.tests.size {
+    every product, terms in project.contract.products {
+      every station, _ in terms.guaranteed {
+        is_timed_alike(project, stopped, at, product, station)
+      }
+    }
+  } by {
+    stops_leave_a_station_alone(project, stopped, at, product, station)
+  }
+
+  if project.is_valid() {
+    prove every index, test in stopped.tests { stopped.contract.knows(test.measured) } by {
+      stops_leave_the_names_alone(project.contract, project.tests[index], test)
+    }
+
+    prove stopped.is_valid()
+  }
+
+  same_times_are_settled_alike(project, stopped)
+}
+
 // The rest of this file is the steps of those proofs.
 
 proof fn stations_are_as_measured(project: Project, at: Size, product: Str, stations: [Station]) {
@@ -138,5 +189,56 @@ proof fn same_times_are_settled_alike(first: Project, second: Project) {
     }
 
     same_verdicts_pay_the_same(one.tests, other.tests, first.contract.holdback, count)
+  }
+}
+
+proof fn only_running_times_count(measurement: Measurement, min_cycles: MinCycles) {
+  spec times = running_times(measurement)
+  claim measurement.mean_time() == times.sum() / max(times.size, 1)
+  claim measurement.is_usable(min_cycles)
+    == (times.size >= min_cycles and every time in times { time > 0 })
+}
+
+spec fn is_timed_alike(
+  first: Project,
+  second: Project,
+  at: Int,
+  product: Str,
+  station: Str,
+) -> Bool {
+  first.has_time(at, product, station) == second.has_time(at, product, station)
+    and first.station_time(at, product, station) == second.station_time(at, product, station)
+}
+
+proof fn stops_leave_a_station_alone(
+  first: Project,
+  second: Project,
+  at: Size,
+  product: Str,
+  station: Str,
+) {
+  require identical(second.contract, first.contract), differs_only_in_timing(first, second)
+  require every index, test in first.tests { differs_only_by_stops(test, second.tests[index]) }
+  require at < first.tests.size
+  claim is_timed_alike(first, second, at, product, station)
+
+  prove first.measured_in(at, product, station) == second.measured_in(at, product, station)
+
+  if first.measured_in(at, product, station) is some(origin)
+      and first.tests[origin].given(product, station) is some(one)
+      and second.tests[origin].given(product, station) is some(other) {
+    only_running_times_count(one, first.contract.min_cycles)
+    only_running_times_count(other, first.contract.min_cycles)
+  }
+}
+
+proof fn stops_leave_the_names_alone(contract: Contract, first: Test, second: Test) {
+  require differs_only_by_stops(first, second), contract.knows(first.measured)
+  claim contract.knows(second.measured)
+
+  prove every product, times in second.measured {
+    every station, _ in times {
+      second.given(product, station) is not none and first.given(product, station) is not none
+    }
   }
 }
