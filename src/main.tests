@@ -3,6 +3,8 @@ import server/scenarios { CommandResult, run_command, write_file }
 
 const example: [u8] = embed "../examples/body-shop.json"
 const example_statement: [u8] = embed "../examples/body-shop.txt"
+const log_example: [u8] = embed "../examples/test-log.json"
+const log_statement: [u8] = embed "../examples/test-log.txt"
 
 fn with_tool(scene: fn()) { scenarios.run(main, autostart: false, scene) }
 
@@ -19,6 +21,32 @@ test "the example is settled from a file or from standard input" with scenarios 
     settled = CommandResult { stdout: example_statement.utf8_lossy() }
     expect run_command("project.json") == settled
     expect run_command("-", input: example.utf8_lossy()) == settled
+  })
+}
+
+test "the example of a log and a partial retest is settled" with scenarios {
+  with_tool(() => {
+    expect run_command("-", input: log_example.utf8_lossy())
+      == CommandResult { stdout: log_statement.utf8_lossy() }
+  })
+}
+
+test "a bad cycle, too few or a station left out is refused on one line that names it"
+    with scenarios {
+  with_tool(() => {
+    for (from, to, reason) in [
+      ("[74, 76]", "[]", `test 1: "door" has 0 cycles at "weld", and needs at least 2`),
+      ("[74, 76]", "[74, -1]", `"tests[0].measured.door.weld[1], line 15": must be more than 0`),
+      (
+        ": 300",
+        ": 360",
+        `test 2: in cycle 3 of "door" at "weld", "customer_stop" must be less than "seconds"`,
+      ),
+      ("true", "false", `test 2: "door" wasn't measured at "load"`),
+    ] {
+      expect run_command("-", input: log_example.utf8_lossy().replace(from, to))
+        == CommandResult { exit_code: 1, stderr: "settle: {reason}\n" }
+    }
   })
 }
 
@@ -130,9 +158,9 @@ test "a missing file exits with 2" with scenarios {
   })
 }
 
-// Changes one byte of the example, or truncates it there.
+// Changes one byte of an example, or truncates it there.
 test "damaged input is settled or refused, and never panics" (position: u16, new_byte: u8?) {
-  var input = copy example
+  var input = copy each(example, log_example)
   index = Int(position) % input.size
   if new_byte is some(byte) { input[index] = byte } else { input.truncate(index) }
   text = statement_for(input) catch _ { return }
