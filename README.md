@@ -14,14 +14,49 @@ That reads [a project](examples/body-shop.json) and prints [its statement](examp
 | `contract.price`, `.holdback` | The agreed price, and the part of it that's held back |
 | `contract.pricing.per_point` | The deduction for each percentage point of shortfall beyond the tolerance |
 | `contract.pricing.tolerance` | The largest shortfall that passes, in percent. It's 0 if left out |
+| `contract.min_cycles` | The fewest cycles that a station may be measured with. It's 1 if left out, and a single time counts as one cycle |
 | `contract.products.NAME` | Its `quantity` in the mix, and the seconds `guaranteed` at each station |
 | `changes.NAME` | Its `status` (`approved`, `pending` or `rejected`), its `effective` date, and the seconds `added` by product and station. If it ends, `until` is the last day on which its parts are used |
-| `tests[N]` | Its `date`, and the seconds `measured` at every station of every product. `"accepted": true` says that the customer takes the line even if it fell short |
+| `tests[N]` | Its `date`, and what's `measured` at every station of every product, which is a time in seconds or a list of cycles. `"accepted": true` says that the customer takes the line even if it fell short. `"partial": true` lets it leave stations out |
 | `paid` | The total of the holdback that the customer has paid the maker so far, which can't be more than the holdback. It may be left out |
+
+## Logs and partial retests
+
+These are the tests of [another project](examples/test-log.json). The first logs both stations, and the second times only the weld, which was repaired.
+
+```json
+"tests": [
+  {
+    "date": "2027-03-01",
+    "measured": {
+      "door": { "load": [62, { "seconds": 70, "customer_stop": 4 }], "weld": [74, 76] }
+    }
+  },
+  {
+    "date": "2027-03-02",
+    "partial": true,
+    "measured": {
+      "door": { "weld": [59, 61, { "seconds": 360, "customer_stop": 300 }] }
+    }
+  }
+]
+```
+
+**A cycle** is its seconds, or an object with `seconds` and `customer_stop`. That's the part of the cycle in which the station stood still for the customer's reasons. It's 0 if left out, and must be less than `seconds`. The maker's own stoppages stay in. The station's time is the mean of its cycles, each less its stop, rounded down to the millisecond. So a stop is no part of "Customer delay", and uses up none of a change's allowance.
+
+**A partial test** may leave out stations or whole products, or have an empty `measured`, to accept a line without timing it again. Each station that's left out takes its time from the latest test above that really measured it, and the whole line is judged on the retest's own date. `accepted` is never carried. The project is refused if no test above has measured the station, or if its approved time isn't the same on the two days, in which case it must be measured again.
+
+[The statement](examples/test-log.txt) has a row for each station that was given as a list or was carried. These are the retest's, in which the carried station is the bottleneck.
+
+    Product  Station  Time  Cycles  Customer stops  From test
+    door     load     64 s       2             4 s          1
+    door     weld     60 s       3           300 s          2
 
 ## The library
 
 To use it in another Stet project, run `stet add DIR owner/robot_line` there, where DIR is this folder. [robot_line.stet](robot_line.stet) lists all that it offers. Build a `Project` or parse one, and pass it to `settle`. The library reads no file and no clock.
+
+In a `Test`, a station's `Measurement` is `:single(60)` or `:cycles([Cycle { seconds: 360, customer_stop: 300 }])`. In the settlement, a `Station` that has a row in that table has a `timing`, with its `cycles`, `customer_stops_ms` and `from_test`.
 
 ```stet
 import io
@@ -54,9 +89,11 @@ Don't pay from a test's "Money" line. Each run works out the whole history again
 
 ## What's proved
 
+Where a sentence compares a project before and after an edit, it's about two that are both settled, unless it says more. Approving or ending a change can get a project refused, if a partial retest carries that station.
+
 **Which projects are settled** (src/settlement.stet)
 
-- A project is refused as a mismatch exactly when a change or a test names a product or a station that the contract lacks, a change ends before it begins, a measurement is missing, a test is dated before the one above it, or `paid` is more than the holdback.
+- A project is refused as a mismatch exactly when a change or a test names a product or a station that the contract lacks, a change ends before it begins, a station has too few cycles or a stop as long as its cycle or longer, a station is left out and can't be carried, a test is dated before the one above it, or `paid` is more than the holdback.
 - Every other project is settled, unless its mix takes 2^63 ms or more in some test.
 - Settling always ends. No input makes `parse`, `settle` or `render` panic, as long as memory lasts.
 
@@ -71,6 +108,13 @@ Don't pay from a test's "Money" line. Each run works out the whole history again
 - A station's measured time makes no difference to the shortfall while another station is slower.
 - A line whose stations all meet their restated guarantees has no shortfall. The customer's delay on a product is never more than the most time that it added at one station.
 - `slow_stations` lists exactly the stations that are over their restated guarantees, with how far over each is and whether it's the slowest. If the maker has a delay, the bottleneck is in that list.
+
+**Logs and partial retests** (src/settlement.stet, src/log_fairness.stet)
+
+- A station's time is the mean of its cycles, each less its stop, rounded down, in the latest test down to this one that measured it. It has a `timing` exactly when it was given as a list or was carried, with that test's number, cycles and total of stops.
+- Lengthening cycles and their stops by the same times changes no shortfall, verdict or money, and can't get a project refused.
+- If a project is settled, so is the one with complete tests, the same station times written out and no `min_cycles`, and it has the same shortfalls, verdicts and money.
+- Every time that's judged comes from at least `min_cycles` cycles, and has the allowance that was in effect at its station on the day that it was measured.
 
 **How the money moves** (src/settlement.stet, src/payments.stet)
 
