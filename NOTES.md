@@ -1,7 +1,7 @@
 # Notes
 
 ## Open question
-- Should a late approval be able to stop a statement? If it alters the approved time at a station between the test that measured it and a partial retest that carried it, the whole project is refused, as the ticket says. That's so even if the retest had passed and been paid, and a later test doesn't cure it. The parties have to give that retest a time for the station, or take the retest out. The same goes for an `until` that's added late.
+- Is a cycle's length, for `drop_longest`, its seconds less the customer's stop? The ticket doesn't say, and its cases fit either reading. It's taken to be, since otherwise a customer's stop could use up a drop and leave the maker's jam in, which breaks rule 16. So with one drop, `[59, 180, {"seconds": 361, "customer_stop": 300}]` loses the 180, and is 60 s.
 
 ## Rules that must always hold
 1. Time added by an approved change never counts against the maker: it's allowed in full at its station on every day that it's in effect, so the maker's delay never exceeds the bottleneck's own overrun of its restated guarantee.
@@ -19,10 +19,12 @@
 13. An approval counts from the change's `effective` day, however late it's given. If that turns an earlier test into a pass, the line was accepted then, even if a later test fails.
 14. What's paid, plus what's due, less what's overpaid, equals the released money. None is negative, and money is never both due and overpaid.
 15. `paid` changes no verdict, movement, balance or adjusted price.
-16. The customer's stoppages never count against the maker: lengthening a cycle and its stop by the same time changes no verdict and no money.
+16. The customer's stoppages never count against the maker: lengthening a cycle and its stop by the same time changes no verdict and no money. So cycles are dropped by their seconds less their stops.
 17. Every verdict and amount is what complete tests, with the same station times written out and no `min_cycles`, would give.
 18. A time is never judged against a different allowance from the one in effect at its station on the day that it was measured. A partial retest that would do so is refused.
-19. No time is judged unless it comes from at least `min_cycles` cycles.
+19. No time is judged unless it comes from at least `min_cycles` cycles that are kept.
+20. For every list, the cycles that are kept and those that are dropped add up to those in the log. No kept cycle is longer than a dropped one.
+21. A `drop_longest` of 0 is the same as leaving it out: every cycle counts, and the statement has no `Dropped` column.
 
 ## Other rules that a user would notice
 - Of several stations that are equally slow, the bottleneck is the one with the least added time, and then the first in the contract.
@@ -33,7 +35,9 @@
 - Names are compared exactly, so "CO-1" and "co-1" are two changes, and both add their time.
 - Tests on the same day are taken in the order that they're listed. A test that's dated before the one above it is refused.
 - A station is carried if its total approved time is the same on both days, even if other changes make up that total, or one came and went in between. If it differs, the retest is refused, and no older test is tried.
+- A late approval or `until` that alters a carried station's allowance gets the whole project refused, even after a pass, and a later test doesn't cure it. The parties then give that retest a time for the station.
 - A list of one cycle is still a list, so it gets a row in the statement. An empty list is too few cycles, even in a partial test, and doesn't leave the station out.
+- A list that's shorter than `drop_longest` loses all its cycles, and its refusal gives that number as dropped. A list that both keeps too few and has a stop that's too long is refused for keeping too few.
 - A partial test still needs `measured`, even if it's empty. One that leaves nothing out is like any other test, and may be the first.
 - A project is refused if it has an unknown field, a repeated name, a product or station that the contract lacks, or an `until` before its `effective`, even in a rejected change. So is one whose holdback exceeds its price, or whose mix takes 2^63 ms or more in some test, at its restated or measured cycles, whichever is longer for each product.
 - A refusal of a value or a repeated name gives its path, such as `changes.CO-1.added.door.weld`. Quotes, backslashes and control characters in it are written as `\xNN`, and a path of over 1,000 bytes is cut short. Text that isn't JSON has no path.
