@@ -68,6 +68,7 @@ pub type CycleTime = units.CycleTime
 pub type Delay = units.Delay
 pub type Quantity = units.Quantity
 pub type MinCycles = units.MinCycles
+pub type DropLongest = units.DropLongest
 pub type PartsPerHour = units.PartsPerHour
 pub type Points = units.Points
 pub type Percent = units.Percent

@@ -265,9 +265,13 @@ proof fn shortfall_is_no_worse(mix: Mix, other: Mix) {
   share_is_no_larger(time_lost(mix), time_spent(mix), time_lost(other), time_spent(other))
 }
 
-// The contracts are the same but for `min_cycles`.
+// The contracts are the same but for `min_cycles` and `drop_longest`.
 pub spec fn has_same_terms(first: Contract, second: Contract) -> Bool {
-  identical(second, Contract { ..first, min_cycles: second.min_cycles })
+  identical(second, Contract {
+    ..first,
+    min_cycles: second.min_cycles,
+    drop_longest: second.drop_longest,
+  })
 }
 
 // The test at that position has no less added time in `easy`, and no slower a station.

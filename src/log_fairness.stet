@@ -6,7 +6,7 @@ import ./measurement { Measurement }
 import ./payments { same_verdicts_pay_the_same }
 import ./project { Contract, Project, Test, approved_time }
 import ./settlement { Settlement, settle }
-import ./units { MinCycles }
+import ./units { DropLongest, MinCycles }
 
 // The station's time was really measured in the test that's given for it, in enough cycles, and it
 // has the allowance that was in effect there on that day.
@@ -15,8 +15,8 @@ spec fn is_as_measured(project: Project, at: Size, product: Str, station: Statio
   1 <= number <= at + 1
     and project.tests.get(number - 1) is some(origin)
     and origin.given(product, station.name) is some(measurement)
-    and measurement.is_usable(project.contract.min_cycles)
-    and station.measured.units == measurement.mean_time()
+    and measurement.is_usable(project.contract.min_cycles, project.contract.drop_longest)
+    and station.measured.units == measurement.mean_time(project.contract.drop_longest)
     and station.added.units == approved_time(project, origin.date, product, station.name)
 }
 
@@ -50,7 +50,8 @@ spec fn is_settled_alike(first: Settlement, second: Settlement) -> Bool {
     }
 }
 
-// The projects are the same but for `min_cycles`, and what their tests measure or leave out.
+// The projects are the same but for `min_cycles`, `drop_longest`, and what their tests measure or
+// leave out.
 spec fn differs_only_in_timing(first: Project, second: Project) -> Bool {
   has_same_terms(first.contract, second.contract)
     and identical(first.changes, second.changes)
@@ -92,13 +93,19 @@ spec fn running_times(measurement: Measurement) -> [Int] {
   }
 }
 
+// A single time is like a list of one cycle only if none is dropped.
+spec fn is_run_alike(one: Measurement, other: Measurement, drop_longest: DropLongest) -> Bool {
+  running_times(one) == running_times(other)
+    and (drop_longest == 0 or (one is :single(_)) == (other is :single(_)))
+}
+
 // The tests time the same cycles, and any that's longer in one has a stop that's longer by as much.
-spec fn differs_only_by_stops(first: Test, second: Test) -> Bool {
+spec fn differs_only_by_stops(first: Test, second: Test, drop_longest: DropLongest) -> Bool {
   first.partial == second.partial
     and first.measured.keys() == second.measured.keys()
     and every product: Text, station: Text {
       match (first.given(product, station), second.given(product, station)) {
-        (some(one), some(other)) => running_times(one) == running_times(other)
+        (some(one), some(other)) => is_run_alike(one, other, drop_longest)
         (none, none) => true
         else => false
       }
@@ -107,7 +114,10 @@ spec fn differs_only_by_stops(first: Test, second: Test) -> Bool {
 
 pub proof fn a_customer_stop_changes_nothing(project: Project, stopped: Project) {
   require identical(stopped.contract, project.contract), differs_only_in_timing(project, stopped)
-  require every index, test in project.tests { differs_only_by_stops(test, stopped.tests[index]) }
+  require every index, test in project.tests {
+    differs_only_by_stops(test, stopped.tests[index], project.contract.drop_longest)
+  }
+
   claim if settle(project) returns before {
     settle(stopped) returns after and is_settled_alike(before, after)
   }
@@ -192,11 +202,15 @@ proof fn same_times_are_settled_alike(first: Project, second: Project) {
   }
 }
 
-proof fn only_running_times_count(measurement: Measurement, min_cycles: MinCycles) {
-  spec times = running_times(measurement)
-  claim measurement.mean_time() == times.sum() / max(times.size, 1)
-  claim measurement.is_usable(min_cycles)
-    == (times.size >= min_cycles and every time in times { time > 0 })
+proof fn only_running_times_count(
+  one: Measurement,
+  other: Measurement,
+  min_cycles: MinCycles,
+  drop_longest: DropLongest,
+) {
+  require is_run_alike(one, other, drop_longest)
+  claim one.mean_time(drop_longest) == other.mean_time(drop_longest)
+  claim one.is_usable(min_cycles, drop_longest) == other.is_usable(min_cycles, drop_longest)
 }
 
 spec fn is_timed_alike(
@@ -218,7 +232,10 @@ proof fn stops_leave_a_station_alone(
   station: Str,
 ) {
   require identical(second.contract, first.contract), differs_only_in_timing(first, second)
-  require every index, test in first.tests { differs_only_by_stops(test, second.tests[index]) }
+  require every index, test in first.tests {
+    differs_only_by_stops(test, second.tests[index], first.contract.drop_longest)
+  }
+
   require at < first.tests.size
   claim is_timed_alike(first, second, at, product, station)
 
@@ -227,13 +244,13 @@ proof fn stops_leave_a_station_alone(
   if first.measured_in(at, product, station) is some(origin)
       and first.tests[origin].given(product, station) is some(one)
       and second.tests[origin].given(product, station) is some(other) {
-    only_running_times_count(one, first.contract.min_cycles)
-    only_running_times_count(other, first.contract.min_cycles)
+    only_running_times_count(one, other, first.contract.min_cycles, first.contract.drop_longest)
   }
 }
 
 proof fn stops_leave_the_names_alone(contract: Contract, first: Test, second: Test) {
-  require differs_only_by_stops(first, second), contract.knows(first.measured)
+  require differs_only_by_stops(first, second, contract.drop_longest),
+    contract.knows(first.measured)
   claim contract.knows(second.measured)
 
   prove every product, times in second.measured {

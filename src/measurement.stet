@@ -1,6 +1,6 @@
 // What a test measured at one station, and the time that's judged for it.
 import json { Json }
-import ./units { CycleTime, Delay, MinCycles, Seconds }
+import ./units { CycleTime, Delay, DropLongest, MinCycles, Seconds }
 
 pub data Cycle {
   seconds: CycleTime,
@@ -30,21 +30,30 @@ pub type Measurement = single(CycleTime) | cycles(List<Cycle>)
 
 pub Measurement is Json { tag = :untagged }
 
-// There are enough cycles, and the station ran for some part of each.
-pub spec fn Measurement.is_usable(self, min_cycles: MinCycles) -> Bool {
+// Enough cycles are kept, and the station ran for some part of each, even of those that aren't.
+pub spec fn Measurement.is_usable(self, min_cycles: MinCycles, drop_longest: DropLongest) -> Bool {
   match self {
     :single(_) => min_cycles == 1
-    :cycles(cycles) => cycles.size >= min_cycles
+    :cycles(cycles) => cycles.size - drop_longest >= min_cycles
       and every cycle in cycles { cycle.customer_stop < cycle.seconds }
   }
 }
 
-// The station's milliseconds: the mean of its cycles, each less its stop, rounded down.
-pub spec fn Measurement.mean_time(self) -> Int {
+// The cycles that are left once the longest are dropped. The sort keeps those that tie in order.
+pub spec fn kept_cycles(cycles: List<Cycle>, drop_longest: DropLongest) -> [Cycle] {
+  ranked = cycles.sorted_by(cycle => cycle.customer_stop.units - cycle.seconds.units)
+  ranked[min(drop_longest, ranked.size)..]
+}
+
+// The station's milliseconds: the mean of the cycles that are kept, each less its stop, rounded
+// down.
+pub spec fn Measurement.mean_time(self, drop_longest: DropLongest) -> Int {
   match self {
     :single(time) => time.units
-    :cycles(cycles) =>
-      cycles.sum(cycle => cycle.seconds.units - cycle.customer_stop.units) / max(cycles.size, 1)
+    :cycles(cycles) => {
+      kept = kept_cycles(cycles, drop_longest)
+      kept.sum(cycle => cycle.seconds.units - cycle.customer_stop.units) / max(kept.size, 1)
+    }
   }
 }
 
@@ -55,9 +64,10 @@ internal fn Measurement.cycle_count(self) -> Size {
   }
 }
 
-internal fn Measurement.customer_stops_ms(self) -> i128 {
+// A single time is taken as it is.
+internal fn Measurement.dropped_count(self, drop_longest: DropLongest) -> Size {
   :cycles(cycles) = self else return 0
-  cycles.sum(cycle => i128(cycle.customer_stop.units))
+  min(drop_longest, cycles.size)
 }
 
 // The position of the first cycle whose stop leaves no time for the station to run.
@@ -66,16 +76,36 @@ internal fn Measurement.find_overlong_stop(self) -> Int? {
   cycles.find_where(cycle => cycle.customer_stop >= cycle.seconds)
 }
 
-internal fn Measurement.time(self) -> CycleTime {
-  proved require @is_usable(min_cycles: 1)
-  claim result.units == @mean_time()
+fn Cycle.running_ms(self) -> Int { @seconds.units - @customer_stop.units }
+
+// A cycle's length leaves out its stop, or the customer's stoppage could use up a drop that the
+// maker needs. Of equally long cycles, the first in the list comes first.
+fn longest_first(cycles: [Cycle]) -> List<Cycle> {
+  var ranked = copy cycles
+  ranked.sort_by_int(cycle => -cycle.running_ms())
+  ranked
+}
+
+// What the cycles that are kept come to.
+internal data Tally { time: CycleTime, cycles: Size, customer_stops_ms: i128 }
+
+fn tally_of(kept: [Cycle]) -> Tally {
+  // A mean always fits in `Seconds`, even if the total doesn't.
+  running = kept.sum(cycle => i128(cycle.running_ms()))
+  Tally {
+    time: Seconds.units(Int(running / kept.size)),
+    cycles: kept.size,
+    customer_stops_ms: kept.sum(cycle => i128(cycle.customer_stop.units)),
+  }
+}
+
+internal fn Measurement.tally(self, drop_longest: DropLongest) -> Tally {
+  proved require @is_usable(min_cycles: 1, drop_longest)
+  claim result.time.units == @mean_time(drop_longest)
 
   match self {
-    :single(time) => time
-    :cycles(cycles) => {
-      // A mean always fits in `Seconds`, even if the total doesn't.
-      running = cycles.sum(cycle => i128(cycle.seconds.units - cycle.customer_stop.units))
-      Seconds.units(Int(running / cycles.size))
-    }
+    :single(time) => Tally { time, cycles: 1, customer_stops_ms: 0 }
+    :cycles(cycles) if drop_longest == 0 => tally_of(cycles)  // This saves a copy and a sort.
+    :cycles(cycles) => tally_of(longest_first(cycles)[drop_longest..])
   }
 }

@@ -3,9 +3,9 @@ import json { Json }
 import time { Date }
 import ./json_path
 import ./line { Station, Stations, Timing }
-import ./measurement { Measurement }
+import ./measurement { Measurement, kept_cycles }
 import ./output { Pricing }
-import ./units { Amount, CycleTime, Delay, MinCycles, Quantity, TooLarge }
+import ./units { Amount, CycleTime, Delay, DropLongest, MinCycles, Quantity, TooLarge }
 
 // Cycle times by the name of the station.
 pub type Guarantees = Map<Text, CycleTime> where it.size > 0, "needs at least one station"
@@ -20,7 +20,8 @@ pub data Contract {
   holdback: Amount,
   pricing: Pricing,
   products: Products,
-  min_cycles: MinCycles = 1,  // for each station that a test measures
+  min_cycles: MinCycles = 1,      // to be kept, for each station that a test measures
+  drop_longest: DropLongest = 0,  // from each list of cycles
 } where holdback <= price, "the holdback is more than the price"
 
 pub type Status = approved | pending | rejected
@@ -75,6 +76,7 @@ pub type Mismatch =
   | nothing_to_carry(source: Source, product: Text, station: Text)
   | allowance_changed(source: Source, product: Text, station: Text)
   | too_few_cycles(source: Source, product: Text, station: Text, count: Int, needed: Int)
+  | too_few_kept(source: Source, product: Text, station: Text, kept: Int, dropped: Int, needed: Int)
   | stop_too_long(source: Source, product: Text, station: Text, cycle: Int)  // counting from 1
   | out_of_order(source: Source)
   | ends_before_it_begins(source: Source)
@@ -98,6 +100,9 @@ pub Mismatch is Shown {
       :too_few_cycles(source, product, station, count, needed) =>
         "{source}: {json.quote(product)} has {count.with_noun("cycle", "cycles")} at "
           + "{json.quote(station)}, and needs at least {needed}"
+      :too_few_kept(source, product, station, kept, dropped, needed) =>
+        "{source}: {json.quote(product)} keeps {kept.with_noun("cycle", "cycles")} at "
+          + "{json.quote(station)} with {dropped} dropped, and needs at least {needed}"
       :stop_too_long(source, product, station, cycle) =>
         "{source}: in cycle {cycle} of {json.quote(product)} at {json.quote(station)}, "
           + `"customer_stop" must be less than "seconds"`
@@ -132,7 +137,7 @@ pub spec fn Project.measured_in(self, at: Int, product: Str, station: Str) -> In
 pub spec fn Project.station_time(self, at: Int, product: Str, station: Str) -> Int {
   origin = @measured_in(at, product, station) else return 0
   measurement = @tests[origin].given(product, station) else return 0
-  measurement.mean_time()
+  measurement.mean_time(@contract.drop_longest)
 }
 
 // The test measures the station well enough. Or else it's partial, and the station has the same
@@ -140,7 +145,7 @@ pub spec fn Project.station_time(self, at: Int, product: Str, station: Str) -> I
 pub spec fn Project.has_time(self, at: Int, product: Str, station: Str) -> Bool {
   test = @tests.get(at) else return false
   if test.given(product, station) is some(measurement) {
-    return measurement.is_usable(@contract.min_cycles)
+    return measurement.is_usable(@contract.min_cycles, @contract.drop_longest)
   }
 
   test.partial
@@ -203,11 +208,16 @@ fn Contract.check_cycles(
   product: Str,
   station: Str,
 ) {
-  claim succeeds == measurement.is_usable(@min_cycles)
+  claim succeeds == measurement.is_usable(@min_cycles, @drop_longest)
 
-  count = measurement.cycle_count()
-  if count < @min_cycles {
-    fail Mismatch.too_few_cycles(source, product, station, count, @min_cycles)
+  dropped = measurement.dropped_count(@drop_longest)
+  kept = measurement.cycle_count() - dropped
+  if kept < @min_cycles {
+    if @drop_longest > 0 and measurement is :cycles(_) {
+      fail Mismatch.too_few_kept(source, product, station, kept, dropped, @min_cycles)
+    }
+
+    fail Mismatch.too_few_cycles(source, product, station, kept, @min_cycles)
   }
 
   if measurement.find_overlong_stop() is some(index) {
@@ -355,8 +365,11 @@ spec fn Project.is_timing_of(self, at: Int, product: Str, station: Str, timing: 
   shown = timing else return origin == at and measurement is :single(_)
   shown.from_test == origin + 1 and match measurement {
     :single(_) => origin < at and shown.cycles == 1 and shown.customer_stops_ms == 0
-    :cycles(cycles) => shown.cycles == cycles.size
-      and shown.customer_stops_ms == cycles.sum(cycle => cycle.customer_stop.units)
+    :cycles(cycles) => {
+      kept = kept_cycles(cycles, @contract.drop_longest)
+      shown.cycles == kept.size
+        and shown.customer_stops_ms == kept.sum(cycle => cycle.customer_stop.units)
+    }
   }
 }
 
@@ -386,13 +399,14 @@ fn Project.reading_of(self, at: Size, product: Str, station: Str) -> (CycleTime,
   measurement = @tests[origin].measurement_at(product, station) else never
   if origin == at and measurement is :single(time) { return (time, none) }
 
+  kept = measurement.tally(@contract.drop_longest)
   timing = Timing {
-    cycles: measurement.cycle_count(),
-    customer_stops_ms: measurement.customer_stops_ms(),
+    cycles: kept.cycles,
+    customer_stops_ms: kept.customer_stops_ms,
     from_test: origin + 1,
   }
 
-  (measurement.time(), timing)
+  (kept.time, timing)
 }
 
 // Sets each of a product's guarantees beside its added and measured times in the test at `at`.

@@ -1,4 +1,5 @@
-// The owner's worked cases of timed cycles, stoppages and partial retests, as JSON on one line.
+// The owner's worked cases of timed cycles, stoppages, partial retests and dropped cycles, as JSON
+// on one line.
 import robot_line { Movement, Settlement, parse, render, settle }
 
 // Doors are loaded in 50 s and welded in 60 s. Each of `tests` is a test's fields but for its date,
@@ -244,4 +245,92 @@ test "stops too long to add up in `Seconds` are shown in full, and cost nothing"
   project = door_project([complete("50", "[{cycle}, {cycle}]")])
   expect timing_rows(project, 1) == ["door, weld, 60 s, 2, 18000000000000000.002 s, 1"]
   expect settled(project).tests[0].verdict == :passed
+}
+
+fn with_drop_longest(project: Str, drop_longest: Str) -> Text {
+  project.replace(`"price":`, "\"drop_longest\": {drop_longest}, \"price\":")
+}
+
+// One test, in which loading takes a single time of just what's promised.
+fn forgiving(weld: Str, drop_longest: Str = "1") -> Text {
+  with_drop_longest(door_project([complete("50", weld)]), drop_longest)
+}
+
+test "a jam that's dropped doesn't fail the line" {
+  first = settled(forgiving("[59, 180, 61]")).tests[0]
+  expect first.mix[0].stations.map(station => station.measured) == [50, 60]
+  expect first.verdict == :passed
+  expect first.movement == Movement { deduct: 0, give_back: 0, release: 200_000 }
+}
+
+test "dropping none is the same as leaving `drop_longest` out" {
+  left_out = settled(door_project([complete("50", "[59, 180, 61]")]))
+  first = left_out.tests[0]
+  expect first.mix[0].pace.measured == 100 and first.shortfall == 40
+  expect first.verdict == :failed(200_000) and first.movement.deduct == 200_000
+  expect settled(forgiving("[59, 180, 61]", drop_longest: "0")) == left_out
+}
+
+test "just as many cycles are dropped as the contract says, even if they tie" {
+  one = settled(forgiving("[64, 90, 62, 90, 66]")).tests[0]
+  expect one.mix[0].pace.measured == 70.5 and one.shortfall == 14.8936
+  expect one.verdict == :failed(148_936) and one.movement.deduct == 148_936
+
+  two = settled(forgiving("[64, 90, 62, 90, 66]", drop_longest: "2")).tests[0]
+  expect two.mix[0].pace.measured == 64 and two.shortfall == 6.25
+  expect two.verdict == :failed(62_500) and two.movement.deduct == 62_500
+}
+
+test "a customer's stop can't use up the drop that a jam needs" {
+  last = each("61", `{"seconds": 361, "customer_stop": 300}`)
+  first = settled(forgiving("[59, 180, {last}]")).tests[0]
+  expect first.mix[0].pace.measured == 60 and first.verdict == :passed
+}
+
+// The weld is slow even without its jam, and the customer then accepts it as it is.
+fn forgiven_and_accepted() -> Text {
+  tests = [complete("50", "[62, 150, 66]"), nothing_timed + `, "accepted": true`]
+  with_drop_longest(door_project(tests), "1")
+}
+
+test "a carried time is that of the cycles that were kept" {
+  tests = settled(forgiven_and_accepted()).tests
+  expect tests.map(test => test.shortfall) == [6.25, 6.25]
+  expect tests.map(test => test.verdict) == [:failed(62_500), :accepted_short(62_500)]
+  expect tests.map(test => test.movement) == [
+    Movement { deduct: 62_500, give_back: 0, release: 0 },
+    Movement { deduct: 0, give_back: 0, release: 137_500 },
+  ]
+}
+
+fn keeping_three(weld: Str) -> Text {
+  with_min_cycles(with_drop_longest(door_project([complete("[50, 50, 50, 50]", weld)]), "1"), "3")
+}
+
+test "only the cycles that are kept count toward the fewest" {
+  expect settled(keeping_three("[60, 60, 60, 200]")).tests[0].verdict == :passed
+  expect refusal(keeping_three("[60, 60, 60]"))
+    == `test 1: "door" keeps 2 cycles at "weld" with 1 dropped, and needs at least 3`
+  expect refusal(keeping_three("60"))
+    == `test 1: "door" has 1 cycle at "weld", and needs at least 3`
+}
+
+test "a list that keeps no cycle is refused, with the number that it really lost" {
+  (weld, drop_longest, dropped) =
+    each(("[60]", "1", 1), ("[]", "1", 0), ("[60, 60]", "9223372036854775807", 2))
+  expect refusal(forgiving(weld, drop_longest))
+    == `test 1: "door" keeps 0 cycles at "weld" ` + "with {dropped} dropped, and needs at least 1"
+}
+
+test "a bad cycle is refused even if it's the longest" {
+  expect refusal(forgiving(`[60, {"seconds": 200, "customer_stop": 200}, 60]`))
+    == `test 1: in cycle 2 of "door" at "weld", "customer_stop" must be less than "seconds"`
+  expect refusal(forgiving("[60, 200.0001]"))
+    == `"tests[0].measured.door.weld[1]": must have at most 3 digits after the point`
+}
+
+test "the number to drop is a whole number of at least 0" {
+  (drop_longest, reason) =
+    each(("-1", "must be at least 0"), ("1.5", "must be a whole number"), ("null", "is null"))
+  expect refusal(forgiving("60", drop_longest)) == `"contract.drop_longest": ` + reason
 }

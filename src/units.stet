@@ -9,6 +9,7 @@ pub type Delay = Seconds where it >= 0
 
 pub type Quantity = Int where it >= 1
 pub type MinCycles = Int where it >= 1
+pub type DropLongest = Int where it >= 0
 pub type PartsPerHour = Decimal(2)
 
 pub type Points = Decimal(4)
