@@ -1,8 +1,8 @@
 // Uses the library by name, and so sees only what another project would.
 import json
 import robot_line {
-  Change, Contract, Cycle, CycleTime, Mismatch, Movement, Payment, Pricing, Product, Project,
-  SlowStation, Test, Timing, TooLarge, parse, settle, slow_stations,
+  Change, Contract, Cycle, CycleTime, DropLongest, Mismatch, Movement, Payment, Pricing, Product,
+  Project, SlowStation, Test, Timing, TooLarge, parse, settle, slow_stations,
 }
 import time { Date }
 
@@ -61,6 +61,17 @@ test "a caller can give a log and a partial retest, and read where each time cam
   weld = second.mix[0].stations[0]
   expect second.verdict == :accepted_short(10_000) and weld.measured == 80
   expect weld.timing == Timing { cycles: 2, customer_stops_ms: 19_000, from_test: 1 }
+}
+
+test "a caller can have the longest cycles dropped, and read how many were" {
+  var project = doors(measured: 80)
+  project.contract.drop_longest = DropLongest(2)
+  project.tests[0].measured["door"]["weld"] =
+    :cycles([Cycle { seconds: 200 }, Cycle { seconds: 72 }, Cycle { seconds: 90 }])
+
+  weld = settle(project).tests[0].mix[0].stations[0]
+  expect weld.measured == 72
+  expect weld.timing == Timing { cycles: 1, dropped: 2, customer_stops_ms: 0, from_test: 1 }
 }
 
 test "a caller who says what's paid is told what's due or overpaid" {

@@ -12,8 +12,9 @@ pub data Station {
 
 // How a station's measured time was arrived at.
 pub data Timing {
-  cycles: Int,
-  customer_stops_ms: i128,  // the total that was taken out, which needn't fit in `Seconds`
+  cycles: Int,  // that were kept
+  dropped: Int = 0,
+  customer_stops_ms: i128,  // the total in the cycles kept, which needn't fit in `Seconds`
   from_test: Int,           // the test that measured it, counting from 1
 }
 

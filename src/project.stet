@@ -358,16 +358,18 @@ pub spec fn Project.mix_time(self, at: Int) -> Int {
 }
 
 // A station that was given as a list or was carried has the count and the stops of the cycles that
-// it's judged by, and the number of their test. No other has a timing.
+// it's judged by, the count of the others, and the number of their test. No other has a timing.
 spec fn Project.is_timing_of(self, at: Int, product: Str, station: Str, timing: Timing?) -> Bool {
   origin = @measured_in(at, product, station) else return false
   measurement = @tests[origin].given(product, station) else return false
   shown = timing else return origin == at and measurement is :single(_)
   shown.from_test == origin + 1 and match measurement {
-    :single(_) => origin < at and shown.cycles == 1 and shown.customer_stops_ms == 0
+    :single(_) =>
+      origin < at and shown.cycles == 1 and shown.dropped == 0 and shown.customer_stops_ms == 0
     :cycles(cycles) => {
       kept = kept_cycles(cycles, @contract.drop_longest)
       shown.cycles == kept.size
+        and shown.dropped == min(@contract.drop_longest, cycles.size)
         and shown.customer_stops_ms == kept.sum(cycle => cycle.customer_stop.units)
     }
   }
@@ -402,6 +404,7 @@ fn Project.reading_of(self, at: Size, product: Str, station: Str) -> (CycleTime,
   kept = measurement.tally(@contract.drop_longest)
   timing = Timing {
     cycles: kept.cycles,
+    dropped: measurement.dropped_count(@contract.drop_longest),
     customer_stops_ms: kept.customer_stops_ms,
     from_test: origin + 1,
   }

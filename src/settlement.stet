@@ -3,7 +3,7 @@ import time { Date }
 import ./holdback { Holdback, Movement, Payment, Verdict }
 import ./output { Batch, Mix, Output, time_lost, time_spent }
 import ./project { Contract, Mismatch, Project }
-import ./units { Amount, Percent, Quantity }
+import ./units { Amount, DropLongest, Percent, Quantity }
 
 pub data TestResult {
   date: Date,
@@ -19,7 +19,8 @@ pub data Settlement {
   holdback: Holdback,
   agreed_price: Amount,
   adjusted_price: Amount,
-  payment: Payment? = none,  // if the project says what's been paid
+  payment: Payment? = none,       // if the project says what's been paid
+  drop_longest: DropLongest = 0,  // as the contract gives it
 }
 
 // `mix` has each of the contract's products once, as the test at `at` found it.
@@ -164,6 +165,7 @@ pub fn settle(project: Project) -> Settlement {
   }
 
   claim if succeeds { result.agreed_price == project.contract.price }
+  claim if succeeds { result.drop_longest == project.contract.drop_longest }
   claim if succeeds { pays_in_turn(result.tests, project.contract.holdback) }
   claim if succeeds { is_balance_after(result.tests, result.holdback) }
 
@@ -199,5 +201,6 @@ pub fn settle(project: Project) -> Settlement {
     agreed_price: project.contract.price,
     adjusted_price: project.contract.price - balance.deducted,
     payment: project.paid.map(paid => balance.payment_after(paid)),
+    drop_longest: project.contract.drop_longest,
   }
 }

@@ -49,26 +49,29 @@ fn slow_station_table(mix: Mix) -> Text? {
   if rows.size > 1 { format_table(rows, [:left, :left, :right]) } else { none }
 }
 
-fn timing_table(mix: Mix) -> Text? {
-  var rows: List<List<Text>> = [
-    ["Product", "Station", "Time", "Cycles", "Customer stops", "From test"],
-  ]
+fn timing_table(mix: Mix, shows_dropped: Bool) -> Text? {
+  var headings: List<Text> = ["Product", "Station", "Time", "Cycles"]
+  if shows_dropped { headings.push("Dropped") }
+  headings.append(["Customer stops", "From test"])
+
+  var rows: List<List<Text>> = [headings]
   for batch in mix {
     for station in batch.stations {
       timing = station.timing else continue
-      rows.push([
+      var row: List<Text> = [
         batch.product,
         station.name,
         "{number(station.measured)} s",
         "{timing.cycles}",
-        "{seconds_in(timing.customer_stops_ms)} s",
-        "{timing.from_test}",
-      ])
+      ]
+      if shows_dropped { row.push("{timing.dropped}") }
+      row.append(["{seconds_in(timing.customer_stops_ms)} s", "{timing.from_test}"])
+      rows.push(row)
     }
   }
 
   if rows.size > 1 {
-    format_table(rows, [:left, :left, :right, :right, :right, :right])
+    format_table(rows, [:left, :left, :right, :right, :right, :right, :right])
   } else {
     none
   }
@@ -88,13 +91,13 @@ fn instruction(movement: Movement) -> Text {
   if actions.is_empty() { "nothing moves" } else { actions.join(", then ") }
 }
 
-fn test_section(test_number: Int, test: TestResult) -> Text {
+fn test_section(test_number: Int, test: TestResult, shows_dropped: Bool) -> Text {
   var parts: List<Text> = [
     "Test {test_number} on {test.date}: {outcome(test.verdict)}\n",
     product_table(test.mix),
   ]
   if slow_station_table(test.mix) is some(slow) { parts.push(slow) }
-  if timing_table(test.mix) is some(timings) { parts.push(timings) }
+  if timing_table(test.mix, shows_dropped) is some(timings) { parts.push(timings) }
 
   rates = test.output
   parts.push(
@@ -138,8 +141,11 @@ fn totals(settlement: Settlement) -> Text {
 pub fn render(settlement: Settlement) -> Text {
   claim never panics
 
+  shows_dropped = settlement.drop_longest > 0
   var text = ""
-  for index, test in settlement.tests { text.add("{test_section(index + 1, test)}\n") }
+  for index, test in settlement.tests {
+    text.add("{test_section(index + 1, test, shows_dropped)}\n")
+  }
 
   text + totals(settlement)
 }

@@ -1,4 +1,4 @@
-import ./fixtures { door_change, door_line, door_test }
+import ./fixtures { door_change, door_line, door_test, march }
 import ./measurement { Cycle }
 import ./project { Product, Test }
 
@@ -57,6 +57,20 @@ test "a statement shows where each listed or carried time came from, just above 
     door     pack     44.5 s       1             0 s          1
 
     Parts an hour: 60.00 agreed, 60.00 restated, 60.00 measured
+    """)
+}
+
+test "the dropped cycles have a column if the contract drops any, even where none was dropped" {
+  var project = door_line()
+  project.contract.drop_longest = 1
+  project.tests = [
+    door_test(day: 1, weld: 75, pack: 44.5),
+    Test { date: march(2), measured: Map(), partial: true },
+  ]
+  expect render(settlement.settle(project)).contains("""
+    Product  Station    Time  Cycles  Dropped  Customer stops  From test
+    door     weld       75 s       1        0             0 s          1
+    door     pack     44.5 s       1        0             0 s          1
     """)
 }
 

@@ -269,6 +269,7 @@ test "dropping none is the same as leaving `drop_longest` out" {
   expect first.mix[0].pace.measured == 100 and first.shortfall == 40
   expect first.verdict == :failed(200_000) and first.movement.deduct == 200_000
   expect settled(forgiving("[59, 180, 61]", drop_longest: "0")) == left_out
+  expect not render(left_out).contains("Dropped")
 }
 
 test "just as many cycles are dropped as the contract says, even if they tie" {
@@ -333,4 +334,25 @@ test "the number to drop is a whole number of at least 0" {
   (drop_longest, reason) =
     each(("-1", "must be at least 0"), ("1.5", "must be a whole number"), ("null", "is null"))
   expect refusal(forgiving("60", drop_longest)) == `"contract.drop_longest": ` + reason
+}
+
+test "a row has the cycles that are kept, and then those that are dropped" {
+  expect timing_rows(forgiving("[59, 180, 61]"), 1) == ["door, weld, 60 s, 2, 1, 0 s, 1"]
+  expect timing_rows(forgiving("[64, 90, 62, 90, 66]", drop_longest: "2"), 1)
+    == ["door, weld, 64 s, 3, 2, 0 s, 1"]
+  expect timing_rows(forgiven_and_accepted(), 2)
+    == ["door, load, 50 s, 1, 0, 0 s, 1", "door, weld, 64 s, 2, 1, 0 s, 1"]
+}
+
+test "a row has the stops of the cycles that are kept" {
+  jam = each("200", `{"seconds": 207, "customer_stop": 7}`)
+  project = forgiving(`[59, {"seconds": 65, "customer_stop": 4}, ` + "{jam}]")
+  expect settled(project).tests[0].verdict == :passed
+  expect timing_rows(project, 1) == ["door, weld, 60 s, 2, 1, 4 s, 1"]
+}
+
+test "of equally long cycles, the first in the list is dropped" {
+  stopped = `{"seconds": 65, "customer_stop": 4}`
+  expect timing_rows(forgiving("[59, {stopped}, 61]"), 1) == ["door, weld, 60 s, 2, 1, 0 s, 1"]
+  expect timing_rows(forgiving("[59, 61, {stopped}]"), 1) == ["door, weld, 60 s, 2, 1, 4 s, 1"]
 }
