@@ -36,6 +36,7 @@ fn Project.spoil(edit self, mistake: Mistake, place: Place) -> Mismatch? {
   index = Int(place.test) % max(@tests.size, 1)
   source = Source.test(index + 1)
   needed = @contract.min_cycles
+  dropped = @contract.drop_longest
   match mistake {
     :product_in_change(status) => {
       @add_change(status, product.upper_ascii(), station)
@@ -67,15 +68,19 @@ fn Project.spoil(edit self, mistake: Mistake, place: Place) -> Mismatch? {
       :not_measured(source, product, "s0")
     }
     :cycle_too_few => {
-      cycles = List.filled(needed - 1, Cycle { seconds: 60 })
+      cycles = List.filled(needed + dropped - 1, Cycle { seconds: 60 })
       (try @tests.get(index)).measured[product][station] = :cycles(cycles)
-      :too_few_cycles(source, product, station, needed - 1, needed)
+      if dropped == 0 {
+        :too_few_cycles(source, product, station, needed - 1, needed)
+      } else {
+        :too_few_kept(source, product, station, needed - 1, dropped, needed)
+      }
     }
     :whole_cycle_stopped(is_over) => {
       stopped = Cycle { seconds: 60, customer_stop: if is_over { 60.001 } else { 60 } }
       (try @tests.get(index)).measured[product][station] =
-        :cycles(List.filled(needed, Cycle { seconds: 600 }) + [stopped])
-      :stop_too_long(source, product, station, needed + 1)
+        :cycles(List.filled(needed + dropped, Cycle { seconds: 600 }) + [stopped])
+      :stop_too_long(source, product, station, needed + dropped + 1)
     }
     :early_date => {
       day_before = try (try @tests.get(index - 1)).date.plus_days(-1)

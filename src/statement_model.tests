@@ -54,6 +54,11 @@ fn slow_station_rows(world: World, trial: Int, round: Round) -> List<Text> {
   rows
 }
 
+// The cell of the column that's there only if the contract drops cycles.
+fn dropped_cell(world: World, text: Str) -> Text {
+  if world.drop_longest() > 0 { "|{text}" } else { "" }
+}
+
 fn timing_rows(world: World, trial: Int) -> List<Text> {
   var rows = List<Text>()
   for index, part in world.parts {
@@ -61,15 +66,21 @@ fn timing_rows(world: World, trial: Int) -> List<Text> {
       origin = world.origin(trial, index, at)
       start = "p{index}|s{at}|{seconds(world.measured(trial, index, at))}"
       if world.reading(origin, index, at) is :logged(laps) {
-        rows.push("{start}|{laps.size}|{seconds(laps.sum(lap => lap.stop.ms()))}|{origin + 1}")
+        kept = world.kept(laps, world.promised(origin, index, at))
+        dropped = dropped_cell(world, "{laps.size - kept.size}")
+        stops = seconds(kept.sum(lap => lap.stop.ms()))
+        rows.push("{start}|{kept.size}{dropped}|{stops}|{origin + 1}")
       } else if origin < trial {
-        rows.push("{start}|1|0 s|{origin + 1}")
+        rows.push("{start}|1{dropped_cell(world, "0")}|0 s|{origin + 1}")
       }
     }
   }
 
   if rows.size > 0 {
-    rows.insert(0, "Product|Station|Time|Cycles|Customer stops|From test")
+    rows.insert(
+      0,
+      "Product|Station|Time|Cycles{dropped_cell(world, "Dropped")}|Customer stops|From test",
+    )
   }
 
   rows

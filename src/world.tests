@@ -5,6 +5,7 @@ type Small = Int where 1 <= it <= 6
 type Large = Int where 1 <= it <= 100_000_000
 type Nudge = Int where -1 <= it <= 1
 type Index = Int where 0 <= it < 12
+type Few = Int where 1 <= it <= 3
 type Gap = Int where 0 <= it <= 2
 type Cents = Int where 0 <= it <= 100_000_000_000
 type Millionths = Int where 0 <= it <= 1_000_000
@@ -19,7 +20,7 @@ pub type Speed = timed(Time) | promised(Nudge)
 // and the others as objects.
 pub type Stop = plain | left_out | zero | lasting(Time)
 pub data Lap { speed: Speed, stop: Stop }
-pub type Laps = List<Lap> where 1 <= it.size <= 6
+pub type Laps = List<Lap> where 1 <= it.size <= 9
 pub type Reading = single(Speed) | logged(Laps)
 
 pub type Count = few(Small) | many(Large)
@@ -33,6 +34,9 @@ pub type Paid = left_out | nothing | share(Millionths) | nearly_all | all
 
 // The fewest cycles that the contract asks for.
 pub type Minimum = left_out | one | few(Small)
+
+// How many of a list's longest cycles the contract drops.
+pub type Forgiven = left_out | zero | few(Few)
 
 // Each station has a reading for as many trials as there can be. A partial trial leaves it out if
 // it `skips` that trial, and may be carried.
@@ -59,6 +63,7 @@ pub data World {
   tolerance: Tolerance,
   holdback_paid: Paid,
   minimum: Minimum,
+  forgiven: Forgiven,
 }
 
 pub fn Time.ms(self) -> Int {
@@ -154,6 +159,10 @@ fn World.min_cycles(self) -> Int {
   if @minimum is :few(count) { count } else { 1 }
 }
 
+pub fn World.drop_longest(self) -> Int {
+  if @forgiven is :few(count) { count } else { 0 }
+}
+
 // A reading that's too short for the contract is repeated until it's just long enough.
 pub fn World.reading(self, trial: Int, part: Int, post: Int) -> Reading {
   drawn = @parts[part].posts[post].readings[trial]
@@ -162,8 +171,24 @@ pub fn World.reading(self, trial: Int, part: Int, post: Int) -> Reading {
     :logged(logged) => logged
   }
 
-  if laps.size >= @min_cycles() { return drawn }
-  :logged(List.filled_by(@min_cycles(), at => laps[at % laps.size]))
+  needed = @min_cycles() + @drop_longest()
+  if laps.size >= needed or (drawn is :single(_) and @min_cycles() == 1) { return drawn }
+  :logged(List.filled_by(needed, at => laps[at % laps.size]))
+}
+
+// Strikes out the first of the slowest laps, once for each that the contract drops.
+pub fn World.kept(self, laps: Laps, promised: Int) -> List<Lap> {
+  var kept: List<Lap> = copy laps
+  for _ in 0..@drop_longest() {
+    var slowest = 0
+    for at, lap in kept {
+      if lap.speed.ms(promised) > kept[slowest].speed.ms(promised) { slowest = at }
+    }
+
+    kept.remove(slowest)
+  }
+
+  kept
 }
 
 // The trial whose reading counts at a station in this one.
@@ -183,7 +208,10 @@ pub fn World.measured(self, trial: Int, part: Int, post: Int) -> Int {
   promised = @promised(origin, part, post)
   match @reading(origin, part, post) {
     :single(speed) => speed.ms(promised)
-    :logged(laps) => laps.sum(lap => lap.speed.ms(promised)) / laps.size
+    :logged(laps) => {
+      kept = @kept(laps, promised)
+      kept.sum(lap => lap.speed.ms(promised)) / kept.size
+    }
   }
 }
 
@@ -255,6 +283,7 @@ fn World.contract_json(self) -> Text {
     "\"products\": {object(products)}",
   ]
   if @minimum != :left_out { fields.push("\"min_cycles\": {@min_cycles()}") }
+  if @forgiven != :left_out { fields.push("\"drop_longest\": {@drop_longest()}") }
   object(fields)
 }
 
