@@ -2,7 +2,7 @@
 // Nothing calls this code.
 import ./fairness { an_easier_test_costs_no_more, has_same_terms }
 import ./line { Station }
-import ./measurement { Measurement }
+import ./measurement { Cycle, Measurement, kept_cycles, ranking }
 import ./payments { same_verdicts_pay_the_same }
 import ./project { Contract, Project, Test, approved_time }
 import ./settlement { Settlement, settle }
@@ -89,7 +89,7 @@ pub proof fn writing_the_times_out_changes_nothing(project: Project, plain: Proj
 spec fn running_times(measurement: Measurement) -> [Int] {
   match measurement {
     :single(time) => [time.units]
-    :cycles(cycles) => cycles.map(cycle => cycle.seconds.units - cycle.customer_stop.units)
+    :cycles(cycles) => cycles.map(cycle => cycle.running_time())
   }
 }
 
@@ -202,6 +202,20 @@ proof fn same_times_are_settled_alike(first: Project, second: Project) {
   }
 }
 
+proof fn same_running_times_rank_alike(first: List<Cycle>, second: List<Cycle>) {
+  spec one = ranking(first).map(cycle => cycle.running_time())
+  spec other = ranking(second).map(cycle => cycle.running_time())
+
+  require running_times(:cycles(first)) == running_times(:cycles(second))
+
+  claim one == other
+
+  permutation_map(ranking(first), first, cycle => cycle.running_time())
+  permutation_map(ranking(second), second, cycle => cycle.running_time())
+  prove is_permutation(one, other)
+  permutation_sorted(one, other, (a, b) => a > b)
+}
+
 proof fn only_running_times_count(
   one: Measurement,
   other: Measurement,
@@ -211,6 +225,12 @@ proof fn only_running_times_count(
   require is_run_alike(one, other, drop_longest)
   claim one.mean_time(drop_longest) == other.mean_time(drop_longest)
   claim one.is_usable(min_cycles, drop_longest) == other.is_usable(min_cycles, drop_longest)
+
+  if one is :cycles(first) and other is :cycles(second) {
+    same_running_times_rank_alike(first, second)
+    prove kept_cycles(first, drop_longest).map(cycle => cycle.running_time())
+      == kept_cycles(second, drop_longest).map(cycle => cycle.running_time())
+  }
 }
 
 spec fn is_timed_alike(

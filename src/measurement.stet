@@ -39,10 +39,22 @@ pub spec fn Measurement.is_usable(self, min_cycles: MinCycles, drop_longest: Dro
   }
 }
 
-// The cycles that are left once the longest are dropped. The sort keeps those that tie in order.
+pub spec fn Cycle.running_time(self) -> Int { @seconds.units - @customer_stop.units }
+
+// The cycles in the order that they're dropped: the longest first, and any that tie as they're
+// listed.
+pub spec fn ranking(cycles: List<Cycle>) -> [Cycle] {
+  opaque
+
+  claim is_permutation(result, cycles) and result.size == cycles.size
+  claim result.sorted((a, b) => a.running_time() > b.running_time())
+  claim keeps_ties(result, cycles, (a, b) => a.running_time() > b.running_time())
+
+  cycles.sorted_by(cycle => cycle.customer_stop.units - cycle.seconds.units)
+}
+
 pub spec fn kept_cycles(cycles: List<Cycle>, drop_longest: DropLongest) -> [Cycle] {
-  ranked = cycles.sorted_by(cycle => cycle.customer_stop.units - cycle.seconds.units)
-  ranked[min(drop_longest, ranked.size)..]
+  ranking(cycles)[min(drop_longest, cycles.size)..]
 }
 
 // The station's milliseconds: the mean of the cycles that are kept, each less its stop, rounded
@@ -52,7 +64,7 @@ pub spec fn Measurement.mean_time(self, drop_longest: DropLongest) -> Int {
     :single(time) => time.units
     :cycles(cycles) => {
       kept = kept_cycles(cycles, drop_longest)
-      kept.sum(cycle => cycle.seconds.units - cycle.customer_stop.units) / max(kept.size, 1)
+      kept.sum(cycle => cycle.running_time()) / max(kept.size, 1)
     }
   }
 }
@@ -80,16 +92,33 @@ fn Cycle.running_ms(self) -> Int { @seconds.units - @customer_stop.units }
 
 // A cycle's length leaves out its stop, or the customer's stoppage could use up a drop that the
 // maker needs. Of equally long cycles, the first in the list comes first.
-fn longest_first(cycles: [Cycle]) -> List<Cycle> {
+fn longest_first(cycles: List<Cycle>) -> List<Cycle> {
+  claim result == ranking(cycles)
+
   var ranked = copy cycles
   ranked.sort_by_int(cycle => -cycle.running_ms())
+  proof stable_sorts_agree(
+    ranked,
+    ranking(cycles),
+    cycles,
+    (a, b) => a.running_time() > b.running_time(),
+  )
   ranked
 }
 
 // What the cycles that are kept come to.
 internal data Tally { time: CycleTime, cycles: Size, customer_stops_ms: i128 }
 
+internal spec fn Tally.describes(self, kept: [Cycle]) -> Bool {
+  @time.units == kept.sum(cycle => cycle.running_time()) / max(kept.size, 1)
+    and @cycles == kept.size
+    and @customer_stops_ms == kept.sum(cycle => cycle.customer_stop.units)
+}
+
 fn tally_of(kept: [Cycle]) -> Tally {
+  proved require kept.size > 0, every cycle in kept { cycle.customer_stop < cycle.seconds }
+  claim result.describes(kept)
+
   // A mean always fits in `Seconds`, even if the total doesn't.
   running = kept.sum(cycle => i128(cycle.running_ms()))
   Tally {
@@ -102,6 +131,10 @@ fn tally_of(kept: [Cycle]) -> Tally {
 internal fn Measurement.tally(self, drop_longest: DropLongest) -> Tally {
   proved require @is_usable(min_cycles: 1, drop_longest)
   claim result.time.units == @mean_time(drop_longest)
+  claim match self {
+    :single(_) => result.cycles == 1 and result.customer_stops_ms == 0
+    :cycles(cycles) => result.describes(kept_cycles(cycles, drop_longest))
+  }
 
   match self {
     :single(time) => Tally { time, cycles: 1, customer_stops_ms: 0 }

@@ -423,6 +423,8 @@ internal fn Project.stations_of(self, product: Str, at: Size) -> Stations {
   date = @tests[at].date
   @contract.products[product].guaranteed.map((name, guaranteed) => {
     (measured, timing) = @reading_of(at, product, name)
+    prove measured.units == @station_time(at, product, name)
+    prove @is_timing_of(at, product, name, timing)
     Station { name, guaranteed, added: @added_time(date, product, name), measured, timing }
   })
 }
