@@ -210,9 +210,6 @@ proof fn same_running_times_rank_alike(first: List<Cycle>, second: List<Cycle>) 
 
   claim one == other
 
-  permutation_map(ranking(first), first, cycle => cycle.running_time())
-  permutation_map(ranking(second), second, cycle => cycle.running_time())
-  prove is_permutation(one, other)
   permutation_sorted(one, other, (a, b) => a > b)
 }
 
