@@ -50,6 +50,22 @@ test "a bad cycle, too few or a station left out is refused on one line that nam
   })
 }
 
+test "a bad `drop_longest`, or one that leaves too few cycles, is refused" with scenarios {
+  with_tool(() => {
+    for (drop_longest, reason) in [
+      ("1", `test 1: "door" keeps 1 cycle at "load" with 1 dropped, and needs at least 2`),
+      ("2", `test 1: "door" keeps 0 cycles at "load" with 2 dropped, and needs at least 2`),
+      ("-1", `"contract.drop_longest": must be at least 0`),
+      ("1.5", `"contract.drop_longest": must be a whole number`),
+      ("null", `"contract.drop_longest": is null`),
+    ] {
+      input =
+        log_example.utf8_lossy().replace(`"price"`, "\"drop_longest\": {drop_longest}, \"price\"")
+      expect run_command("-", input) == CommandResult { exit_code: 1, stderr: "settle: {reason}\n" }
+    }
+  })
+}
+
 test "a number that's out of range is refused" with scenarios {
   with_tool(() => {
     expect refusal(": 200000,", ": 2000000.01,")
