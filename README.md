@@ -14,7 +14,8 @@ That reads [a project](examples/body-shop.json) and prints [its statement](examp
 | `contract.price`, `.holdback` | The agreed price, and the part of it that's held back |
 | `contract.pricing.per_point` | The deduction for each percentage point of shortfall beyond the tolerance |
 | `contract.pricing.tolerance` | The largest shortfall that passes, in percent. It's 0 if left out |
-| `contract.min_cycles` | The fewest cycles that a station may be measured with. It's 1 if left out, and a single time counts as one cycle |
+| `contract.min_cycles` | The fewest cycles that a station may be measured with. It's 1 if left out. A single time counts as one cycle, and a dropped cycle doesn't count |
+| `contract.drop_longest` | How many of the longest cycles are dropped from every list. It's 0 if left out |
 | `contract.products.NAME` | Its `quantity` in the mix, and the seconds `guaranteed` at each station |
 | `changes.NAME` | Its `status` (`approved`, `pending` or `rejected`), its `effective` date, and the seconds `added` by product and station. If it ends, `until` is the last day on which its parts are used |
 | `tests[N]` | Its `date`, and what's `measured` at every station of every product, which is a time in seconds or a list of cycles. `"accepted": true` says that the customer takes the line even if it fell short. `"partial": true` lets it leave stations out |
@@ -52,11 +53,22 @@ These are the tests of [another project](examples/test-log.json). The first logs
     door     load     64 s       2             4 s          1
     door     weld     60 s       3           300 s          2
 
+## Forgiving the longest cycles
+
+With `drop_longest`, that many of the longest cycles are dropped from every list, and the station's time is the mean of the rest. A cycle's length is its seconds less its `customer_stop`, so the customer's stoppage can't use up a drop. Of equally long cycles, the first in the list goes first. A single time is taken as it is.
+
+A list that keeps fewer than `min_cycles`, or none, is refused, and the message says how many were dropped. A bad cycle is refused even if it would be dropped.
+
+When `drop_longest` is above 0, the table has a column `Dropped`, and `Cycles` and `Customer stops` are those of the cycles that are kept. A carried row has the figures of the test that measured it. This is `[59, { "seconds": 65, "customer_stop": 4 }, 200]` with a `drop_longest` of 1.
+
+    Product  Station  Time  Cycles  Dropped  Customer stops  From test
+    door     weld     60 s       2        1             4 s          1
+
 ## The library
 
 To use it in another Stet project, run `stet add DIR owner/robot_line` there, where DIR is this folder. [robot_line.stet](robot_line.stet) lists all that it offers. Build a `Project` or parse one, and pass it to `settle`. The library reads no file and no clock.
 
-In a `Test`, a station's `Measurement` is `:single(60)` or `:cycles([Cycle { seconds: 360, customer_stop: 300 }])`. In the settlement, a `Station` that has a row in that table has a `timing`, with its `cycles`, `customer_stops_ms` and `from_test`.
+In a `Test`, a station's `Measurement` is `:single(60)` or `:cycles([Cycle { seconds: 360, customer_stop: 300 }])`. In the settlement, a `Station` that has a row in that table has a `timing`, with its `cycles`, `dropped`, `customer_stops_ms` and `from_test`. To have cycles dropped, set the `Contract`'s `drop_longest`. A list that then keeps too few is refused as the `Mismatch` `too_few_kept`.
 
 ```stet
 import io
@@ -93,7 +105,7 @@ Where a sentence compares a project before and after an edit, it's about two tha
 
 **Which projects are settled** (src/settlement.stet)
 
-- A project is refused as a mismatch exactly when a change or a test names a product or a station that the contract lacks, a change ends before it begins, a station has too few cycles or a stop as long as its cycle or longer, a station is left out and can't be carried, a test is dated before the one above it, or `paid` is more than the holdback.
+- A project is refused as a mismatch exactly when a change or a test names a product or a station that the contract lacks, a change ends before it begins, a station keeps too few cycles, a stop is as long as its cycle or longer, a station is left out and can't be carried, a test is dated before the one above it, or `paid` is more than the holdback.
 - Every other project is settled, unless its mix takes 2^63 ms or more in some test.
 - Settling always ends. No input makes `parse`, `settle` or `render` panic, as long as memory lasts.
 
@@ -111,10 +123,17 @@ Where a sentence compares a project before and after an edit, it's about two tha
 
 **Logs and partial retests** (src/settlement.stet, src/log_fairness.stet)
 
-- A station's time is the mean of its cycles, each less its stop, rounded down, in the latest test down to this one that measured it. It has a `timing` exactly when it was given as a list or was carried, with that test's number, cycles and total of stops.
-- Lengthening cycles and their stops by the same times changes no shortfall, verdict or money, and can't get a project refused.
+- A station's time is the mean of the cycles that it keeps, each less its stop, rounded down, in the latest test down to this one that measured it. It has a `timing` exactly when it was given as a list or was carried, with that test's number, its counts of kept and dropped cycles, and the total of the kept ones' stops.
+- Lengthening cycles and their stops by the same times changes no shortfall, verdict or money, and can't get a project refused. That holds with any `drop_longest`, so long as a single time isn't rewritten as a list, which would have its one cycle dropped.
 - If a project is settled, so is the one with complete tests, the same station times written out and no `min_cycles`, and it has the same shortfalls, verdicts and money.
-- Every time that's judged comes from at least `min_cycles` cycles, and has the allowance that was in effect at its station on the day that it was measured.
+- Every time that's judged comes from at least `min_cycles` kept cycles, and has the allowance that was in effect at its station on the day that it was measured.
+
+**Dropped cycles** (src/measurement.stet, src/drop_fairness.stet)
+
+- A list loses just `drop_longest` cycles, and the kept and the dropped add up to those in the log, in a carried row too.
+- No kept cycle is longer than a dropped one, each less its stop. Of equally long cycles, the first in the list goes first.
+- With a `drop_longest` of 0, every cycle is kept, and the time is the mean of them all.
+- Making cycles faster never lengthens a station's time, even if other cycles are then dropped.
 
 **How the money moves** (src/settlement.stet, src/payments.stet)
 
@@ -131,7 +150,7 @@ Where a sentence compares a project before and after an edit, it's about two tha
 The proofs of what's worked out start from a `Project`, and stop at a `Settlement` and its slow stations.
 
 - **That JSON is read as the right project.** Generated projects are written as JSON, and their settlements are compared with a plain model (src/model.tests). Refusing unknown fields, repeated names and numbers that are out of range is tested by examples.
-- **That the statement shows those figures in the right places.** Every word and figure is compared with the model's on generated projects (src/statement_model.tests). The layout is tested by examples.
+- **That the statement shows those figures in the right places.** Every word and figure is compared with the model's on generated projects (src/statement_model.tests). That includes having no `Dropped` column when `drop_longest` is 0 or left out. The layout is tested by examples.
 - **That robot_line.stet passes each call on** to the proved code in src/ (src/caller.tests), and that another project can add it (test/another-project.sh).
 - **That a refusal names the right mistake** (src/refusal.tests) and a bad figure's change, product and station (src/bad_figure.tests), and the command's exit codes.
 
