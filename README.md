@@ -101,12 +101,20 @@ Don't pay from a test's "Money" line. Each run works out the whole history again
 
 ## What's proved
 
-Where a sentence compares a project before and after an edit, it's about two that are both settled, unless it says more. Approving or ending a change can get a project refused, if a partial retest carries that station.
+Here a project is *settled* if it isn't refused, whether or not the line passed. A test's *price* is what its shortfall costs the maker, and its *movement* is what it deducts, gives back and releases.
+
+A rule about editing a project holds so long as the edited project isn't refused. Approving or ending a change can get it refused, if a partial retest carries that station.
 
 **Which projects are settled** (src/settlement.stet)
 
-- A project is refused as a mismatch exactly when a change or a test names a product or a station that the contract lacks, a change ends before it begins, a station keeps too few cycles, a stop is as long as its cycle or longer, a station is left out and can't be carried, a test is dated before the one above it, or `paid` is more than the holdback.
-- Every other project is settled, unless its mix takes 2^63 ms or more in some test.
+- Once its JSON has been read, a project is refused exactly when:
+  - a change or a test names a product or a station that the contract lacks
+  - a change ends before it begins
+  - a station keeps too few cycles, or a stop is as long as its cycle or longer
+  - a station is left out and can't be carried
+  - a test is dated before the one above it
+  - `paid` is more than the holdback
+  - or the whole mix takes 2^63 ms (292 million years) or more in some test.
 - Settling always ends. No input makes `parse`, `settle` or `render` panic, as long as memory lasts.
 
 **How each test is judged** (src/settlement.stet, src/fairness.stet)
@@ -117,20 +125,21 @@ Where a sentence compares a project before and after an edit, it's about two tha
 - Ending a change alters no shortfall, verdict or movement on or before its last day. On a day when it isn't in effect, a test has the same shortfall and verdict as if the change were rejected.
 - Making stations faster never raises a test's shortfall or price. Nor does approving changes, with the same measurements. A smaller shortfall never has a higher price.
 - Approved time is allowed in full at its station: the maker's delay never exceeds the bottleneck's own overrun of its restated guarantee.
-- A station's measured time makes no difference to the shortfall while another station is slower.
+- A station's measured time makes no difference to the shortfall while another station is slower on the same product.
 - A line whose stations all meet their restated guarantees has no shortfall. The customer's delay on a product is never more than the most time that it added at one station.
 - `slow_stations` lists exactly the stations that are over their restated guarantees, with how far over each is and whether it's the slowest. If the maker has a delay, the bottleneck is in that list.
 
 **Logs and partial retests** (src/settlement.stet, src/log_fairness.stet)
 
-- A station's time is the mean of the cycles that it keeps, each less its stop, rounded down, in the latest test down to this one that measured it. It has a `timing` exactly when it was given as a list or was carried, with that test's number, its counts of kept and dropped cycles, and the total of the kept ones' stops.
+- A station's time is the mean of the cycles that it keeps, each less its stop, rounded down. A station that's left out takes its time from the latest test above that measured it.
+- A station has a `timing` exactly when it was given as a list or was carried. That gives the test that measured it, how many cycles were kept and dropped, and the total of the kept ones' stops.
 - Lengthening cycles and their stops by the same times changes no shortfall, verdict or money, and can't get a project refused. That holds with any `drop_longest`, so long as a single time isn't rewritten as a list, which would have its one cycle dropped.
-- If a project is settled, so is the one with complete tests, the same station times written out and no `min_cycles`, and it has the same shortfalls, verdicts and money.
+- If you write out every station's time in every test as a single figure, and remove `min_cycles`, the project is still settled, with the same shortfalls, verdicts and money.
 - Every time that's judged comes from at least `min_cycles` kept cycles, and has the allowance that was in effect at its station on the day that it was measured.
 
 **Dropped cycles** (src/measurement.stet, src/drop_fairness.stet)
 
-- A list loses just `drop_longest` cycles, and the kept and the dropped add up to those in the log, in a carried row too.
+- A list loses exactly `drop_longest` cycles, and the kept and the dropped add up to those in the log, in a carried row too.
 - No kept cycle is longer than a dropped one, each less its stop. Of equally long cycles, the first in the list goes first.
 - With a `drop_longest` of 0, every cycle is kept, and the time is the mean of them all.
 - Making cycles faster never lengthens a station's time, even if other cycles are then dropped.
@@ -138,7 +147,7 @@ Where a sentence compares a project before and after an edit, it's about two tha
 **How the money moves** (src/settlement.stet, src/payments.stet)
 
 - Each test brings the deduction to its own price, or to all the unreleased money if that's less. It moves only the difference, so a shortfall is never charged twice.
-- Nothing is released until a test passes or is accepted. From then on, all that isn't deducted is released, and nothing more is deducted.
+- Nothing is released until a test passes or is accepted. From then on, all that isn't deducted is released, and no later test deducts more.
 - A test never takes back released money, and once one has passed, the whole holdback is released.
 - Released, deducted and held money add up to the holdback, none is negative, and the movements add up to those balances. The adjusted price is the agreed one less what's deducted.
 - A settlement has a `payment` exactly when the project gives `paid`. What's paid, plus what's due, less what's overpaid, equals the released money. None is negative, and money is never both due and overpaid.
@@ -147,11 +156,11 @@ Where a sentence compares a project before and after an edit, it's about two tha
 
 ## What's only tested
 
-The proofs of what's worked out start from a `Project`, and stop at a `Settlement` and its slow stations.
+The figures are proved from a `Project` to its `Settlement` and slow stations. The steps before and after that are only tested.
 
 - **That JSON is read as the right project.** Generated projects are written as JSON, and their settlements are compared with a plain model (src/model.tests). Refusing unknown fields, repeated names and numbers that are out of range is tested by examples.
 - **That the statement shows those figures in the right places.** Every word and figure is compared with the model's on generated projects (src/statement_model.tests). That includes having no `Dropped` column when `drop_longest` is 0 or left out. The layout is tested by examples.
 - **That robot_line.stet passes each call on** to the proved code in src/ (src/caller.tests), and that another project can add it (test/another-project.sh).
 - **That a refusal names the right mistake** (src/refusal.tests) and a bad figure's change, product and station (src/bad_figure.tests), and the command's exit codes.
 
-The ranges of a project's numbers, such as that no time is negative, are checked at run time. `parse` refuses a number that's out of range, but code that puts one in a `Project` panics.
+Some rules are checked at run time, as a `Project` is built: that each number is in range, that the holdback is no more than the price, and that there's at least one product, each with a station. `parse` refuses JSON that breaks one, but your own code panics if it builds such a `Project`.
