@@ -18,3 +18,28 @@ These follow README.md and NOTES.md, so none is a bug, but each could hurt a use
 4. **A caller's bad contract panics, where JSON is refused.** Code that builds a `Contract` whose holdback is more than its price stops the calling program, as does a number that's out of range. That matters to a caller who fills in a `Project` from a form. Should the library offer a way to build one that can fail?
 
 These were tried too, and do what the owner has already decided: a late approval releases everything though the latest test is 30% short, or gets a partial retest refused; a change uses up a station's slack; and one hood among 100,000 doors passes at 66 s against 60 s.
+
+## 2027-01-08, at 9b0f5a8: one small bug, and no wrong money
+
+### The bug: a refusal can give the wrong line
+Run `python3 -m json.tool examples/body-shop.json`, and change line 23, `"inspect": 90`, to `"inspect": 0`.
+
+- **The right answer** is `"contract.products.hood.guaranteed.inspect, line 23": must be more than 0`, since the bad figure is on line 23. The same figure as `90.0001` does get line 23.
+- **The program** says `line 24`, which holds only a `}`.
+
+It was seen with a guaranteed, added or measured time, a cycle and a stop that's too small, when a line break follows it with no comma between. So it affects the last station or cycle in an ordinary indented file. Three blank lines after the figure put it four lines out, and with commas at the starts of lines it points at the next cycle, which is a good one. A missing field is off too: take the hood's `quantity` out of line 8 of the example, and the refusal says line 9, which src/main.tests expects. The path, the reason and the exit code were always right.
+
+### What was tried
+This review looked where the one above didn't.
+- Every value in a project was spoiled in up to 15 ways, in four layouts, with the members shuffled. In 3,632 runs, no path was wrong and nothing panicked. 720 more checked the line and column against the file, which found the bug.
+- 300 random projects, with up to 21 products of 40 stations, were each compared with rewrites that mean the same: members in another order, changes split by station, and all quantities multiplied. The figures never changed. A caller in another project wrote each out with `json.encode`, and `parse` gave it back unchanged.
+- About 100 spellings of numbers, dates and statuses; names with line separators, direction marks and wide letters; and files in UTF-16 and Latin-1, which are refused.
+- Input and output that stall for 70 s, non-blocking pipes, a terminal, signals, and odd file names and arguments.
+- Size, in other directions. 50,000 products, changes or complete tests, or 100,000 stations, take under 0.4 s. A year of daily partial retests, at 600 stations with 500 changes, takes 4 s. Only unlikely projects are slow: 50,000 partial retests take 19 s, and 30 tests of 20,000 stations with 1,000 changes to every product take 22 s.
+
+### For the owner to decide
+The terms are those of the review above. An owner could want each of these, but each could hurt a user.
+
+1. **Extra decimal places are taken if they're zeros.** NOTES.md says that money with more than two is refused. But `"paid": 109.000`, from someone who writes thousands with a point, is read as 109.00. With 109,091.00 released, 108,982.00 is then due in place of 91.00. A `per_point` of `10.000` deducts 90.90 in place of 90,909.00, and the statement never shows `per_point`. Should these be refused, as `109.091` is, or should NOTES.md allow them?
+2. **The statement doesn't say which changes were counted.** An approved 6 s at weld passes a test at 66 s. Mistype its `effective` year as 2072, and 90,909.00 is deducted, in a statement that's byte for byte that of a project with no change. Should each test list the changes that it allowed?
+3. **A change of one day can undo an agreed deduction for good.** A line is accepted with load at 66 s, and 90,909.00 is deducted. Two years later, a change adds 6 s at weld for one day, and a partial retest times only weld, at 66 s. It passes and releases the 90,909.00, though load was never repaired or timed again. Should a deduction become final at some point?
