@@ -4,14 +4,14 @@ import robot_line { Movement, Settlement, parse, render, settle }
 
 // Doors are loaded in 50 s and welded in 60 s. Each of `tests` is a test's fields but for its date,
 // and they're a day apart from 1 March.
-fn door_project(tests: [Text], changes: Str = "") -> Text {
+pub fn door_project(tests: [Text], changes: Str = "") -> Text {
   dated = List.filled_by(tests.size, at => "\{\"date\": \"2027-03-0{at + 1}\", {tests[at]}}")
   `{"contract": {"price": 2000000, "holdback": 200000, "pricing": {"per_point": 10000}, `
     + `"products": {"door": {"quantity": 1, "guaranteed": {"load": 50, "weld": 60}}}}, `
     + "\"changes\": \{{changes}}, \"tests\": [{dated.join(", ")}]}"
 }
 
-fn complete(load: Str, weld: Str) -> Text {
+pub fn complete(load: Str, weld: Str) -> Text {
   "\"measured\": \{\"door\": \{\"load\": {load}, \"weld\": {weld}}}"
 }
 
@@ -19,9 +19,9 @@ fn change(status: Str, days: Str, station: Str, added: Int) -> Text {
   "\"CO-1\": \{\"status\": \"{status}\", {days}, \"added\": \{\"door\": \{\"{station}\": {added}}}}"
 }
 
-fn settled(project: Str) -> Settlement { settle(parse(project)) }
+pub fn settled(project: Str) -> Settlement { settle(parse(project)) }
 
-fn refusal(project: Str) -> Text {
+pub fn refusal(project: Str) -> Text {
   _ = settled(project) catch e { return "{e}" }
   "it was settled"
 }
