@@ -43,6 +43,8 @@ test "extra zeros get money refused just as other digits do, and change no other
     too_precise = refusal("{before}{figure}1{after}") else panic("a world writes every place")
     if too_precise.ends_with("at most 2 digits after the point") and spelling != :with_exponent {
       expect refusal(edited) == too_precise
+    } else if spelling == :quoted and refusal("{before}\"{figure}\"{after}") is some(reason) {
+      expect refusal(edited) == reason  // A measured time can't be in quotes at all.
     } else {
       expect parse(edited) == parse(text)
     }

@@ -6,6 +6,7 @@ import ./line { Station, Stations, Timing }
 import ./measurement { Measurement, kept_cycles }
 import ./output { Pricing }
 import ./units { Amount, CycleTime, Delay, DropLongest, MinCycles, Quantity, TooLarge }
+import ./written_money
 
 // Cycle times by the name of the station.
 pub type Guarantees = Map<Text, CycleTime> where it.size > 0, "needs at least one station"
@@ -53,6 +54,8 @@ Project is Json { null_is_none = false }
 
 // An unknown field is refused, so that a misspelled term can't fall back to its default.
 pub fn parse(source: [u8]) -> Project {
+  // This comes first, since a price that's misread could be refused as less than the holdback.
+  written_money.check_places(source)
   json.decode_strict<Project>(source) catch e { fail json_path.with_real_names(e, source) }
 }
 
