@@ -1,5 +1,5 @@
 // The owner's worked cases of slips in the figures, which mustn't move money unseen.
-import ./test_log { complete, door_project, refusal, settled }
+import ./test_log { change, complete, door_project, forgiving, refusal, settled }
 
 // One test, in which loading takes a single time of just what's promised.
 fn welded(weld: Str) -> Text { door_project([complete("50", weld)]) }
@@ -34,4 +34,50 @@ test "so is each amount in the contract, by its name" {
 
 test "a time is still judged by its value" {
   expect settled(welded("66.0000")) == settled(welded("66"))
+}
+
+const under_a_tenth = "is under a tenth of the guaranteed time"
+
+fn too_short_in(cycle: Int) -> Text {
+  "test 1: in cycle {cycle} of \"door\" at \"weld\", the time less any stop {under_a_tenth}"
+}
+
+test "one impossible cycle can't pass a slow line" {
+  stopped = `{"seconds": 300, "customer_stop": 299.999}`
+  expect refusal(welded("[{"70, ".repeat(6)}{stopped}]")) == too_short_in(cycle: 7)
+  expect refusal(welded("[{"62, ".repeat(29)}0.4]")) == too_short_in(cycle: 30)
+}
+
+test "the first cycle under a tenth of its guarantee is refused, and so is a single time" {
+  expect refusal(welded("[5.999, 114]")) == too_short_in(cycle: 1)
+  expect refusal(welded("[114, 5.999, 1]")) == too_short_in(cycle: 2)
+  expect refusal(welded(each("1.1", "5.999")))
+    == `test 1: the time of "door" at "weld" ` + under_a_tenth
+}
+
+test "exactly a tenth is allowed" {
+  first_cycle = each("6", `{"seconds": 306, "customer_stop": 300}`)
+  first = settled(welded("[{first_cycle}, 114]")).tests[0]
+  expect first.verdict == :passed and first.mix[0].pace.measured == 60
+  expect settled(welded("6")).tests[0].verdict == :passed
+}
+
+test "a tenth isn't rounded down to the millisecond" {
+  expect refusal(welded("[6]").replace(`"weld": 60`, `"weld": 60.001`)) == too_short_in(cycle: 1)
+}
+
+test "a change doesn't count toward the tenth" {
+  approved = change("approved", `"effective": "2027-02-01"`, "weld", 6)
+  first = settled(door_project([complete("50", "[6, 126]")], approved)).tests[0]
+  expect first.verdict == :passed and first.mix[0].pace.measured == 66
+}
+
+test "a cycle that's too short is refused even if it would be dropped" {
+  expect refusal(forgiving("[5, 4, 3]")) == too_short_in(cycle: 1)
+}
+
+test "a list that also keeps too few, or has a stop that's too long, is refused for that" {
+  expect refusal(forgiving("[1]")).starts_with(`test 1: "door" keeps 0 cycles at "weld"`)
+  expect refusal(welded(`[1, {"seconds": 60, "customer_stop": 60}]`))
+    == `test 1: in cycle 2 of "door" at "weld", "customer_stop" must be less than "seconds"`
 }

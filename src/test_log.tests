@@ -15,7 +15,7 @@ pub fn complete(load: Str, weld: Str) -> Text {
   "\"measured\": \{\"door\": \{\"load\": {load}, \"weld\": {weld}}}"
 }
 
-fn change(status: Str, days: Str, station: Str, added: Int) -> Text {
+pub fn change(status: Str, days: Str, station: Str, added: Int) -> Text {
   "\"CO-1\": \{\"status\": \"{status}\", {days}, \"added\": \{\"door\": \{\"{station}\": {added}}}}"
 }
 
@@ -252,7 +252,7 @@ fn with_drop_longest(project: Str, drop_longest: Str) -> Text {
 }
 
 // One test, in which loading takes a single time of just what's promised.
-fn forgiving(weld: Str, drop_longest: Str = "1") -> Text {
+pub fn forgiving(weld: Str, drop_longest: Str = "1") -> Text {
   with_drop_longest(door_project([complete("50", weld)]), drop_longest)
 }
 
