@@ -37,6 +37,25 @@ pub proof fn a_time_keeps_the_allowance_of_its_day(project: Project, at: Size) {
   }
 }
 
+// Neither the station's time nor any cycle that was logged for it is under a tenth of its
+// guarantee.
+spec fn is_believable(project: Project, at: Size, product: Str, station: Station) -> Bool {
+  number = station.timing?.from_test else (at + 1)
+  10 * station.measured.units >= station.guaranteed.units
+    and project.tests.get(number - 1) is some(origin)
+    and origin.given(product, station.name) is some(measurement)
+    and every time in running_times(measurement) { 10 * time >= station.guaranteed.units }
+}
+
+pub proof fn no_impossible_cycle_is_judged(project: Project, at: Size) {
+  require at < project.tests.size
+  claim if settle(project) returns settled {
+    every batch in settled.tests[at].mix {
+      every station in batch.stations { is_believable(project, at, batch.product, station) }
+    }
+  }
+}
+
 spec fn is_settled_alike(first: Settlement, second: Settlement) -> Bool {
   first.holdback == second.holdback
     and first.adjusted_price == second.adjusted_price
