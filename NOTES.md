@@ -25,6 +25,7 @@
 19. No time is judged unless it comes from at least `min_cycles` cycles that are kept.
 20. For every list, the cycles that are kept and those that are dropped add up to those in the log. No kept cycle is longer than a dropped one.
 21. A `drop_longest` of 0 is the same as leaving it out: every cycle counts, and the statement has no `Dropped` column.
+22. No time is judged if it comes from a cycle that, less its stop, is under a tenth of the station's guarantee, not counting any change. That goes for a single time, and for a cycle that would be dropped.
 
 ## Other rules that a user would notice
 - Of several stations that are equally slow, the bottleneck is the one with the least added time, and then the first in the contract.
@@ -37,7 +38,7 @@
 - A station is carried if its total approved time is the same on both days, even if other changes make up that total, or one came and went in between. If it differs, the retest is refused, and no older test is tried.
 - A late approval or `until` that alters a carried station's allowance gets the whole project refused, even after a pass, and a later test doesn't cure it. The parties then give that retest a time for the station.
 - A list of one cycle is still a list, so it gets a row in the statement. An empty list is too few cycles, even in a partial test, and doesn't leave the station out.
-- A list that's shorter than `drop_longest` loses all its cycles, and its refusal gives that number as dropped. A list that both keeps too few and has a stop that's too long is refused for keeping too few.
+- A list that's shorter than `drop_longest` loses all its cycles, and its refusal gives that number as dropped. A list with several faults is refused for keeping too few, or else for a stop that's too long, or else for a cycle that's too short.
 - A partial test still needs `measured`, even if it's empty. One that leaves nothing out is like any other test, and may be the first.
 - A project is refused if it has an unknown field, a repeated name, a product or station that the contract lacks, or an `until` before its `effective`, even in a rejected change. So is one whose holdback exceeds its price, or whose mix takes 2^63 ms or more in some test, at its restated or measured cycles, whichever is longer for each product.
 - A refusal of a value or a repeated name gives its path, such as `changes.CO-1.added.door.weld`. Quotes, backslashes and control characters in it are written as `\xNN`, and a path of over 1,000 bytes is cut short. Text that isn't JSON has no path.

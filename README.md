@@ -45,6 +45,8 @@ These are the tests of [another project](examples/test-log.json). The first logs
 
 **A cycle** is its seconds, or an object with `seconds` and `customer_stop`. That's the part of the cycle in which the station stood still for the customer's reasons. It's 0 if left out, and must be less than `seconds`. The maker's own stoppages stay in. The station's time is the mean of its cycles, each less its stop, rounded down to the millisecond. So a stop is no part of "Customer delay", and uses up none of a change's allowance.
 
+**A cycle that's too short** is refused: its seconds less its stop must be at least a tenth of the station's guaranteed time, not counting any change. That goes for a single time too. The rule only catches gross slips, since a log can't show which cycles are real. Against a guarantee of 60 s, a false cycle of 6 s or more still counts, so `[6, 114]` passes, and so does a slow line whose stops are overstated. Both parties should still check the log.
+
 **A partial test** may leave out stations or whole products, or have an empty `measured`, to accept a line without timing it again. Each station that's left out takes its time from the latest test above that really measured it, and the whole line is judged on the retest's own date. `accepted` is never carried. The project is refused if no test above has measured the station, or if its approved time isn't the same on the two days, in which case it must be measured again.
 
 [The statement](examples/test-log.txt) has a row for each station that was given as a list or was carried. These are the retest's, in which the carried station is the bottleneck.
@@ -68,7 +70,7 @@ When `drop_longest` is above 0, the table has a column `Dropped`, and `Cycles` a
 
 To use it in another Stet project, run `stet add DIR owner/robot_line` there, where DIR is this folder. [robot_line.stet](robot_line.stet) lists all that it offers. Build a `Project` or parse one, and pass it to `settle`. The library reads no file and no clock.
 
-In a `Test`, a station's `Measurement` is `:single(60)` or `:cycles([Cycle { seconds: 360, customer_stop: 300 }])`. In the settlement, a `Station` that has a row in that table has a `timing`, with its `cycles`, `dropped`, `customer_stops_ms` and `from_test`. To have cycles dropped, set the `Contract`'s `drop_longest`. A list that then keeps too few is refused as the `Mismatch` `too_few_kept`.
+In a `Test`, a station's `Measurement` is `:single(60)` or `:cycles([Cycle { seconds: 360, customer_stop: 300 }])`. In the settlement, a `Station` that has a row in that table has a `timing`, with its `cycles`, `dropped`, `customer_stops_ms` and `from_test`. To have cycles dropped, set the `Contract`'s `drop_longest`. A list that then keeps too few is refused as the `Mismatch` `too_few_kept`. A cycle under a tenth of its guarantee is `cycle_too_short`, and such a single time is `time_too_short`.
 
 ```stet
 import io

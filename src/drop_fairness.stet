@@ -81,7 +81,7 @@ proof fn stations_account_for_their_logs(
 
   prove every station in stations { accounts_for_its_log(project, product, station) } by {
     if project.measured_in(at, product, station.name) is some(origin) {
-      prove project.has_time(origin, product, station.name)
+      prove project.has_time(origin, product, station.name, station.guaranteed)
     }
   }
 }

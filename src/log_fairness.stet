@@ -6,7 +6,7 @@ import ./measurement { Cycle, Measurement, kept_cycles, ranking }
 import ./payments { same_verdicts_pay_the_same }
 import ./project { Contract, Project, Test, approved_time }
 import ./settlement { Settlement, settle }
-import ./units { DropLongest, MinCycles }
+import ./units { CycleTime, DropLongest, MinCycles }
 
 // The station's time was really measured in the test that's given for it, in enough cycles, and it
 // has the allowance that was in effect there on that day.
@@ -143,12 +143,12 @@ pub proof fn a_customer_stop_changes_nothing(project: Project, stopped: Project)
 
   prove every at in 0..project.tests.size {
     every product, terms in project.contract.products {
-      every station, _ in terms.guaranteed {
-        is_timed_alike(project, stopped, at, product, station)
+      every station, guaranteed in terms.guaranteed {
+        is_timed_alike(project, stopped, at, product, station, guaranteed)
       }
     }
   } by {
-    stops_leave_a_station_alone(project, stopped, at, product, station)
+    stops_leave_a_station_alone(project, stopped, at, product, station, guaranteed)
   }
 
   if project.is_valid() {
@@ -169,9 +169,9 @@ proof fn stations_are_as_measured(project: Project, at: Size, product: Str, stat
   claim every station in stations { is_as_measured(project, at, product, station) }
 
   prove every station in stations { is_as_measured(project, at, product, station) } by {
-    prove project.has_time(at, product, station.name)
+    prove project.has_time(at, product, station.name, station.guaranteed)
     if project.measured_in(at, product, station.name) is some(origin) {
-      prove project.has_time(origin, product, station.name)
+      prove project.has_time(origin, product, station.name, station.guaranteed)
     }
   }
 }
@@ -255,8 +255,10 @@ spec fn is_timed_alike(
   at: Int,
   product: Str,
   station: Str,
+  guaranteed: CycleTime,
 ) -> Bool {
-  first.has_time(at, product, station) == second.has_time(at, product, station)
+  first.has_time(at, product, station, guaranteed)
+      == second.has_time(at, product, station, guaranteed)
     and first.station_time(at, product, station) == second.station_time(at, product, station)
 }
 
@@ -266,6 +268,7 @@ proof fn stops_leave_a_station_alone(
   at: Size,
   product: Str,
   station: Str,
+  guaranteed: CycleTime,
 ) {
   require identical(second.contract, first.contract), differs_only_in_timing(first, second)
   require every index, test in first.tests {
@@ -273,7 +276,7 @@ proof fn stops_leave_a_station_alone(
   }
 
   require at < first.tests.size
-  claim is_timed_alike(first, second, at, product, station)
+  claim is_timed_alike(first, second, at, product, station, guaranteed)
 
   prove first.measured_in(at, product, station) == second.measured_in(at, product, station)
 

@@ -39,6 +39,14 @@ pub spec fn Measurement.is_usable(self, min_cycles: MinCycles, drop_longest: Dro
   }
 }
 
+// No cycle, less its stop, is under a tenth of the guarantee, even of those that aren't kept.
+pub spec fn Measurement.reaches_a_tenth_of(self, guaranteed: CycleTime) -> Bool {
+  match self {
+    :single(time) => 10 * time.units >= guaranteed.units
+    :cycles(cycles) => every cycle in cycles { 10 * cycle.running_time() >= guaranteed.units }
+  }
+}
+
 pub spec fn Cycle.running_time(self) -> Int { @seconds.units - @customer_stop.units }
 
 // The cycles in the order that they're dropped: the longest first, and any that tie as they're
@@ -89,6 +97,15 @@ internal fn Measurement.find_overlong_stop(self) -> Int? {
 }
 
 fn Cycle.running_ms(self) -> Int { @seconds.units - @customer_stop.units }
+
+// The position of the first cycle that's too short to be real. A single time counts as one cycle.
+internal fn Measurement.find_short_cycle(self, guaranteed: CycleTime) -> Int? {
+  shortest_ms = guaranteed.units.ceil_div(10)
+  match self {
+    :single(time) => if time.units < shortest_ms { 0 } else { none }
+    :cycles(cycles) => cycles.find_where(cycle => cycle.running_ms() < shortest_ms)
+  }
+}
 
 // A cycle's length leaves out its stop, or the customer's stoppage could use up a drop that the
 // maker needs. Of equally long cycles, the first in the list comes first.

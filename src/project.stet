@@ -80,7 +80,9 @@ pub type Mismatch =
   | allowance_changed(source: Source, product: Text, station: Text)
   | too_few_cycles(source: Source, product: Text, station: Text, count: Int, needed: Int)
   | too_few_kept(source: Source, product: Text, station: Text, kept: Int, dropped: Int, needed: Int)
-  | stop_too_long(source: Source, product: Text, station: Text, cycle: Int)  // counting from 1
+  | stop_too_long(source: Source, product: Text, station: Text, cycle: Int)    // counting from 1
+  | cycle_too_short(source: Source, product: Text, station: Text, cycle: Int)  // counting from 1
+  | time_too_short(source: Source, product: Text, station: Text)
   | out_of_order(source: Source)
   | ends_before_it_begins(source: Source)
   | paid_over_holdback
@@ -109,6 +111,12 @@ pub Mismatch is Shown {
       :stop_too_long(source, product, station, cycle) =>
         "{source}: in cycle {cycle} of {json.quote(product)} at {json.quote(station)}, "
           + `"customer_stop" must be less than "seconds"`
+      :cycle_too_short(source, product, station, cycle) =>
+        "{source}: in cycle {cycle} of {json.quote(product)} at {json.quote(station)}, "
+          + "the time less any stop is under a tenth of the guaranteed time"
+      :time_too_short(source, product, station) =>
+        "{source}: the time of {json.quote(product)} at {json.quote(station)} "
+          + "is under a tenth of the guaranteed time"
       :out_of_order(source) => "{source}: it's dated before the test above it"
       :ends_before_it_begins(source) => "{source}: \"until\" is before \"effective\""
       :paid_over_holdback => `"paid": it's more than the holdback`
@@ -145,10 +153,17 @@ pub spec fn Project.station_time(self, at: Int, product: Str, station: Str) -> I
 
 // The test measures the station well enough. Or else it's partial, and the station has the same
 // approved time as when it was last measured.
-pub spec fn Project.has_time(self, at: Int, product: Str, station: Str) -> Bool {
+pub spec fn Project.has_time(
+  self,
+  at: Int,
+  product: Str,
+  station: Str,
+  guaranteed: CycleTime,
+) -> Bool {
   test = @tests.get(at) else return false
   if test.given(product, station) is some(measurement) {
     return measurement.is_usable(@contract.min_cycles, @contract.drop_longest)
+      and measurement.reaches_a_tenth_of(guaranteed)
   }
 
   test.partial
@@ -159,7 +174,7 @@ pub spec fn Project.has_time(self, at: Int, product: Str, station: Str) -> Bool 
 
 spec fn Project.has_all_times(self, at: Int) -> Bool {
   every name, product in @contract.products {
-    every station, _ in product.guaranteed { @has_time(at, name, station) }
+    every station, guaranteed in product.guaranteed { @has_time(at, name, station, guaranteed) }
   }
 }
 
@@ -210,8 +225,11 @@ fn Contract.check_cycles(
   source: Source,
   product: Str,
   station: Str,
+  guaranteed: CycleTime,
 ) {
-  claim succeeds == measurement.is_usable(@min_cycles, @drop_longest)
+  claim succeeds
+    == (measurement.is_usable(@min_cycles, @drop_longest)
+      and measurement.reaches_a_tenth_of(guaranteed))
 
   dropped = measurement.dropped_count(@drop_longest)
   kept = measurement.cycle_count() - dropped
@@ -226,17 +244,22 @@ fn Contract.check_cycles(
   if measurement.find_overlong_stop() is some(index) {
     fail Mismatch.stop_too_long(source, product, station, index + 1)
   }
+
+  if measurement.find_short_cycle(guaranteed) is some(index) {
+    if measurement is :single(_) { fail Mismatch.time_too_short(source, product, station) }
+    fail Mismatch.cycle_too_short(source, product, station, index + 1)
+  }
 }
 
 // No station is skipped, since the one that's left out could be the bottleneck.
-fn Project.check_time(self, at: Size, product: Str, station: Str) {
+fn Project.check_time(self, at: Size, product: Str, station: Str, guaranteed: CycleTime) {
   proved require at < @tests.size
-  claim succeeds == @has_time(at, product, station)
+  claim succeeds == @has_time(at, product, station, guaranteed)
 
   test = @tests[at]
   source = Source.test(at + 1)
   if test.measurement_at(product, station) is some(measurement) {
-    return @contract.check_cycles(measurement, source, product, station)
+    return @contract.check_cycles(measurement, source, product, station, guaranteed)
   }
 
   if not test.partial { fail Mismatch.not_measured(source, product, station) }
@@ -252,7 +275,7 @@ fn Project.check_all_times(self, at: Size) {
   claim succeeds == @has_all_times(at)
 
   for name, product in @contract.products {
-    for station, _ in product.guaranteed { @check_time(at, name, station) }
+    for station, guaranteed in product.guaranteed { @check_time(at, name, station, guaranteed) }
   }
 }
 

@@ -3,7 +3,7 @@ import ./fixtures { march }
 import ./measurement { Cycle }
 import ./project { Change, Mismatch, Project, Source, Status }
 import ./settlement { settle }
-import ./units { Delay }
+import ./units { Delay, Seconds }
 import ./world { World }
 
 type Mistake =
@@ -16,6 +16,7 @@ type Mistake =
   | missing_product
   | cycle_too_few
   | whole_cycle_stopped(is_over: Bool)
+  | short_cycle(stop_ms: u32)
   | early_date
   | cent_too_much
 
@@ -27,7 +28,7 @@ fn Project.add_change(edit self, status: Status, product: Str, station: Str) {
   @changes["new"] = Change { status, effective: march(31), added }
 }
 
-// Returns the refusal that's due, or none if the project has no test to make that mistake in.
+// Returns the refusal that's due, or none if that mistake can't be made there.
 fn Project.spoil(edit self, mistake: Mistake, place: Place) -> Mismatch? {
   product = "p{Int(place.product) % @contract.products.size}"
   stations = @contract.products[product].guaranteed.size
@@ -81,6 +82,17 @@ fn Project.spoil(edit self, mistake: Mistake, place: Place) -> Mismatch? {
       (try @tests.get(index)).measured[product][station] =
         :cycles(List.filled(needed + dropped, Cycle { seconds: 600 }) + [stopped])
       :stop_too_long(source, product, station, needed + dropped + 1)
+    }
+    :short_cycle(stop_ms) => {
+      guaranteed = @contract.products[product].guaranteed[station]
+      running = Seconds.units((guaranteed.units - 1) / 10)
+      if running == 0 { return none }
+
+      stop = Seconds.units(stop_ms)
+      real = List.filled(needed + dropped, Cycle { seconds: guaranteed })
+      short = List.filled(2, Cycle { seconds: running + stop, customer_stop: stop })
+      (try @tests.get(index)).measured[product][station] = :cycles(real + short)
+      :cycle_too_short(source, product, station, real.size + 1)
     }
     :early_date => {
       day_before = try (try @tests.get(index - 1)).date.plus_days(-1)

@@ -77,7 +77,10 @@ test "a bad cycle is refused with its test, product and station" {
   expect refusal(welded("[60, -1]")) == `"tests[0].measured.door.weld[1]": must be more than 0`
   expect refusal(welded(`[{"seconds": 60, "customer_stop": 60}]`))
     == `test 1: in cycle 1 of "door" at "weld", "customer_stop" must be less than "seconds"`
-  expect refusal(welded(`[{"seconds": 60, "customer_stop": 59.999}]`)) == "it was settled"
+  expect refusal(welded(`[{"seconds": 60, "customer_stop": 59.999}]`))
+    == `test 1: in cycle 1 of "door" at "weld", `
+      + "the time less any stop is under a tenth of the guaranteed time"
+  expect refusal(welded(`[{"seconds": 60, "customer_stop": 54}]`)) == "it was settled"
 }
 
 test "so is a cycle of the wrong shape" {

@@ -163,9 +163,22 @@ pub fn World.drop_longest(self) -> Int {
   if @forgiven is :few(count) { count } else { 0 }
 }
 
+// A speed that's under a tenth of the guarantee is slowed until it's just allowed.
+fn Post.allowed(self, speed: Speed) -> Speed {
+  tenth = (@guaranteed.ms() + 9) / 10
+  if speed is :timed(time) and time.ms() < tenth { :timed(:free(tenth)) } else { speed }
+}
+
+fn Post.reading(self, trial: Int) -> Reading {
+  match @readings[trial] {
+    :single(speed) => :single(@allowed(speed))
+    :logged(laps) => :logged(laps.map(lap => Lap { ..lap, speed: @allowed(lap.speed) }))
+  }
+}
+
 // A reading that's too short for the contract is repeated until it's just long enough.
 pub fn World.reading(self, trial: Int, part: Int, post: Int) -> Reading {
-  drawn = @parts[part].posts[post].readings[trial]
+  drawn = @parts[part].posts[post].reading(trial)
   laps: List<Lap> = match drawn {
     :single(speed) => [Lap { speed, stop: :plain }]
     :logged(logged) => logged
