@@ -1,5 +1,8 @@
 // The owner's worked cases of slips in the figures, which mustn't move money unseen.
-import ./test_log { change, complete, door_project, forgiving, refusal, settled }
+import ./test_log {
+  change, complete, door_project, forgiving, refusal, settled, timing_rows, with_drop_longest,
+  with_min_cycles,
+}
 
 // One test, in which loading takes a single time of just what's promised.
 fn welded(weld: Str) -> Text { door_project([complete("50", weld)]) }
@@ -80,4 +83,27 @@ test "a list that also keeps too few, or has a stop that's too long, is refused 
   expect refusal(forgiving("[1]")).starts_with(`test 1: "door" keeps 0 cycles at "weld"`)
   expect refusal(welded(`[1, {"seconds": 60, "customer_stop": 60}]`))
     == `test 1: in cycle 2 of "door" at "weld", "customer_stop" must be less than "seconds"`
+}
+
+test "a short retest isn't judged on its best cycle" {
+  tests = [complete("50", "[{"70, ".repeat(29)}70]"), complete("50", "[70, 70, 60, 70]")]
+  expect settled(with_drop_longest(door_project(tests[..1]), "3")).holdback.deducted == 142_857
+  expect refusal(with_drop_longest(door_project(tests), "3"))
+    == `test 2: "door" keeps 1 cycle at "weld" with 3 dropped, and needs at least 4`
+}
+
+test "a list must keep more cycles than it drops, and a single time needn't" {
+  expect refusal(forgiving("[60, 60, 60, 60, 60, 60]", drop_longest: "3"))
+    == `test 1: "door" keeps 3 cycles at "weld" with 3 dropped, and needs at least 4`
+
+  project = forgiving("[70, 70, 70, 60, 60, 60, 60]", drop_longest: "3")
+  expect settled(project).tests[0].verdict == :passed
+  expect timing_rows(project, 1) == ["door, weld, 60 s, 4, 3, 0 s, 1"]
+}
+
+test "a list that keeps too few is told the larger of its two needs" {
+  (min_cycles, needed) = each((2, 4), (4, 4), (5, 5))
+  project = door_project([complete("[50, 50, 50, 50]", "60")])
+  expect refusal(with_min_cycles(with_drop_longest(project, "3"), "{min_cycles}"))
+    == `test 1: "door" keeps 1 cycle at "load" with 3 dropped, ` + "and needs at least {needed}"
 }

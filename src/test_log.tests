@@ -103,7 +103,7 @@ test "a misspelled stop is refused, so that it can't count against the maker" {
   expect message.ends_with("isn't allowed here. Did you mean customer_stop?")
 }
 
-fn with_min_cycles(project: Str, min_cycles: Str) -> Text {
+pub fn with_min_cycles(project: Str, min_cycles: Str) -> Text {
   project.replace(`"price":`, "\"min_cycles\": {min_cycles}, \"price\":")
 }
 
@@ -220,7 +220,7 @@ test "a station can be left out only of a partial test, and only once it's been 
 }
 
 // The rows of that test's table of timings, with a comma between cells.
-fn timing_rows(project: Str, test_number: Int) -> List<Text> {
+pub fn timing_rows(project: Str, test_number: Int) -> List<Text> {
   section = render(settled(project)).split_text("Parts an hour").list()[test_number - 1]
   (_, some(below)) = section.cut_text("From test\n") else return []
   below.trim().lines().map(row => row.words().list().join(", ").replace(", s", " s"))
@@ -250,7 +250,7 @@ test "stops too long to add up in `Seconds` are shown in full, and cost nothing"
   expect settled(project).tests[0].verdict == :passed
 }
 
-fn with_drop_longest(project: Str, drop_longest: Str) -> Text {
+pub fn with_drop_longest(project: Str, drop_longest: Str) -> Text {
   project.replace(`"price":`, "\"drop_longest\": {drop_longest}, \"price\":")
 }
 
