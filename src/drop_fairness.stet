@@ -33,6 +33,18 @@ pub proof fn no_cycle_goes_missing(project: Project, at: Size) {
   }
 }
 
+// No station is judged on the best few of its cycles, in the test that logged them or a later one.
+pub proof fn most_of_a_log_is_kept(project: Project, at: Size) {
+  require at < project.tests.size
+  claim if settle(project) returns settled {
+    every batch in settled.tests[at].mix {
+      every station in batch.stations {
+        if station.timing is some(timing) { timing.cycles > timing.dropped }
+      }
+    }
+  }
+}
+
 pub proof fn only_the_longest_are_dropped(cycles: List<Cycle>, drop_longest: DropLongest) {
   spec kept = kept_cycles(cycles, drop_longest)
   spec dropped = ranking(cycles)[..min(drop_longest, cycles.size)]
