@@ -22,7 +22,7 @@
 16. The customer's stoppages never count against the maker: lengthening a cycle and its stop by the same time changes no verdict and no money. So cycles are dropped by their seconds less their stops.
 17. Every verdict and amount is what complete tests, with the same station times written out and no `min_cycles`, would give.
 18. A time is never judged against a different allowance from the one in effect at its station on the day that it was measured. A partial retest that would do so is refused.
-19. No time is judged unless it comes from at least `min_cycles` cycles that are kept.
+19. No time is judged unless it comes from at least `min_cycles` cycles that are kept, and a list must keep more cycles than it drops.
 20. For every list, the cycles that are kept and those that are dropped add up to those in the log. No kept cycle is longer than a dropped one.
 21. A `drop_longest` of 0 is the same as leaving it out: every cycle counts, and the statement has no `Dropped` column.
 22. No time is judged if it comes from a cycle that, less its stop, is under a tenth of the station's guarantee, not counting any change. That goes for a single time, and for a cycle that would be dropped.

@@ -59,7 +59,7 @@ These are the tests of [another project](examples/test-log.json). The first logs
 
 With `drop_longest`, that many of the longest cycles are dropped from every list, and the station's time is the mean of the rest. A cycle's length is its seconds less its `customer_stop`, so the customer's stoppage can't use up a drop. Of equally long cycles, the first in the list goes first. A single time is taken as it is.
 
-A list that keeps fewer than `min_cycles`, or none, is refused, and the message says how many were dropped. A bad cycle is refused even if it would be dropped.
+A list must keep more cycles than `drop_longest`, and at least `min_cycles`, so with 3 dropped it needs 7 in all. Otherwise it's refused, and the message says how many were kept and dropped, and how many it must keep. A bad cycle is refused even if it would be dropped.
 
 When `drop_longest` is above 0, the table has a column `Dropped`, and `Cycles` and `Customer stops` are those of the cycles that are kept. A carried row has the figures of the test that measured it. This is `[59, { "seconds": 65, "customer_stop": 4 }, 200]` with a `drop_longest` of 1.
 

@@ -66,12 +66,13 @@ test "a caller can give a log and a partial retest, and read where each time cam
 test "a caller can have the longest cycles dropped, and read how many were" {
   var project = doors(measured: 80)
   project.contract.drop_longest = DropLongest(2)
-  project.tests[0].measured["door"]["weld"] =
-    :cycles([Cycle { seconds: 200 }, Cycle { seconds: 72 }, Cycle { seconds: 90 }])
+  project.tests[0].measured["door"]["weld"] = :cycles(
+    [Cycle { seconds: 200 }] + List.filled(3, Cycle { seconds: 72 }) + [Cycle { seconds: 90 }]
+  )
 
   weld = settle(project).tests[0].mix[0].stations[0]
   expect weld.measured == 72
-  expect weld.timing == Timing { cycles: 1, dropped: 2, customer_stops_ms: 0, from_test: 1 }
+  expect weld.timing == Timing { cycles: 3, dropped: 2, customer_stops_ms: 0, from_test: 1 }
 }
 
 test "a caller who says what's paid is told what's due or overpaid" {

@@ -54,7 +54,7 @@ test "a bad `drop_longest`, or one that leaves too few cycles, is refused" with 
   with_tool(() => {
     for (drop_longest, reason) in [
       ("1", `test 1: "door" keeps 1 cycle at "load" with 1 dropped, and needs at least 2`),
-      ("2", `test 1: "door" keeps 0 cycles at "load" with 2 dropped, and needs at least 2`),
+      ("2", `test 1: "door" keeps 0 cycles at "load" with 2 dropped, and needs at least 3`),
       ("-1", `"contract.drop_longest": must be at least 0`),
       ("1.5", `"contract.drop_longest": must be a whole number`),
       ("null", `"contract.drop_longest": is null`),

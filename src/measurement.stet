@@ -30,11 +30,13 @@ pub type Measurement = single(CycleTime) | cycles(List<Cycle>)
 
 pub Measurement is Json { tag = :untagged }
 
-// Enough cycles are kept, and the station ran for some part of each, even of those that aren't.
+// Enough cycles are kept, and more than are dropped. The station ran for some part of each, even of
+// those that aren't kept.
 pub spec fn Measurement.is_usable(self, min_cycles: MinCycles, drop_longest: DropLongest) -> Bool {
   match self {
     :single(_) => min_cycles == 1
     :cycles(cycles) => cycles.size - drop_longest >= min_cycles
+      and cycles.size - drop_longest > drop_longest
       and every cycle in cycles { cycle.customer_stop < cycle.seconds }
   }
 }

@@ -79,7 +79,14 @@ pub type Mismatch =
   | nothing_to_carry(source: Source, product: Text, station: Text)
   | allowance_changed(source: Source, product: Text, station: Text)
   | too_few_cycles(source: Source, product: Text, station: Text, count: Int, needed: Int)
-  | too_few_kept(source: Source, product: Text, station: Text, kept: Int, dropped: Int, needed: Int)
+  | too_few_kept(
+    source: Source,
+    product: Text,
+    station: Text,
+    kept: Int,
+    dropped: Int,
+    needed: i128,
+  )
   | stop_too_long(source: Source, product: Text, station: Text, cycle: Int)    // counting from 1
   | cycle_too_short(source: Source, product: Text, station: Text, cycle: Int)  // counting from 1
   | time_too_short(source: Source, product: Text, station: Text)
@@ -233,11 +240,12 @@ fn Contract.check_cycles(
 
   dropped = measurement.dropped_count(@drop_longest)
   kept = measurement.cycle_count() - dropped
-  if kept < @min_cycles {
-    if @drop_longest > 0 and measurement is :cycles(_) {
-      fail Mismatch.too_few_kept(source, product, station, kept, dropped, @min_cycles)
+  if @drop_longest > 0 and measurement is :cycles(_) {
+    needed = max(i128(@min_cycles), i128(@drop_longest) + 1)  // This may not fit in an Int.
+    if kept < needed {
+      fail Mismatch.too_few_kept(source, product, station, kept, dropped, needed)
     }
-
+  } else if kept < @min_cycles {
     fail Mismatch.too_few_cycles(source, product, station, kept, @min_cycles)
   }
 

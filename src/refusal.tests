@@ -36,8 +36,8 @@ fn Project.spoil(edit self, mistake: Mistake, place: Place) -> Mismatch? {
   unknown = "s{stations}"  // Another product may well have a station of this name.
   index = Int(place.test) % max(@tests.size, 1)
   source = Source.test(index + 1)
-  needed = @contract.min_cycles
   dropped = @contract.drop_longest
+  needed = max(@contract.min_cycles, dropped + 1)
   match mistake {
     :product_in_change(status) => {
       @add_change(status, product.upper_ascii(), station)

@@ -320,10 +320,14 @@ test "only the cycles that are kept count toward the fewest" {
 }
 
 test "a list that keeps no cycle is refused, with the number that it really lost" {
-  (weld, drop_longest, dropped) =
-    each(("[60]", "1", 1), ("[]", "1", 0), ("[60, 60]", "9223372036854775807", 2))
+  (weld, drop_longest, dropped, needed) = each(
+    ("[60]", "1", 1, "2"),
+    ("[]", "1", 0, "2"),
+    ("[60, 60]", "9223372036854775807", 2, "9223372036854775808"),
+  )
   expect refusal(forgiving(weld, drop_longest))
-    == `test 1: "door" keeps 0 cycles at "weld" ` + "with {dropped} dropped, and needs at least 1"
+    == `test 1: "door" keeps 0 cycles at "weld" `
+      + "with {dropped} dropped, and needs at least {needed}"
 }
 
 test "a bad cycle is refused even if it's the longest" {

@@ -184,7 +184,7 @@ pub fn World.reading(self, trial: Int, part: Int, post: Int) -> Reading {
     :logged(logged) => logged
   }
 
-  needed = @min_cycles() + @drop_longest()
+  needed = max(@min_cycles() + @drop_longest(), 2 * @drop_longest() + 1)
   if laps.size >= needed or (drawn is :single(_) and @min_cycles() == 1) { return drawn }
   :logged(List.filled_by(needed, at => laps[at % laps.size]))
 }

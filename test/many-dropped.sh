@@ -1,6 +1,6 @@
 #!/bin/sh
-# Drops half of a log far longer than a real one with the built program, $PROGRAM: two million
-# cycles at one station, which a second test carries.
+# Drops all that it can of a log far longer than a real one with the built program, $PROGRAM: two
+# million and one cycles at one station, which a second test carries.
 set -eu
 
 python3 - > project.json <<'PYTHON'
@@ -8,7 +8,7 @@ import json
 
 # The jams go first, and then the first 500,000 cycles of 61 s, which are those that have a stop.
 log = [{"seconds": 361, "customer_stop": 300}, 59, 180] * 500000
-log += [61] * 499999 + [{"seconds": 68, "customer_stop": 7}]
+log += [61] * 499999 + [{"seconds": 68, "customer_stop": 7}, 60]
 print(json.dumps({
     "contract": {
         "price": 500000,
@@ -28,6 +28,6 @@ PYTHON
 "$PROGRAM" project.json > statement
 grep -A 1 'Dropped' statement | grep '^door' | tr -s ' ' > rows
 diff - rows <<'EXPECTED'
-door weld 60 s 1000000 1000000 7 s 1
-door weld 60 s 1000000 1000000 7 s 1
+door weld 60 s 1000001 1000000 7 s 1
+door weld 60 s 1000001 1000000 7 s 1
 EXPECTED
