@@ -1,4 +1,5 @@
 // The owner's worked cases of slips in the figures, which mustn't move money unseen.
+import robot_line { render }
 import ./test_log {
   change, complete, door_project, forgiving, refusal, settled, timing_rows, with_drop_longest,
   with_min_cycles,
@@ -106,4 +107,49 @@ test "a list that keeps too few is told the larger of its two needs" {
   project = door_project([complete("[50, 50, 50, 50]", "60")])
   expect refusal(with_min_cycles(with_drop_longest(project, "3"), "{min_cycles}"))
     == `test 1: "door" keeps 1 cycle at "load" with 3 dropped, ` + "and needs at least {needed}"
+}
+
+// One test of a weld of 66 s, for which CO-1 is approved to add 6 s from that day.
+fn changed_from(effective: Str) -> Text {
+  approved = change("approved", "\"effective\": \"{effective}\"", "weld", 6)
+  door_project([complete("50", "66")], approved)
+}
+
+test "a statement says that a change counted" {
+  expect settled(changed_from("2027-02-01")).tests[0].verdict == :passed
+  expect render(settled(changed_from("2027-02-01")))
+    .contains("0 s\n\nChange  Counted\nCO-1    yes\n\nParts an hour")
+}
+
+test "a mistyped year shows in the statement" {
+  mistyped = settled(changed_from("2072-02-01"))
+  expect mistyped.tests[0].shortfall == 9.0909 and mistyped.tests[0].movement.deduct == 90_909
+  expect render(mistyped).contains("""
+    Product  Slow station  Over by  Limits the line
+    door     weld              6 s  yes
+
+    Change  Counted
+    CO-1    no, begins 2072-02-01
+
+    Parts an hour
+    """)
+}
+
+test "each test lists every change in the project's order, with the first reason that fits" {
+  changes = [
+    change("approved", `"effective": "2027-02-01", "until": "2027-03-01"`, "weld", 6, name: "CO-9"),
+    change("pending", `"effective": "2027-04-01"`, "weld", 6, name: "CO-2"),
+    change("rejected", `"effective": "2027-02-01"`, "weld", 6, name: "CO-5"),
+  ]
+  both = settled(door_project([complete("50", "72"), complete("50", "72")], changes.join(", ")))
+  expect both.tests.map(test => test.movement.deduct) == [83_333, 83_333]
+
+  (first, some(second)) = render(both).cut_text("Test 2") else panic("there are two tests")
+  others = "CO-2    no, pending\nCO-5    no, rejected\n\n"
+  expect first.contains("Counted\nCO-9    yes\n{others}")
+  expect second.contains("Counted\nCO-9    no, ended 2027-03-01\n{others}")
+}
+
+test "a project without changes has no such table" {
+  expect not render(settled(welded("66"))).contains("Counted")
 }

@@ -15,8 +15,9 @@ pub fn complete(load: Str, weld: Str) -> Text {
   "\"measured\": \{\"door\": \{\"load\": {load}, \"weld\": {weld}}}"
 }
 
-pub fn change(status: Str, days: Str, station: Str, added: Int) -> Text {
-  "\"CO-1\": \{\"status\": \"{status}\", {days}, \"added\": \{\"door\": \{\"{station}\": {added}}}}"
+pub fn change(status: Str, days: Str, station: Str, added: Int, name: Str = "CO-1") -> Text {
+  "\"{name}\": \{\"status\": \"{status}\", {days}, "
+    + "\"added\": \{\"door\": \{\"{station}\": {added}}}}"
 }
 
 pub fn settled(project: Str) -> Settlement { settle(parse(project)) }
@@ -175,7 +176,7 @@ test "a change that isn't approved, or is at another station, stops nothing from
 
 test "only the total approved time on the two days matters" {
   ended = change("approved", `"effective": "2027-02-01", "until": "2027-03-01"`, "load", 4)
-  begun = change("approved", `"effective": "2027-03-02"`, "load", 4).replace("CO-1", "CO-2")
+  begun = change("approved", `"effective": "2027-03-02"`, "load", 4, name: "CO-2")
   expect refusal(door_project(weld_repaired(), "{ended}, {begun}")) == "it was settled"
 
   between = change("approved", `"effective": "2027-03-02", "until": "2027-03-02"`, "load", 4)
