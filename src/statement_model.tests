@@ -2,7 +2,7 @@
 import ./model { Model, Outcome, Round, model_of }
 import ./settlement
 import ./statement
-import ./world { World, decimal, march_date }
+import ./world { Order, World, decimal, march_date }
 
 fn money(cents: Int) -> Text { "{(cents / 100).with_commas()}.{(cents % 100).zero_pad(2)}" }
 
@@ -86,6 +86,26 @@ fn timing_rows(world: World, trial: Int) -> List<Text> {
   rows
 }
 
+fn counted_cell(order: Order, day: Int) -> Text {
+  if order.status != :approved { return "no, {order.status.name}" }
+  if day < order.day { return "no, begins {march_date(order.day)}" }
+  if order.days is some(days) and day - order.day >= days {
+    return "no, ended {march_date(order.day + days - 1)}"
+  }
+
+  "yes"
+}
+
+fn change_rows(world: World, trial: Int) -> List<Text> {
+  var rows = List<Text>()
+  for index, order in world.orders {
+    rows.push("CO-{index}|{counted_cell(order, world.day(trial))}")
+  }
+
+  if rows.size > 0 { rows.insert(0, "Change|Counted") }
+  rows
+}
+
 fn instruction(round: Round) -> Text {
   deduct = "deduct {money(round.deduct)}"
   give_back = "give back {money(round.give_back)} to the holdback"
@@ -110,6 +130,7 @@ fn test_lines(world: World, trial: Int, round: Round) -> List<Text> {
   lines.append(product_rows(world, trial, round))
   lines.append(slow_station_rows(world, trial, round))
   lines.append(timing_rows(world, trial))
+  lines.append(change_rows(world, trial))
   lines.push("Parts an hour: {agreed} agreed, {restated} restated, {measured} measured")
   lines.push("Maker's shortfall: {shortest(round.shortfall, 4)}%")
   lines.push("Money: {instruction(round)}")
