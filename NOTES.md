@@ -26,12 +26,14 @@
 20. For every list, the cycles that are kept and those that are dropped add up to those in the log. No kept cycle is longer than a dropped one.
 21. A `drop_longest` of 0 is the same as leaving it out: every cycle counts, and the statement has no `Dropped` column.
 22. No time is judged if it comes from a cycle that, less its stop, is under a tenth of the station's guarantee, not counting any change. That goes for a single time, and for a cycle that would be dropped.
+23. A test's added time is exactly that of the changes that it marks `yes`.
 
 ## Other rules that a user would notice
 - Of several stations that are equally slow, the bottleneck is the one with the least added time, and then the first in the contract.
 - The statement lists every station that's over its own restated guarantee. One "limits the line" if no station is slower, even in a tie, or when the line still meets its restated promise.
 - A control character in a name is printed as U+FFFD in the statement, so that a name can't add a line to it.
 - A change only adds time at the contract's stations. It can't shorten a cycle, alter the mix or add a product.
+- A change is marked `yes` if it's approved and in effect, even if it adds no time, or none that limits the line.
 - A change has one stretch of days. If its parts come back into use after `until`, that takes a second change.
 - Names are compared exactly, so "CO-1" and "co-1" are two changes, and both add their time.
 - Tests on the same day are taken in the order that they're listed. A test that's dated before the one above it is refused.

@@ -66,11 +66,23 @@ When `drop_longest` is above 0, the table has a column `Dropped`, and `Cycles` a
     Product  Station  Time  Cycles  Dropped  Customer stops  From test
     door     weld     60 s       2        1             4 s          1
 
+## Which changes counted
+
+If the project has changes, each test's last table lists them all, in the project's order. Check it for a mistyped date or status.
+
+    Change  Counted
+    CO-1    yes
+    CO-2    no, begins 2072-02-01
+
+`Counted` is the first of these that fits: `no, pending`, `no, rejected`, `no, begins DATE`, `no, ended DATE` or `yes`. DATE is the change's `effective` or `until`.
+
 ## The library
 
 To use it in another Stet project, run `stet add DIR owner/robot_line` there, where DIR is this folder. [robot_line.stet](robot_line.stet) lists all that it offers. Build a `Project` or parse one, and pass it to `settle`. The library reads no file and no clock.
 
 In a `Test`, a station's `Measurement` is `:single(60)` or `:cycles([Cycle { seconds: 360, customer_stop: 300 }])`. In the settlement, a `Station` that has a row in that table has a `timing`, with its `cycles`, `dropped`, `customer_stops_ms` and `from_test`. To have cycles dropped, set the `Contract`'s `drop_longest`. A list that then keeps too few is refused as the `Mismatch` `too_few_kept`. A cycle under a tenth of its guarantee is `cycle_too_short`, and such a single time is `time_too_short`.
+
+Each test's result lists the project's `changes`, each with its `name` and whether it was `counted`, which is `:pending`, `:rejected`, `:begins(date)`, `:ended(date)` or `:yes`.
 
 ```stet
 import io

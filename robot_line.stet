@@ -50,6 +50,8 @@ pub type Station = line.Station
 pub type Timing = line.Timing
 pub type SlowStation = line.SlowStation
 pub type Pace = line.Pace
+pub type ListedChange = project.ListedChange
+pub type Counted = project.Counted
 pub type Verdict = holdback.Verdict
 pub type Movement = holdback.Movement
 pub type Holdback = holdback.Holdback

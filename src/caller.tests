@@ -1,8 +1,8 @@
 // Uses the library by name, and so sees only what another project would.
 import json
 import robot_line {
-  Change, Contract, Cycle, CycleTime, DropLongest, Mismatch, Movement, Payment, Pricing, Product,
-  Project, SlowStation, Test, Timing, TooLarge, parse, settle, slow_stations,
+  Change, Contract, Cycle, CycleTime, DropLongest, ListedChange, Mismatch, Movement, Payment,
+  Pricing, Product, Project, SlowStation, Test, Timing, TooLarge, parse, settle, slow_stations,
 }
 import time { Date }
 
@@ -73,6 +73,15 @@ test "a caller can have the longest cycles dropped, and read how many were" {
   weld = settle(project).tests[0].mix[0].stations[0]
   expect weld.measured == 72
   expect weld.timing == Timing { cycles: 3, dropped: 2, customer_stops_ms: 0, from_test: 1 }
+}
+
+test "a caller can read which changes each test counted, and why not" {
+  var project = doors(measured: 80)
+  expect settle(project).tests[0].changes == [ListedChange { name: "CO-1", counted: :yes }]
+
+  mistyped = Date.of(2072, 3, 1) else panic("March has that day")
+  project.changes["CO-1"].effective = mistyped
+  expect settle(project).tests[0].changes[0].counted == :begins(mistyped)
 }
 
 test "a caller who says what's paid is told what's due or overpaid" {

@@ -2,7 +2,7 @@
 import time { Date }
 import ./line { Station, slow_stations }
 import ./output { Batch, Mix, Pricing, shortfall_of, time_lost, time_spent }
-import ./project { Change, Contract, Project, approved_time }
+import ./project { Change, Contract, ListedChange, Project, approved_time }
 import ./settlement { TestResult, settle }
 import ./units { Amount, Percent }
 
@@ -125,6 +125,39 @@ pub proof fn an_unused_change_excuses_nothing(kept: Project, rejected: Project, 
 
   an_easier_test_costs_no_more(kept, rejected, at)
   an_easier_test_costs_no_more(rejected, kept, at)
+}
+
+// The milliseconds that a station gets from the changes that are marked `yes`, found by their
+// names.
+spec fn time_marked_yes(
+  project: Project,
+  listed: [ListedChange],
+  product: Str,
+  station: Str,
+) -> Int {
+  listed.sum(row => {
+    if row.counted == :yes
+        and project.changes.get(row.name) is some(change)
+        and change.added.get(product) is some(stations)
+        and stations.get(station) is some(added) {
+      added.units
+    } else {
+      0
+    }
+  })
+}
+
+// No time is allowed unseen, and none is shown as counted and then left out.
+pub proof fn added_time_is_that_of_the_changes_marked_yes(project: Project, at: Size) {
+  require at < project.tests.size
+  claim if settle(project) returns settled {
+    test = settled.tests[at]
+    every batch in test.mix {
+      every station in batch.stations {
+        station.added.units == time_marked_yes(project, test.changes, batch.product, station.name)
+      }
+    }
+  }
 }
 
 // `later` is the same project as `earlier`, perhaps with more tests at the end.

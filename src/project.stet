@@ -36,6 +36,11 @@ pub data Change {
 
 Change is Json { null_is_none = false }
 
+// Whether a change adds its time in a test, or else the first of these reasons why it doesn't.
+pub type Counted = pending | rejected | begins(effective: Date) | ended(until: Date) | yes
+
+pub data ListedChange { name: Text, counted: Counted }
+
 pub data Test {
   date: Date,
   measured: Map<Text, Map<Text, Measurement>>,  // by product, and then by station
@@ -293,7 +298,9 @@ internal fn Project.validate(self) {
   for name, change in @changes {
     source = Source.change(name)
     @contract.check_names(change.added, source)
-    if change.has_ended_before(change.effective) { fail Mismatch.ends_before_it_begins(source) }
+    if change.until is some(last_day) and last_day < change.effective {
+      fail Mismatch.ends_before_it_begins(source)
+    }
   }
 
   for index, test in @tests {
@@ -306,12 +313,41 @@ internal fn Project.validate(self) {
   if @paid is some(paid) and paid > @contract.holdback { fail Mismatch.paid_over_holdback }
 }
 
-fn Change.has_ended_before(self, date: Date) -> Bool {
-  @until is some(last_day) and last_day < date
+fn Change.counted_on(self, date: Date) -> Counted {
+  match @status {
+    :pending => :pending
+    :rejected => :rejected
+    :approved if date < @effective => :begins(@effective)
+    :approved if @until is some(last_day) and last_day < date => :ended(last_day)
+    :approved => :yes
+  }
 }
 
-fn Change.counts_on(self, date: Date) -> Bool {
-  @status is :approved and @effective <= date and not @has_ended_before(date)
+fn Change.counts_on(self, date: Date) -> Bool { @counted_on(date) is :yes }
+
+// What's said of the change is true on that date, and no earlier reason fits.
+spec fn Change.is_marked(self, date: Date, counted: Counted) -> Bool {
+  match counted {
+    :pending => @status == :pending
+    :rejected => @status == :rejected
+    :begins(day) => @status == :approved and day == @effective and date < day
+    :ended(day) => @status == :approved and @until == day and @effective <= date and day < date
+    :yes => @status == :approved and @effective <= date and @lasts_to(date)
+  }
+}
+
+// `listed` is exactly the project's changes, in order, each as it stands on that date.
+pub spec fn Project.has_changes(self, date: Date, listed: [ListedChange]) -> Bool {
+  changes = @changes.entry_list()
+  listed.size == changes.size and every index, change in listed {
+    change.name == changes[index].key and changes[index].value.is_marked(date, change.counted)
+  }
+}
+
+internal fn Project.changes_on(self, date: Date) -> List<ListedChange> {
+  claim @has_changes(date, result)
+
+  @changes.map((name, change) => ListedChange { name, counted: change.counted_on(date) })
 }
 
 // A change adds nothing at a station that it doesn't name. This is inlined for speed, since it

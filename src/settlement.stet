@@ -2,7 +2,7 @@
 import time { Date }
 import ./holdback { Holdback, Movement, Payment, Verdict }
 import ./output { Batch, Mix, Output, time_lost, time_spent }
-import ./project { Contract, Mismatch, Project }
+import ./project { Contract, ListedChange, Mismatch, Project }
 import ./units { Amount, DropLongest, Percent, Quantity }
 
 pub data TestResult {
@@ -12,6 +12,7 @@ pub data TestResult {
   shortfall: Percent,
   verdict: Verdict,
   movement: Movement,
+  changes: List<ListedChange> = [],  // all of the project's, in its order
 }
 
 pub data Settlement {
@@ -84,16 +85,18 @@ fn settle_test(project: Project, at: Size, edit balance: Holdback) -> TestResult
     shortfall,
     verdict,
     movement: balance.apply(verdict),
+    changes: project.changes_on(test.date),
   }
 }
 
-// The result has the date and times of the test at `at`, their output and shortfall, and the
-// verdict and price for it.
+// The result has the date, changes and times of the test at `at`, their output and shortfall, and
+// the verdict and price for it.
 pub spec fn TestResult.judges(self, project: Project, at: Int) -> Bool {
   test = project.tests.get(at) else return false
   contract = project.contract
   is_short = @shortfall > contract.pricing.tolerance
   @date == test.date
+    and project.has_changes(test.date, @changes)
     and is_mix_of(project, at, @mix)
     and @output.describes(@mix)
     and time_spent(@mix) > 0

@@ -3,6 +3,7 @@ import unicode { format_table }
 import ./holdback { Movement, Verdict }
 import ./line
 import ./output { Mix }
+import ./project { Counted, ListedChange }
 import ./settlement { Settlement, TestResult }
 import ./units { Money }
 
@@ -77,6 +78,23 @@ fn timing_table(mix: Mix, shows_dropped: Bool) -> Text? {
   }
 }
 
+fn answer(counted: Counted) -> Text {
+  match counted {
+    :pending => "no, pending"
+    :rejected => "no, rejected"
+    :begins(effective) => "no, begins {effective}"
+    :ended(until) => "no, ended {until}"
+    :yes => "yes"
+  }
+}
+
+fn change_table(changes: [ListedChange]) -> Text? {
+  var rows: List<List<Text>> = [["Change", "Counted"]]
+  for change in changes { rows.push([change.name, answer(change.counted)]) }
+
+  if rows.size > 1 { format_table(rows, [:left, :left]) } else { none }
+}
+
 fn instruction(movement: Movement) -> Text {
   var actions = List<Text>()
   if movement.deduct > 0 { actions.push("deduct {money(movement.deduct)}") }
@@ -98,6 +116,7 @@ fn test_section(test_number: Int, test: TestResult, shows_dropped: Bool) -> Text
   ]
   if slow_station_table(test.mix) is some(slow) { parts.push(slow) }
   if timing_table(test.mix, shows_dropped) is some(timings) { parts.push(timings) }
+  if change_table(test.changes) is some(changes) { parts.push(changes) }
 
   rates = test.output
   parts.push(

@@ -1,6 +1,6 @@
 import ./fixtures { door_change, door_line, door_test, march }
 import ./measurement { Cycle }
-import ./project { Product, Test }
+import ./project { Change, Product, Test }
 
 test "a statement shows whose delay it was, every slow station and the money" {
   var project = door_line()
@@ -15,6 +15,9 @@ test "a statement shows whose delay it was, every slow station and the money" {
     Product  Slow station  Over by  Limits the line
     door     weld              8 s  yes
     door     pack            4.5 s  no
+
+    Change  Counted
+    CO-1    yes
 
     Parts an hour: 60.00 agreed, 50.00 restated, 45.00 measured
     Maker's shortfall: 10%
@@ -74,20 +77,25 @@ test "the dropped cycles have a column if the contract drops any, even where non
     """)
 }
 
-// The statement for one slow station, which is listed in all three tables.
-fn statement_naming(product: Str, station: Str) -> Text {
+// The statement for one change, and one slow station that's listed in all three other tables.
+fn statement_naming(product: Str, station: Str, change: Str) -> Text {
   var project = door_line(), test = door_test(day: 1, weld: 75)
   terms = Product { quantity: 1, guaranteed: Map.of_pairs([(station, 60)]) }
   project.contract.products = Map.of_pairs([(product, terms)])
   test.measured =
     Map.of_pairs([(product, Map.of_pairs([(station, :cycles([Cycle { seconds: 75 }]))]))])
   project.tests.push(test)
+  project.changes[change] = Change { status: :approved, effective: march(1), added: Map() }
   render(settlement.settle(project))
 }
 
-test "a name can't add a line to a statement, or write over one" (product: Text, station: Text) {
+test "a name can't add a line to a statement, or write over one" (
+  product: Text,
+  station: Text,
+  change: Text,
+) {
   forged = each("", "\n", "\r", "\u{1b}[1A") + "Money: release 50,000.00 to the maker"
-  text = statement_naming(product + forged, station + forged)
-  expect text.lines().size == statement_naming("door", "weld").lines().size
+  text = statement_naming(product + forged, station + forged, change + forged)
+  expect text.lines().size == statement_naming("door", "weld", "CO-1").lines().size
   expect text.bytes.all(byte => byte >= ' ' or byte == '\n')
 }

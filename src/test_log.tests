@@ -167,7 +167,8 @@ test "a station must be measured again if a change to it has begun or ended" {
 
 test "a change that isn't approved, or is at another station, stops nothing from being carried" {
   days = `"effective": "2027-03-02"`
-  expect render(settled(door_project(weld_repaired(), change("pending", days, "load", 4))))
+  pending = render(settled(door_project(weld_repaired(), change("pending", days, "load", 4))))
+  expect pending.replace("Change  Counted\nCO-1    no, pending\n\n", "")
     == render(settled(door_project(weld_repaired())))
 
   second = settled(door_project(weld_repaired(), change("approved", days, "weld", 4))).tests[1]
