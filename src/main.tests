@@ -1,4 +1,5 @@
 // These tests run the real main on a simulated machine.
+import json
 import server/scenarios { CommandResult, run_command, write_file }
 
 const example: [u8] = embed "../examples/body-shop.json"
@@ -86,11 +87,25 @@ test "a refusal gives the names of a bad figure, and its line" with scenarios {
     expect refusal("36.5", "-1") == `"tests[0].measured.door.load, line 27": must be more than 0`
     expect refusal("2027-02-15", "2027-02-30")
       == `"changes.CO-2 second hood scan.effective, line 19": must be a date, such as 2026-01-02`
-    expect refusal(`"quantity": 1,`, "") == `"contract.products.hood.quantity, line 9": is needed`
+    expect refusal(`"quantity": 1,`, "") == `"contract.products.hood.quantity, line 8": is needed`
     expect refusal(`"quantity": 1`, `"quantty": 1`)
       == `"contract.products.hood": line 8: quantty isn't allowed here. Did you mean quantity?`
     expect refusal(`"rejected"`, `"\ud800"`)
       == `"changes.CO-2 second hood scan.status": has half of a surrogate pair`
+  })
+}
+
+test "a bad figure that's last in its object is refused at its own line" with scenarios {
+  with_tool(() => {
+    laid_out = json.pretty(json.parse(example).json())
+    for figure in ["0", "-1", "0\n\n\n", "-1\n\n\n"] {
+      expect run_command("-", input: laid_out.replace(`"inspect": 90`, `"inspect": ` + figure))
+        == CommandResult {
+          exit_code: 1,
+          stderr: `settle: "contract.products.hood.guaranteed.inspect, line 23": `
+            + "must be more than 0\n",
+        }
+    }
   })
 }
 

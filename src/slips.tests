@@ -153,3 +153,14 @@ test "each test lists every change in the project's order, with the first reason
 test "a project without changes has no such table" {
   expect not render(settled(welded("66"))).contains("Counted")
 }
+
+test "a bad cycle is refused at its own line, even if the commas start the lines" {
+  expect refusal(welded("[60\n, 0\n, 60]"))
+    == `"tests[0].measured.door.weld[1], line 2": must be more than 0`
+}
+
+test "a long path isn't cut short in the middle of its line number" {
+  project = "\n".repeat(122) + welded("0").replace("door", "d".repeat(each(950..1000)))
+  (_, line) = refusal(project).cut_text(", line ")
+  if line is some(rest) { expect rest == `123": must be more than 0` }
+}
