@@ -44,5 +44,6 @@
 - A partial test still needs `measured`, even if it's empty. One that leaves nothing out is like any other test, and may be the first.
 - A project is refused if it has an unknown field, a repeated name, a product or station that the contract lacks, or an `until` before its `effective`, even in a rejected change. So is one whose holdback exceeds its price, or whose mix takes 2^63 ms or more in some test, at its restated or measured cycles, whichever is longer for each product.
 - A refusal of a value or a repeated name gives its path, such as `changes.CO-1.added.door.weld`. Quotes, backslashes and control characters in it are written as `\xNN`, and a path of over 1,000 bytes is cut short. Text that isn't JSON has no path.
+- Where a refusal gives a line, it's the line of the repeated or unknown name, or the one on which the bad value begins. For a missing field or an empty object, it's that of the opening brace. The line is left out if it would take a path over 1,000 bytes.
 - A field that's optional can be left out, but is refused if it's `null`.
 - Money has two decimal places and no currency, times have three and percentages four. Input with more is refused, and not rounded. For money that includes zeros, in quotes or not, so `109.000` is refused, and ahead of any other mistake in the figures. A time, a percentage or a number with an exponent is judged by its value, so `66.0000` and `1.09000e5` are taken.

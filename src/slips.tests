@@ -160,7 +160,8 @@ test "a bad cycle is refused at its own line, even if the commas start the lines
 }
 
 test "a long path isn't cut short in the middle of its line number" {
-  project = "\n".repeat(122) + welded("0").replace("door", "d".repeat(each(950..1000)))
+  name = each("", "é", `\n\"`) + "d".repeat(each(950..1000))
+  project = "\n".repeat(122) + welded("0").replace("door", name)
   (_, line) = refusal(project).cut_text(", line ")
   if line is some(rest) { expect rest == `123": must be more than 0` }
 }
