@@ -33,14 +33,24 @@ pub proof fn no_cycle_goes_missing(project: Project, at: Size) {
   }
 }
 
+spec fn keeps_most(station: Station) -> Bool {
+  if station.timing is some(timing) { timing.cycles > timing.dropped }
+}
+
 // No station is judged on the best few of its cycles, in the test that logged them or a later one.
 pub proof fn most_of_a_log_is_kept(project: Project, at: Size) {
   require at < project.tests.size
   claim if settle(project) returns settled {
     every batch in settled.tests[at].mix {
-      every station in batch.stations {
-        if station.timing is some(timing) { timing.cycles > timing.dropped }
-      }
+      every station in batch.stations { keeps_most(station) }
+    }
+  }
+
+  if settle(project) returns settled {
+    prove every batch in settled.tests[at].mix {
+      every station in batch.stations { keeps_most(station) }
+    } by {
+      stations_account_for_their_logs(project, at, batch.product, batch.stations)
     }
   }
 }
@@ -89,9 +99,13 @@ proof fn stations_account_for_their_logs(
   stations: [Station],
 ) {
   require project.is_valid(), project.has_stations(product, at, stations)
-  claim every station in stations { accounts_for_its_log(project, product, station) }
+  claim every station in stations {
+    accounts_for_its_log(project, product, station) and keeps_most(station)
+  }
 
-  prove every station in stations { accounts_for_its_log(project, product, station) } by {
+  prove every station in stations {
+    accounts_for_its_log(project, product, station) and keeps_most(station)
+  } by {
     if project.measured_in(at, product, station.name) is some(origin) {
       prove project.has_time(origin, product, station.name, station.guaranteed)
     }

@@ -158,6 +158,16 @@ pub proof fn added_time_is_that_of_the_changes_marked_yes(project: Project, at: 
       }
     }
   }
+
+  if settle(project) returns settled {
+    test = settled.tests[at]
+    prove every product: Text, station: Text {
+      approved_time(project, test.date, product, station)
+        == time_marked_yes(project, test.changes, product, station)
+    } by {
+      approved_time_is_marked_yes(project, test.date, test.changes, product, station)
+    }
+  }
 }
 
 // `later` is the same project as `earlier`, perhaps with more tests at the end.
@@ -246,6 +256,18 @@ pub proof fn a_smaller_shortfall_never_costs_more(
 }
 
 // The rest of this file is the steps of those proofs.
+
+proof fn approved_time_is_marked_yes(
+  project: Project,
+  date: Date,
+  listed: [ListedChange],
+  product: Str,
+  station: Str,
+) {
+  require project.has_changes(date, listed)
+  claim approved_time(project, date, product, station)
+    == time_marked_yes(project, listed, product, station)
+}
 
 proof fn all_time_over_the_promise_is_lost(mix: [Batch]) {
   claim time_lost(mix) == time_spent(mix) - time_promised(mix)

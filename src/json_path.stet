@@ -13,6 +13,12 @@ data Entry { name: Text? = none, start: Size, value_start: Size }
 // bracket. An error's own `path` won't do, since it cuts long names short and leaves their escapes
 // undecoded.
 fn entries_around(source: [u8], offset: Size) -> List<Entry>? {
+  claim if result is some(found) {
+    every entry in found {
+      entry.start <= source.size and entry.value_start <= source.size
+    }
+  }
+
   var entries = List<Entry>(), string = List<u8>(), is_in_string = false, is_escaped = false
   for at, byte in source.first_items(offset) {
     if is_in_string {

@@ -54,6 +54,14 @@ pub proof fn no_impossible_cycle_is_judged(project: Project, at: Size) {
       every station in batch.stations { is_believable(project, at, batch.product, station) }
     }
   }
+
+  if settle(project) returns settled {
+    prove every batch in settled.tests[at].mix {
+      every station in batch.stations { is_believable(project, at, batch.product, station) }
+    } by {
+      stations_are_believable(project, at, batch.product, batch.stations)
+    }
+  }
 }
 
 spec fn is_settled_alike(first: Settlement, second: Settlement) -> Bool {
@@ -99,6 +107,18 @@ pub proof fn writing_the_times_out_changes_nothing(project: Project, plain: Proj
   require is_written_out(project, plain)
   claim if settle(project) returns logged {
     settle(plain) returns written and is_settled_alike(logged, written)
+  }
+
+  if project.is_valid() {
+    prove every at in 0..project.tests.size {
+      every product, terms in project.contract.products {
+        every station, guaranteed in terms.guaranteed {
+          10 * project.station_time(at, product, station) >= guaranteed.units
+        }
+      }
+    } by {
+      a_time_reaches_a_tenth(project, at, product, station, guaranteed)
+    }
   }
 
   same_times_are_settled_alike(project, plain)
@@ -170,6 +190,56 @@ proof fn stations_are_as_measured(project: Project, at: Size, product: Str, stat
 
   prove every station in stations { is_as_measured(project, at, product, station) } by {
     prove project.has_time(at, product, station.name, station.guaranteed)
+    if project.measured_in(at, product, station.name) is some(origin) {
+      prove project.has_time(origin, product, station.name, station.guaranteed)
+    }
+  }
+}
+
+proof fn a_mean_reaches_a_tenth(
+  measurement: Measurement,
+  drop_longest: DropLongest,
+  guaranteed: CycleTime,
+) {
+  require measurement.is_usable(min_cycles: 1, drop_longest),
+    measurement.reaches_a_tenth_of(guaranteed)
+  claim 10 * measurement.mean_time(drop_longest) >= guaranteed.units
+
+  if measurement is :cycles(cycles) {
+    kept = kept_cycles(cycles, drop_longest)
+    shortest = (guaranteed.units + 9) / 10
+    prove every cycle in kept { cycle.running_time() >= shortest }
+    prove kept.sum(cycle => cycle.running_time()) >= shortest * kept.size
+  }
+}
+
+proof fn a_time_reaches_a_tenth(
+  project: Project,
+  at: Size,
+  product: Str,
+  station: Str,
+  guaranteed: CycleTime,
+) {
+  require project.is_valid(), at < project.tests.size
+  require project.contract.products.get(product) is some(terms)
+    and terms.guaranteed.get(station) == guaranteed
+  claim 10 * project.station_time(at, product, station) >= guaranteed.units
+
+  prove project.has_time(at, product, station, guaranteed)
+
+  if project.measured_in(at, product, station) is some(origin)
+      and project.tests[origin].given(product, station) is some(measurement) {
+    prove project.has_time(origin, product, station, guaranteed)
+    a_mean_reaches_a_tenth(measurement, project.contract.drop_longest, guaranteed)
+  }
+}
+
+proof fn stations_are_believable(project: Project, at: Size, product: Str, stations: [Station]) {
+  require project.is_valid(), project.has_stations(product, at, stations)
+  claim every station in stations { is_believable(project, at, product, station) }
+
+  prove every station in stations { is_believable(project, at, product, station) } by {
+    a_time_reaches_a_tenth(project, at, product, station.name, station.guaranteed)
     if project.measured_in(at, product, station.name) is some(origin) {
       prove project.has_time(origin, product, station.name, station.guaranteed)
     }
