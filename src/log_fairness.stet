@@ -209,7 +209,6 @@ proof fn a_mean_reaches_a_tenth(
     kept = kept_cycles(cycles, drop_longest)
     shortest = (guaranteed.units + 9) / 10
     prove every cycle in kept { cycle.running_time() >= shortest }
-    prove kept.sum(cycle => cycle.running_time()) >= shortest * kept.size
   }
 }
 
@@ -224,8 +223,6 @@ proof fn a_time_reaches_a_tenth(
   require project.contract.products.get(product) is some(terms)
     and terms.guaranteed.get(station) == guaranteed
   claim 10 * project.station_time(at, product, station) >= guaranteed.units
-
-  prove project.has_time(at, product, station, guaranteed)
 
   if project.measured_in(at, product, station) is some(origin)
       and project.tests[origin].given(product, station) is some(measurement) {
