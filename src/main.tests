@@ -43,6 +43,12 @@ test "a bad cycle, too few or a station left out is refused on one line that nam
         ": 360",
         `test 2: in cycle 3 of "door" at "weld", "customer_stop" must be less than "seconds"`,
       ),
+      (
+        ": 300",
+        ": 354.001",
+        `test 2: in cycle 3 of "door" at "weld", `
+          + "the time less any stop is under a tenth of the guaranteed time",
+      ),
       ("true", "false", `test 2: "door" wasn't measured at "load"`),
     ] {
       expect run_command("-", input: log_example.utf8_lossy().replace(from, to))
@@ -127,6 +133,7 @@ test "money and percentages with too many places are refused, and not rounded" w
   with_tool(() => {
     for amount in [": 2000000", ": 200000", ": 10000"] {
       expect refusal("{amount},", "{amount}.001,").ends_with("at most 2 digits after the point")
+      expect refusal("{amount},", "{amount}.000,").ends_with("at most 2 digits after the point")
     }
 
     expect refusal(`"tolerance": 1`, `"tolerance": 1.00001`)

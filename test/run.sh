@@ -39,3 +39,6 @@ Money: deduct 10,000.00
 Money: nothing moves
 Money: give back 10,000.00 to the holdback, then release 50,000.00 to the maker
 EXPECTED
+
+# Every test lists every change.
+test "$(grep -c '^CO-[0-9]*  *yes$' statement)" -eq 4000
