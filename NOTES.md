@@ -1,7 +1,7 @@
 # Notes
 
-## Open question
-- Is a cycle's length, for `drop_longest`, its seconds less the customer's stop? The ticket doesn't say, and its cases fit either reading. It's taken to be, since otherwise a customer's stop could use up a drop and leave the maker's jam in, which breaks rule 16. So with one drop, `[59, 180, {"seconds": 361, "customer_stop": 300}]` loses the 180, and is 60 s.
+## Open questions
+None.
 
 ## Rules that must always hold
 1. Time added by an approved change never counts against the maker: it's allowed in full at its station on every day that it's in effect, so the maker's delay never exceeds the bottleneck's own overrun of its restated guarantee.
@@ -29,6 +29,9 @@
 23. A test's added time is exactly that of the changes that it marks `yes`.
 
 ## Other rules that a user would notice
+- A cycle's length, for `drop_longest`, is its seconds less its stop. So with one drop, `[59, 180, {"seconds": 361, "customer_stop": 300}]` loses the 180, and is 60 s.
+- A deduction never becomes final by itself. Any later test is judged against its own day's restated promise, and can give the deduction back, so the parties should list only the retests that they agree to count.
+- A caller's own code that builds a project out of range panics. A caller with unchecked figures should pass them as JSON, to `parse`.
 - Of several stations that are equally slow, the bottleneck is the one with the least added time, and then the first in the contract.
 - The statement lists every station that's over its own restated guarantee. One "limits the line" if no station is slower, even in a tie, or when the line still meets its restated promise.
 - A control character in a name is printed as U+FFFD in the statement, so that a name can't add a line to it.
