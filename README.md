@@ -21,6 +21,8 @@ That reads [a project](examples/body-shop.json) and prints [its statement](examp
 | `tests[N]` | Its `date`, and what's `measured` at every station of every product, which is a time in seconds or a list of cycles. `"accepted": true` says that the customer takes the line even if it fell short. `"partial": true` lets it leave stations out |
 | `paid` | The total of the holdback that the customer has paid the maker so far, which can't be more than the holdback. It may be left out |
 
+Write money with no mark for the thousands, and at most two digits after its point. `109.000` is refused, in quotes or not, so that it can't be taken for 109.
+
 ## Logs and partial retests
 
 These are the tests of [another project](examples/test-log.json). The first logs both stations, and the second times only the weld, which was repaired.
@@ -117,14 +119,16 @@ Don't pay from a test's "Money" line. Each run works out the whole history again
 
 Here a project is *settled* if it isn't refused, whether or not the line passed. A test's *price* is what its shortfall costs the maker, and its *movement* is what it deducts, gives back and releases.
 
-A rule about editing a project holds so long as the edited project isn't refused. Approving or ending a change can get it refused, if a partial retest carries that station.
+A rule about editing a project holds so long as the edited project isn't refused. Approving or ending a change can get it refused, if a partial retest carries that station. So can making a cycle faster than a tenth of its guarantee.
 
 **Which projects are settled** (src/settlement.stet)
 
 - Once its JSON has been read, a project is refused exactly when:
   - a change or a test names a product or a station that the contract lacks
   - a change ends before it begins
-  - a station keeps too few cycles, or a stop is as long as its cycle or longer
+  - a station keeps fewer than `min_cycles`, or a list keeps no more than `drop_longest`
+  - a stop is as long as its cycle or longer
+  - a single time, or a cycle less its stop, is under a tenth of the station's guarantee
   - a station is left out and can't be carried
   - a test is dated before the one above it
   - `paid` is more than the holdback
@@ -136,6 +140,7 @@ A rule about editing a project holds so long as the edited project isn't refused
 - Each test is judged once, in order, under its own date. It passes exactly when the share of the restated output that the line misses is within the tolerance. That share is rounded down to 0.0001%, and a fast product doesn't offset a slow one. Otherwise it's accepted with a shortfall if the customer accepted it, and fails if not.
 - Its cycle times, delays, shortfall and price are those of steps 1 to 3 above, and its parts an hour are right to the nearest hundredth.
 - The added time in a test is exactly that of the approved changes in effect that day.
+- Each test lists every change, in order, and marks it `yes` or with the first reason that fits. The added time at each station is exactly that of the changes that are marked `yes`.
 - Ending a change alters no shortfall, verdict or movement on or before its last day. On a day when it isn't in effect, a test has the same shortfall and verdict as if the change were rejected.
 - Making stations faster never raises a test's shortfall or price. Nor does approving changes, with the same measurements. A smaller shortfall never has a higher price.
 - Approved time is allowed in full at its station: the maker's delay never exceeds the bottleneck's own overrun of its restated guarantee.
@@ -150,10 +155,12 @@ A rule about editing a project holds so long as the edited project isn't refused
 - Lengthening cycles and their stops by the same times changes no shortfall, verdict or money, and can't get a project refused. That holds with any `drop_longest`, so long as a single time isn't rewritten as a list, which would have its one cycle dropped.
 - If you write out every station's time in every test as a single figure, and remove `min_cycles`, the project is still settled, with the same shortfalls, verdicts and money.
 - Every time that's judged comes from at least `min_cycles` kept cycles, and has the allowance that was in effect at its station on the day that it was measured.
+- No time that's judged, and no cycle of its list, less its stop, is under a tenth of the station's guarantee.
 
 **Dropped cycles** (src/measurement.stet, src/drop_fairness.stet)
 
 - A list loses exactly `drop_longest` cycles, and the kept and the dropped add up to those in the log, in a carried row too.
+- Every list that's judged keeps more cycles than it drops.
 - No kept cycle is longer than a dropped one, each less its stop. Of equally long cycles, the first in the list goes first.
 - With a `drop_longest` of 0, every cycle is kept, and the time is the mean of them all.
 - Making cycles faster never lengthens a station's time, even if other cycles are then dropped.
@@ -173,8 +180,9 @@ A rule about editing a project holds so long as the edited project isn't refused
 The figures are proved from a `Project` to its `Settlement` and slow stations. The steps before and after that are only tested.
 
 - **That JSON is read as the right project.** Generated projects are written as JSON, and their settlements are compared with a plain model (src/model.tests). Refusing unknown fields, repeated names and numbers that are out of range is tested by examples.
+- **That money with more than two places is refused,** zeros too, while other figures keep their values (src/places.tests).
 - **That the statement shows those figures in the right places.** Every word and figure is compared with the model's on generated projects (src/statement_model.tests). That includes having no `Dropped` column when `drop_longest` is 0 or left out. The layout is tested by examples.
 - **That robot_line.stet passes each call on** to the proved code in src/ (src/caller.tests), and that another project can add it (test/another-project.sh).
-- **That a refusal names the right mistake** (src/refusal.tests) and a bad figure's change, product and station (src/bad_figure.tests), and the command's exit codes.
+- **That a refusal names the right mistake** (src/refusal.tests), a bad figure's change, product and station (src/bad_figure.tests) and its line (src/bad_line.tests), and the command's exit codes.
 
-Some rules are checked at run time, as a `Project` is built: that each number is in range, that the holdback is no more than the price, and that there's at least one product, each with a station. `parse` refuses JSON that breaks one, but your own code panics if it builds such a `Project`.
+Some rules are checked at run time, as a `Project` is built: that each number is in range, that the holdback is no more than the price, and that there's at least one product, each with a station. `parse` refuses JSON that breaks one, but your own code panics if it builds such a `Project`, so pass unchecked figures to `parse` as JSON.
