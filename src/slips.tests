@@ -165,3 +165,18 @@ test "a long path isn't cut short in the middle of its line number" {
   (_, line) = refusal(project).cut_text(", line ")
   if line is some(rest) { expect rest == `123": must be more than 0` }
 }
+
+test "two names that differ only in case are two changes" {
+  days = `"effective": "2027-02-01"`
+  changes = ["CO-1", "co-1"].map(name => change("approved", days, "weld", 3, name))
+  both = settled(door_project([complete("50", "66")], changes.join(", ")))
+  expect both.tests[0].verdict == :passed
+  expect render(both).contains("Counted\nCO-1    yes\nco-1    yes\n\n")
+}
+
+test "a change that adds nothing still counts, and a line feed in its name is replaced" {
+  empty = `"CO\n1": {"status": "approved", "effective": "2027-02-01", "added": {}}`
+  unchanged = settled(door_project([complete("50", "66")], empty))
+  expect unchanged.tests[0].movement.deduct == 90_909
+  expect render(unchanged).contains("Counted\nCO\u{fffd}1    yes\n\n")
+}

@@ -365,3 +365,40 @@ test "of equally long cycles, the first in the list is dropped" {
   expect timing_rows(forgiving("[59, {stopped}, 61]"), 1) == ["door, weld, 60 s, 2, 1, 0 s, 1"]
   expect timing_rows(forgiving("[59, 61, {stopped}]"), 1) == ["door, weld, 60 s, 2, 1, 4 s, 1"]
 }
+
+fn on_one_day(welds: [Str]) -> Settlement {
+  settled(door_project(welds.map(weld => complete("50", weld))).replace("03-02", "03-01"))
+}
+
+test "tests on the same day are taken in the order that they're listed" {
+  improved = on_one_day(["75", "66"])
+  expect improved.tests.map(test => test.movement) == [
+    Movement { deduct: 200_000, give_back: 0, release: 0 },
+    Movement { deduct: 0, give_back: 109_091, release: 0 },
+  ]
+  expect improved.holdback.deducted == 90_909
+  expect on_one_day(["66", "75"]).tests.map(test => test.movement.deduct) == [90_909, 109_091]
+}
+
+// The line passes three times, and CO-1 adds time at load from the day of the second test.
+fn passed_around(second: Str, status: Str) -> Text {
+  added = change(status, `"effective": "2027-03-02"`, "load", 4)
+  door_project([complete("50", "60"), partial(second), complete("50", "60")], added)
+}
+
+test "a late approval gets a partial retest refused, even between two complete passes" {
+  expect settled(passed_around(`"weld": 60`, "pending")).holdback.released == 200_000
+  expect refusal(passed_around(`"weld": 60`, "approved")) == "test 2: {measure_load_again}"
+  expect settled(passed_around(`"load": 50, "weld": 60`, "approved")).holdback.released == 200_000
+}
+
+test "a deduction can be given back years later, by a partial retest under a change of one day" {
+  one_day = change("approved", `"effective": "2029-03-01", "until": "2029-03-01"`, "weld", 6)
+  listed = [complete("66", "60") + `, "accepted": true`, partial(`"weld": 66`)]
+  tests = settled(door_project(listed, one_day).replace("2027-03-02", "2029-03-01")).tests
+  expect tests.map(test => test.verdict) == [:accepted_short(90_909), :passed]
+  expect tests.map(test => test.movement) == [
+    Movement { deduct: 90_909, give_back: 0, release: 109_091 },
+    Movement { deduct: 0, give_back: 90_909, release: 90_909 },
+  ]
+}
