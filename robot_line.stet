@@ -6,14 +6,16 @@ import json
 import ./src/holdback
 import ./src/line
 import ./src/measurement
+import ./src/mismatch
 import ./src/output
+import ./src/parsing
 import ./src/project
 import ./src/settlement
 import ./src/statement
 import ./src/units
 
 // Reads a project from JSON, whose fields README.md describes.
-pub fn parse(source: [u8]) -> Project fails json.Error { project.parse(source) }
+pub fn parse(source: [u8]) -> Project fails json.Error { parsing.parse(source) }
 
 // Judges each of a project's tests in order, and moves the money.
 pub fn settle(project: Project) -> Settlement fails Mismatch | TooLarge {
@@ -58,8 +60,8 @@ pub type Holdback = holdback.Holdback
 pub type Payment = holdback.Payment
 
 // Why a project is refused.
-pub type Mismatch = project.Mismatch
-pub type Source = project.Source
+pub type Mismatch = mismatch.Mismatch
+pub type Source = mismatch.Source
 pub type TooLarge = units.TooLarge
 
 // The numbers in all of those.

@@ -1,7 +1,8 @@
 // Makes one mistake in a generated project, and expects the refusal to say exactly where it is.
 import ./fixtures { march }
 import ./measurement { Cycle }
-import ./project { Change, Mismatch, Project, Source, Status }
+import ./mismatch { Mismatch, Source }
+import ./project { Change, Project, Status }
 import ./settlement { settle }
 import ./units { Delay, Seconds }
 import ./world { World }

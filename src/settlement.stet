@@ -1,8 +1,9 @@
 // `settle` judges each of a project's tests, and moves the money.
 import time { Date }
 import ./holdback { Holdback, Movement, Payment, Verdict }
+import ./mismatch { Mismatch }
 import ./output { Batch, Mix, Output, time_lost, time_spent }
-import ./project { Contract, ListedChange, Mismatch, Project }
+import ./project { Contract, ListedChange, Project, fits }
 import ./units { Amount, DropLongest, Percent, Quantity }
 
 pub data TestResult {
@@ -141,12 +142,7 @@ spec fn is_balance_after(tests: [TestResult], balance: Holdback) -> Bool {
     and balance.is_accepted == is_accepted_by(tests)
 }
 
-// In no test does the whole mix take 2^63 ms, which is some 292 million years.
-spec fn fits(project: Project) -> Bool {
-  every at in 0..project.tests.size { project.mix_time(at) <= Int.max_value() }
-}
-
-// Fails with a `project.Mismatch` or a `units.TooLarge`.
+// Fails with a `Mismatch` or a `units.TooLarge`.
 pub fn settle(project: Project) -> Settlement {
   claim never panics
   claim terminates

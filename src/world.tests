@@ -1,4 +1,5 @@
 // Generated projects, in plain numbers. Times are in milliseconds, and money is in cents.
+import ./parsing
 import ./project { Project, Status }
 
 type Small = Int where 1 <= it <= 6
@@ -336,4 +337,4 @@ pub fn World.json(self) -> Text {
   object(fields)
 }
 
-pub fn World.project(self) -> Project { project.parse(@json()) }
+pub fn World.project(self) -> Project { parsing.parse(@json()) }
