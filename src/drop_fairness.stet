@@ -107,7 +107,7 @@ proof fn stations_account_for_their_logs(
     accounts_for_its_log(project, product, station) and keeps_most(station)
   } by {
     if project.measured_in(at, product, station.name) is some(origin) {
-      prove project.has_time(origin, product, station.name, station.guaranteed)
+      prove project.has_time(origin, product, station.name)
     }
   }
 }

@@ -163,12 +163,12 @@ pub proof fn a_customer_stop_changes_nothing(project: Project, stopped: Project)
 
   prove every at in 0..project.tests.size {
     every product, terms in project.contract.products {
-      every station, guaranteed in terms.guaranteed {
-        is_timed_alike(project, stopped, at, product, station, guaranteed)
+      every station, _ in terms.guaranteed {
+        is_timed_alike(project, stopped, at, product, station)
       }
     }
   } by {
-    stops_leave_a_station_alone(project, stopped, at, product, station, guaranteed)
+    stops_leave_a_station_alone(project, stopped, at, product, station)
   }
 
   if project.is_valid() {
@@ -189,9 +189,9 @@ proof fn stations_are_as_measured(project: Project, at: Size, product: Str, stat
   claim every station in stations { is_as_measured(project, at, product, station) }
 
   prove every station in stations { is_as_measured(project, at, product, station) } by {
-    prove project.has_time(at, product, station.name, station.guaranteed)
+    prove project.has_time(at, product, station.name)
     if project.measured_in(at, product, station.name) is some(origin) {
-      prove project.has_time(origin, product, station.name, station.guaranteed)
+      prove project.has_time(origin, product, station.name)
     }
   }
 }
@@ -226,7 +226,7 @@ proof fn a_time_reaches_a_tenth(
 
   if project.measured_in(at, product, station) is some(origin)
       and project.tests[origin].given(product, station) is some(measurement) {
-    prove project.has_time(origin, product, station, guaranteed)
+    prove project.has_time(origin, product, station)
     a_mean_reaches_a_tenth(measurement, project.contract.drop_longest, guaranteed)
   }
 }
@@ -238,7 +238,7 @@ proof fn stations_are_believable(project: Project, at: Size, product: Str, stati
   prove every station in stations { is_believable(project, at, product, station) } by {
     a_time_reaches_a_tenth(project, at, product, station.name, station.guaranteed)
     if project.measured_in(at, product, station.name) is some(origin) {
-      prove project.has_time(origin, product, station.name, station.guaranteed)
+      prove project.has_time(origin, product, station.name)
     }
   }
 }
@@ -322,10 +322,8 @@ spec fn is_timed_alike(
   at: Int,
   product: Str,
   station: Str,
-  guaranteed: CycleTime,
 ) -> Bool {
-  first.has_time(at, product, station, guaranteed)
-      == second.has_time(at, product, station, guaranteed)
+  first.has_time(at, product, station) == second.has_time(at, product, station)
     and first.station_time(at, product, station) == second.station_time(at, product, station)
 }
 
@@ -335,7 +333,6 @@ proof fn stops_leave_a_station_alone(
   at: Size,
   product: Str,
   station: Str,
-  guaranteed: CycleTime,
 ) {
   require identical(second.contract, first.contract), differs_only_in_timing(first, second)
   require every index, test in first.tests {
@@ -343,7 +340,7 @@ proof fn stops_leave_a_station_alone(
   }
 
   require at < first.tests.size
-  claim is_timed_alike(first, second, at, product, station, guaranteed)
+  claim is_timed_alike(first, second, at, product, station)
 
   prove first.measured_in(at, product, station) == second.measured_in(at, product, station)
 

@@ -56,31 +56,12 @@ fn Contract.check_names<T>(self, times: Map<Text, Map<Text, T>>, source: Source)
   }
 }
 
-spec fn Project.has_all_times(self, at: Int) -> Bool {
-  every name, product in @contract.products {
-    every station, guaranteed in product.guaranteed { @has_time(at, name, station, guaranteed) }
-  }
-}
-
-fn Project.check_all_times(self, at: Size) {
-  proved require at < @tests.size
-  claim succeeds == @has_all_times(at)
-
-  for name, product in @contract.products {
-    for station, guaranteed in product.guaranteed { @check_time(at, name, station, guaranteed) }
-  }
-}
-
 // The test measures the station well enough. Or else it's partial, and the station has the same
 // approved time as when it was last measured.
-pub spec fn Project.has_time(
-  self,
-  at: Int,
-  product: Str,
-  station: Str,
-  guaranteed: CycleTime,
-) -> Bool {
+pub spec fn Project.has_time(self, at: Int, product: Str, station: Str) -> Bool {
   test = @tests.get(at) else return false
+  terms = @contract.products.get(product) else return false
+  guaranteed = terms.guaranteed.get(station) else return false
   if test.given(product, station) is some(measurement) {
     return measurement.is_usable(@contract.min_cycles, @contract.drop_longest)
       and measurement.reaches_a_tenth_of(guaranteed)
@@ -92,54 +73,79 @@ pub spec fn Project.has_time(
       == approved_time(self, test.date, product, station)
 }
 
+spec fn Project.has_all_times(self, at: Int) -> Bool {
+  every product, terms in @contract.products {
+    every station, _ in terms.guaranteed { @has_time(at, product, station) }
+  }
+}
+
 // No station is skipped, since the one that's left out could be the bottleneck.
-fn Project.check_time(self, at: Size, product: Str, station: Str, guaranteed: CycleTime) {
+fn Project.check_all_times(self, at: Size) {
   proved require at < @tests.size
-  claim succeeds == @has_time(at, product, station, guaranteed)
+  claim succeeds == @has_all_times(at)
+
+  source = Source.test(at + 1)
+  for product, terms in @contract.products {
+    for station, guaranteed in terms.guaranteed {
+      if @tests[at].measurement_at(product, station) is some(measurement) {
+        check_enough_cycles(measurement, @contract, source, product, station)
+        check_stops(measurement, source, product, station)
+        check_a_tenth(measurement, guaranteed, source, product, station)
+      } else {
+        @check_carried(at, product, station)
+      }
+    }
+  }
+}
+
+fn check_enough_cycles(
+  measurement: Measurement,
+  contract: Contract,
+  source: Source,
+  product: Str,
+  station: Str,
+) {
+  dropped = measurement.dropped_count(contract.drop_longest)
+  kept = measurement.cycle_count() - dropped
+  if contract.drop_longest > 0 and measurement is :cycles(_) {
+    // This may not fit in an Int.
+    needed = max(i128(contract.min_cycles), i128(contract.drop_longest) + 1)
+    if kept < needed {
+      fail Mismatch.too_few_kept(source, product, station, kept, dropped, needed)
+    }
+  } else if kept < contract.min_cycles {
+    fail Mismatch.too_few_cycles(source, product, station, kept, contract.min_cycles)
+  }
+}
+
+fn check_stops(measurement: Measurement, source: Source, product: Str, station: Str) {
+  index = measurement.find_overlong_stop() else return
+  fail Mismatch.stop_too_long(source, product, station, index + 1)
+}
+
+fn check_a_tenth(
+  measurement: Measurement,
+  guaranteed: CycleTime,
+  source: Source,
+  product: Str,
+  station: Str,
+) {
+  index = measurement.find_short_cycle(guaranteed) else return
+  match measurement {
+    :single(_) => fail Mismatch.time_too_short(source, product, station)
+    :cycles(_) => fail Mismatch.cycle_too_short(source, product, station, index + 1)
+  }
+}
+
+fn Project.check_carried(self, at: Size, product: Str, station: Str) {
+  proved require at < @tests.size
 
   test = @tests[at]
   source = Source.test(at + 1)
-  if test.measurement_at(product, station) is some(measurement) {
-    return @contract.check_cycles(measurement, source, product, station, guaranteed)
-  }
-
   if not test.partial { fail Mismatch.not_measured(source, product, station) }
   origin =
     @find_origin(at, product, station) else fail Mismatch.nothing_to_carry(source, product, station)
   if @time_gained(@tests[origin].date, test.date, product, station) != 0 {
     fail Mismatch.allowance_changed(source, product, station)
-  }
-}
-
-fn Contract.check_cycles(
-  self,
-  measurement: Measurement,
-  source: Source,
-  product: Str,
-  station: Str,
-  guaranteed: CycleTime,
-) {
-  claim succeeds
-    == (measurement.is_usable(@min_cycles, @drop_longest)
-      and measurement.reaches_a_tenth_of(guaranteed))
-
-  dropped = measurement.dropped_count(@drop_longest)
-  kept = measurement.cycle_count() - dropped
-  if @drop_longest > 0 and measurement is :cycles(_) {
-    needed = max(i128(@min_cycles), i128(@drop_longest) + 1)  // This may not fit in an Int.
-    if kept < needed {
-      fail Mismatch.too_few_kept(source, product, station, kept, dropped, needed)
-    }
-  } else if kept < @min_cycles {
-    fail Mismatch.too_few_cycles(source, product, station, kept, @min_cycles)
-  }
-
-  if measurement.find_overlong_stop() is some(index) {
-    fail Mismatch.stop_too_long(source, product, station, index + 1)
-  }
-
-  if measurement.find_short_cycle(guaranteed) is some(index) {
-    if measurement is :single(_) { fail Mismatch.time_too_short(source, product, station) }
-    fail Mismatch.cycle_too_short(source, product, station, index + 1)
   }
 }
