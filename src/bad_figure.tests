@@ -1,6 +1,7 @@
 // Spoils one member of a project's JSON, and expects the refusal to name it, whatever the names.
 import json
 import robot_line { parse }
+import ./fixtures/json_text { braced }
 
 // A sign means something in JSON or in a path, or ends a line.
 const signs: List<Char> = "\"\\\{}[:,.* \n\r\u{85}\u{2028}ü🚪".char_list()
@@ -68,41 +69,39 @@ fn Draft.member(self, place: Place, name: Str, value: Str) -> Text {
   }
 }
 
-fn object(members: [Text]) -> Text { "\{" + members.join(", ") + "}" }
-
 // Good entries with like names come first, and mustn't be blamed.
 fn Draft.times(self, product_place: Place, station_place: Place, value: Str) -> Text {
   (product, station) = (text_of(@product), text_of(@station))
   other = "{@quote("other {station}")}: 1"
-  object([
-    "{@quote("other {product}")}: {object([other])}",
-    @member(product_place, product, object([other, @member(station_place, station, value)])),
+  braced([
+    "{@quote("other {product}")}: {braced([other])}",
+    @member(product_place, product, braced([other, @member(station_place, station, value)])),
   ])
 }
 
 fn Draft.json(self) -> Text {
-  product = object([
-    "\"guaranteed\": {object([@member(:guaranteed, text_of(@station), "1")])}",
+  product = braced([
+    "\"guaranteed\": {braced([@member(:guaranteed, text_of(@station), "1")])}",
     @member(:quantity, "quantity", "1"),
   ])
-  contract = object([
+  contract = braced([
     `"price": 1, "holdback": 1, "pricing": {"per_point": 1}`,
-    "\"products\": {object([@member(:product, text_of(@product), product)])}",
+    "\"products\": {braced([@member(:product, text_of(@product), product)])}",
   ])
-  change = object([
+  change = braced([
     @member(:status, "status", `"approved"`),
     `"effective": "2027-03-01"`,
     "\"added\": {@times(:added_product, :added, "1")}",
     @member(:until, "until", `"2027-03-01"`),
   ])
   cycle =
-    object([@member(:cycle_seconds, "seconds", "2"), @member(:cycle_stop, "customer_stop", "1")])
+    braced([@member(:cycle_seconds, "seconds", "2"), @member(:cycle_stop, "customer_stop", "1")])
   measured = @times(:measured_product, :measured, "[\{\"seconds\": 1}, {cycle}]")
-  test = object([`"date": "2027-03-01"`, "\"measured\": {measured}"])
+  test = braced([`"date": "2027-03-01"`, "\"measured\": {measured}"])
   mark = if @has_byte_order_mark { "\u{feff}" } else { "" }
-  mark + object([
+  mark + braced([
     "\"contract\": {contract}",
-    "\"changes\": {object([@member(:change, text_of(@change), change)])}",
+    "\"changes\": {braced([@member(:change, text_of(@change), change)])}",
     `"tests": [{"date": "2027-03-01", "measured": {}}, ` + "{test}]",
   ])
 }

@@ -1,6 +1,7 @@
 // Writes one figure of a generated project with more zeros after its point. It's the reader that
 // says which figures are money, so an amount that's added to a project later is tried too.
 import robot_line { parse }
+import ./fixtures/door_json { refusal_of_text }
 import ./world { World }
 
 type Zeros = Int where 1 <= it <= 25
@@ -19,11 +20,6 @@ fn decimals_in(text: Str) -> List<(Int, Int)> {
   found
 }
 
-fn refusal(project: Str) -> Text? {
-  _ = parse(project) catch e { return "{e}" }
-  none
-}
-
 test "extra zeros get money refused just as other digits do, and change no other figure" (
   world: World,
   zeros: Zeros,
@@ -40,11 +36,13 @@ test "extra zeros get money refused just as other digits do, and change no other
     }
 
     edited = "{before}{written}{after}"
-    too_precise = refusal("{before}{figure}1{after}") else panic("a world writes every place")
+    too_precise =
+      refusal_of_text("{before}{figure}1{after}") else panic("a world writes every place")
     if too_precise.ends_with("at most 2 digits after the point") and spelling != :with_exponent {
-      expect refusal(edited) == too_precise
-    } else if spelling == :quoted and refusal("{before}\"{figure}\"{after}") is some(reason) {
-      expect refusal(edited) == reason  // A measured time can't be in quotes at all.
+      expect refusal_of_text(edited) == too_precise
+    } else if spelling == :quoted
+        and refusal_of_text("{before}\"{figure}\"{after}") is some(reason) {
+      expect refusal_of_text(edited) == reason  // A measured time can't be in quotes at all.
     } else {
       expect parse(edited) == parse(text)
     }

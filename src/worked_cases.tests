@@ -1,28 +1,20 @@
 // The owner's worked cases of what's due, a change that ends and a bad figure, as JSON on one line.
-import robot_line { Movement, parse, render, settle }
-
-// Doors are promised in 60 s, and CO-1 adds time from 1 February. `change` is the rest of its
-// fields, and `more` is any more of the project's.
-fn door_project(change: Str, added: Str, tests: [Text], more: Str = "") -> Text {
-  `{"contract": {"price": 2000000, "holdback": 200000, "pricing": {"per_point": 10000}, `
-    + `"products": {"door": {"quantity": 1, "guaranteed": {"weld": 60}}}}, `
-    + `"changes": {"CO-1": {"effective": "2027-02-01", `
-    + "{change}, \"added\": \{\"door\": \{\"weld\": {added}}}}}, "
-    + "\"tests\": [{tests.join(", ")}]{more}}"
+import robot_line { Movement }
+import ./fixtures/door_json {
+  ChangeJson, ProductJson, ProjectJson, TestJson, accepted, adding, complete, refusal,
+  refusal_of_text, settled, statement, welded,
 }
-
-fn door_test(date: Str, weld: Str, is_accepted: Bool = false) -> Text {
-  "\{\"date\": \"{date}\", \"accepted\": {is_accepted}, "
-    + "\"measured\": \{\"door\": \{\"weld\": {weld}}}}"
-}
-
-fn statement_for(project: Str) -> Text { render(settle(parse(project))) }
 
 test "after a late approval, what's due is what's released less what's paid" {
-  tests = [door_test("2027-03-01", "66", is_accepted: true), door_test("2027-04-01", "66")]
-  project = door_project(`"status": "approved"`, "6", tests, `, "paid": 109091`)
-  expect settle(parse(project)).tests.map(test => test.verdict) == [:passed, :passed]
-  expect statement_for(project).ends_with("""
+  retest = TestJson { ..complete("50", "66"), date: "2027-04-01", accepted: false }
+  project = ProjectJson {
+    changes: [adding("weld", 6)],
+    tests: [accepted(complete("50", "66")), retest],
+    paid: "109091",
+  }
+
+  expect settled(project).tests.map(test => test.verdict) == [:passed, :passed]
+  expect statement(project).ends_with("""
     Released             200,000.00
     Deducted                   0.00
     Still held                 0.00
@@ -36,12 +28,13 @@ test "after a late approval, what's due is what's released less what's paid" {
 }
 
 // The line is accepted at 66 s, while a change of 6 s is pending.
-fn accepted_short(more: Str) -> Text {
-  door_project(`"status": "pending"`, "6", [door_test("2027-03-01", "66", is_accepted: true)], more)
+fn accepted_short(paid: Text?) -> ProjectJson {
+  pending = ChangeJson { ..adding("weld", 6), status: "pending" }
+  ProjectJson { changes: [pending], tests: [accepted(complete("50", "66"))], paid }
 }
 
 test "what's paid adds two lines to a statement, and changes no other" {
-  plain = statement_for(accepted_short(""))
+  plain = statement(accepted_short(paid: none))
   expect plain.ends_with("""
     Released             109,091.00
     Deducted              90,909.00
@@ -51,44 +44,47 @@ test "what's paid adds two lines to a statement, and changes no other" {
     Adjusted price     1,909,091.00
 
     """)
-  expect statement_for(accepted_short(`, "paid": 0`))
+  expect statement(accepted_short(paid: "0"))
     == plain + "Already paid               0.00\nDue to the maker     109,091.00\n"
-  expect statement_for(accepted_short(`, "paid": 109091`))
+  expect statement(accepted_short(paid: "109091"))
     == plain + "Already paid         109,091.00\nDue to the maker           0.00\n"
-  expect statement_for(accepted_short(`, "paid": 200000`))
+  expect statement(accepted_short(paid: "200000"))
     == plain + "Already paid         200,000.00\nOverpaid              90,909.00\n"
 }
 
-fn refusal(project: Str) -> Text {
-  _ = statement_for(project) catch e { return "{e}" }
-  "it was settled"
-}
-
 test "what's paid has to be an amount, and no more than the holdback" {
-  expect refusal(accepted_short(`, "paid": 200000.01`)) == `"paid": it's more than the holdback`
-  expect refusal(accepted_short(`, "paid": -1`)) == `"paid": must be at least 0`
-  expect refusal(accepted_short(`, "paid": 0.001`))
+  expect refusal(accepted_short(paid: "200000.01")) == `"paid": it's more than the holdback`
+  expect refusal(accepted_short(paid: "-1")) == `"paid": must be at least 0`
+  expect refusal(accepted_short(paid: "0.001"))
     == `"paid": must have at most 2 digits after the point`
-  expect refusal(accepted_short(`, "paid": null`)) == `"paid": is null`
+  expect refusal(accepted_short(paid: "null")) == `"paid": is null`
 }
 
-// CO-1 adds 15 s, and its last day is 1 March. The line is tested on that day and the next.
-fn ended_change(first_weld: Str) -> Text {
-  tests = [door_test("2027-03-01", first_weld), door_test("2027-03-02", "75")]
-  door_project(`"status": "approved", "until": "2027-03-01"`, "15", tests)
+// CO-1 adds 15 s at weld from 1 February.
+fn ending_on(until: Str) -> ChangeJson { ChangeJson { ..adding("weld", 15), until } }
+
+// The line is tested on the change's last day and the next.
+fn ended_change(first_weld: Str) -> ProjectJson {
+  ProjectJson {
+    changes: [ending_on("2027-03-01")],
+    tests: [
+      TestJson { ..complete("50", first_weld), accepted: false },
+      TestJson { ..complete("50", "75"), accepted: false },
+    ],
+  }
 }
 
 test "a change counts on its last day, and excuses nothing on the next" {
-  settled = settle(parse(ended_change(first_weld: "80")))
-  expect settled.tests.map(test => test.mix[0].pace.restated) == [75, 60]
-  expect settled.tests.map(test => test.shortfall) == [6.25, 20]
-  expect settled.tests.map(test => test.verdict) == [:failed(62_500), :failed(200_000)]
-  expect settled.tests.map(test => test.movement.deduct) == [62_500, 137_500]
-  expect settled.holdback.released == 0
+  ended = settled(ended_change(first_weld: "80"))
+  expect ended.tests.map(test => test.mix[0].pace.restated) == [75, 60]
+  expect ended.tests.map(test => test.shortfall) == [6.25, 20]
+  expect ended.tests.map(test => test.verdict) == [:failed(62_500), :failed(200_000)]
+  expect ended.tests.map(test => test.movement.deduct) == [62_500, 137_500]
+  expect ended.holdback.released == 0
 }
 
 test "a pass stands after the change that allowed it has ended" {
-  tests = settle(parse(ended_change(first_weld: "75"))).tests
+  tests = settled(ended_change(first_weld: "75")).tests
   expect tests.map(test => test.verdict) == [:passed, :failed(200_000)]
   expect tests[0].movement == Movement { deduct: 0, give_back: 0, release: 200_000 }
   expect tests[1].shortfall == 20
@@ -96,32 +92,29 @@ test "a pass stands after the change that allowed it has ended" {
 }
 
 test "a change can last for one day" {
-  tests = [door_test("2027-02-01", "75")]
-  project = door_project(`"status": "approved", "until": "2027-02-01"`, "15", tests)
-  expect settle(parse(project)).tests[0].verdict == :passed
+  that_day = TestJson { ..complete("50", "75"), date: "2027-02-01" }
+  project = ProjectJson { changes: [ending_on("2027-02-01")], tests: [that_day] }
+  expect settled(project).tests[0].verdict == :passed
 }
 
 test "a change can't end before it begins, whatever its status" {
   status = each("approved", "pending", "rejected")
-  expect refusal(door_project("\"status\": \"{status}\", \"until\": \"2027-01-31\"", "15", []))
+  expect refusal(ProjectJson { changes: [ChangeJson { ..ending_on("2027-01-31"), status }] })
     == `change "CO-1": "until" is before "effective"`
 }
 
 test "a last day that's null is refused, like any other null" {
-  expect refusal(door_project(`"status": "approved", "until": null`, "15", []))
-    .ends_with(`.until": is null`)
+  source = ProjectJson { changes: [ending_on("2027-03-01")] }.text()
+  expect refusal_of_text(source.replace(`"2027-03-01"`, "null")) == `"changes.CO-1.until": is null`
 }
 
 test "a bad figure is refused with the names of its change, product and station" {
-  project = door_project(`"status": "approved"`, "6", [door_test("2027-03-01", "66")])
-  expect refusal(project.replace(": 66", ": -1"))
-    == `"tests[0].measured.door.weld": must be more than 0`
-  expect refusal(project.replace(": 66", ": 60.0001"))
+  expect refusal(welded("-1")) == `"tests[0].measured.door.weld": must be more than 0`
+  expect refusal(welded("60.0001"))
     == `"tests[0].measured.door.weld": must have at most 3 digits after the point`
-  expect refusal(project.replace(": 66", `: 66, "weld": 66`))
-    == `"tests[0].measured.door.weld": appears twice`
-  expect refusal(project.replace(": 6}", ": -1}"))
+  expect refusal(welded(`66, "weld": 66`)) == `"tests[0].measured.door.weld": appears twice`
+  expect refusal(ProjectJson { changes: [adding("weld", -1)] })
     == `"changes.CO-1.added.door.weld": must be at least 0`
-  expect refusal(project.replace(`"quantity": 1`, `"quantity": 0`))
+  expect refusal(ProjectJson { products: [ProductJson { quantity: "0" }] })
     == `"contract.products.door.quantity": must be at least 1`
 }
