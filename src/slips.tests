@@ -1,17 +1,14 @@
 // The owner's worked cases of slips in the figures, which mustn't move money unseen.
 import robot_line { render }
-import ./test_log {
-  change, complete, door_project, forgiving, refusal, settled, timing_rows, with_drop_longest,
-  with_min_cycles,
+import ./fixtures/door_json {
+  ChangeJson, ProductJson, ProjectJson, TestJson, accepted, adding, complete, refusal,
+  refusal_of_text, settled, statement, timing_rows, welded,
 }
-
-// One test, in which loading takes a single time of just what's promised.
-fn welded(weld: Str) -> Text { door_project([complete("50", weld)]) }
+import ./fixtures/json_text { object }
 
 // The line is accepted at 66 s, which releases 109,091.00.
-fn having_paid(paid: Str) -> Text {
-  door_project([complete("50", "66") + `, "accepted": true`])
-    .replace(`"tests":`, "\"paid\": {paid}, \"tests\":")
+fn having_paid(paid: Str) -> ProjectJson {
+  ProjectJson { tests: [accepted(complete("50", "66"))], paid }
 }
 
 const too_many_places = "must have at most 2 digits after the point"
@@ -27,13 +24,14 @@ test "a payment with a thousands point is refused, in quotes or not" {
 }
 
 test "so is each amount in the contract, by its name" {
-  (from, to, path) = each(
-    (": 10000}", ": 10.000}", "contract.pricing.per_point"),
-    (": 200000,", ": 200.000,", "contract.holdback"),
-    (": 2000000,", ": 2000000.000,", "contract.price"),
-    (": 2000000,", ": 2000.000,", "contract.price"),  // Misread, it's less than the holdback.
+  tested = welded("66")
+  (project, path) = each(
+    (ProjectJson { ..tested, per_point: "10.000" }, "contract.pricing.per_point"),
+    (ProjectJson { ..tested, holdback: "200.000" }, "contract.holdback"),
+    (ProjectJson { ..tested, price: "2000000.000" }, "contract.price"),
+    (ProjectJson { ..tested, price: "2000.000" }, "contract.price"),  // Misread, it's too low.
   )
-  expect refusal(welded("66").replace(from, to)) == "\"{path}\": {too_many_places}"
+  expect refusal(project) == "\"{path}\": {too_many_places}"
 }
 
 test "a time is still judged by its value" {
@@ -67,57 +65,59 @@ test "exactly a tenth is allowed" {
 }
 
 test "a tenth isn't rounded down to the millisecond" {
-  expect refusal(welded("[6]").replace(`"weld": 60`, `"weld": 60.001`)) == too_short_in(cycle: 1)
+  door = ProductJson { guaranteed: `{"load": 50, "weld": 60.001}` }
+  expect refusal(ProjectJson { ..welded("[6]"), products: [door] }) == too_short_in(cycle: 1)
 }
 
 test "a change doesn't count toward the tenth" {
-  approved = change("approved", `"effective": "2027-02-01"`, "weld", 6)
-  first = settled(door_project([complete("50", "[6, 126]")], approved)).tests[0]
+  first = settled(ProjectJson { ..welded("[6, 126]"), changes: [adding("weld", 6)] }).tests[0]
   expect first.verdict == :passed and first.mix[0].pace.measured == 66
 }
 
 test "a cycle that's too short is refused even if it would be dropped" {
-  expect refusal(forgiving("[5, 4, 3]")) == too_short_in(cycle: 1)
+  expect refusal(ProjectJson { ..welded("[5, 4, 3]"), drop_longest: "1" }) == too_short_in(cycle: 1)
 }
 
 test "a list that also keeps too few, or has a stop that's too long, is refused for that" {
-  expect refusal(forgiving("[1]")).starts_with(`test 1: "door" keeps 0 cycles at "weld"`)
+  expect refusal(ProjectJson { ..welded("[1]"), drop_longest: "1" })
+    == `test 1: "door" keeps 0 cycles at "weld" with 1 dropped, and needs at least 2`
   expect refusal(welded(`[1, {"seconds": 60, "customer_stop": 60}]`))
     == `test 1: in cycle 2 of "door" at "weld", "customer_stop" must be less than "seconds"`
 }
 
 test "a short retest isn't judged on its best cycle" {
-  tests = [complete("50", "[{"70, ".repeat(29)}70]"), complete("50", "[70, 70, 60, 70]")]
-  expect settled(with_drop_longest(door_project(tests[..1]), "3")).holdback.deducted == 142_857
-  expect refusal(with_drop_longest(door_project(tests), "3"))
+  var project = ProjectJson { ..welded("[{"70, ".repeat(29)}70]"), drop_longest: "3" }
+  expect settled(project).holdback.deducted == 142_857
+
+  project.tests.push(complete("50", "[70, 70, 60, 70]"))
+  expect refusal(project)
     == `test 2: "door" keeps 1 cycle at "weld" with 3 dropped, and needs at least 4`
 }
 
 test "a list must keep more cycles than it drops, and a single time needn't" {
-  expect refusal(forgiving("[60, 60, 60, 60, 60, 60]", drop_longest: "3"))
+  expect refusal(ProjectJson { ..welded("[60, 60, 60, 60, 60, 60]"), drop_longest: "3" })
     == `test 1: "door" keeps 3 cycles at "weld" with 3 dropped, and needs at least 4`
 
-  project = forgiving("[70, 70, 70, 60, 60, 60, 60]", drop_longest: "3")
+  project = ProjectJson { ..welded("[70, 70, 70, 60, 60, 60, 60]"), drop_longest: "3" }
   expect settled(project).tests[0].verdict == :passed
   expect timing_rows(project, 1) == ["door, weld, 60 s, 4, 3, 0 s, 1"]
 }
 
 test "a list that keeps too few is told the larger of its two needs" {
-  (min_cycles, needed) = each((2, 4), (4, 4), (5, 5))
-  project = door_project([complete("[50, 50, 50, 50]", "60")])
-  expect refusal(with_min_cycles(with_drop_longest(project, "3"), "{min_cycles}"))
+  (min_cycles, needed) = each(("2", 4), ("4", 4), ("5", 5))
+  project = ProjectJson { ..welded("60", load: "[50, 50, 50, 50]"), drop_longest: "3", min_cycles }
+  expect refusal(project)
     == `test 1: "door" keeps 1 cycle at "load" with 3 dropped, ` + "and needs at least {needed}"
 }
 
 // One test of a weld of 66 s, for which CO-1 is approved to add 6 s from that day.
-fn changed_from(effective: Str) -> Text {
-  approved = change("approved", "\"effective\": \"{effective}\"", "weld", 6)
-  door_project([complete("50", "66")], approved)
+fn changed_from(effective: Str) -> ProjectJson {
+  ProjectJson { ..welded("66"), changes: [ChangeJson { ..adding("weld", 6), effective }] }
 }
 
 test "a statement says that a change counted" {
   expect settled(changed_from("2027-02-01")).tests[0].verdict == :passed
-  expect render(settled(changed_from("2027-02-01")))
+  expect statement(changed_from("2027-02-01"))
     .contains("0 s\n\nChange  Counted\nCO-1    yes\n\nParts an hour")
 }
 
@@ -136,12 +136,13 @@ test "a mistyped year shows in the statement" {
 }
 
 test "each test lists every change in the project's order, with the first reason that fits" {
+  six = adding("weld", 6)
   changes = [
-    change("approved", `"effective": "2027-02-01", "until": "2027-03-01"`, "weld", 6, name: "CO-9"),
-    change("pending", `"effective": "2027-04-01"`, "weld", 6, name: "CO-2"),
-    change("rejected", `"effective": "2027-02-01"`, "weld", 6, name: "CO-5"),
+    ChangeJson { ..six, name: "CO-9", until: "2027-03-01" },
+    ChangeJson { ..six, name: "CO-2", status: "pending", effective: "2027-04-01" },
+    ChangeJson { ..six, name: "CO-5", status: "rejected" },
   ]
-  both = settled(door_project([complete("50", "72"), complete("50", "72")], changes.join(", ")))
+  both = settled(ProjectJson { changes, tests: [complete("50", "72"), complete("50", "72")] })
   expect both.tests.map(test => test.movement.deduct) == [83_333, 83_333]
 
   (first, some(second)) = render(both).cut_text("Test 2") else panic("there are two tests")
@@ -151,7 +152,7 @@ test "each test lists every change in the project's order, with the first reason
 }
 
 test "a project without changes has no such table" {
-  expect not render(settled(welded("66"))).contains("Counted")
+  expect not statement(welded("66")).contains("Counted")
 }
 
 test "a bad cycle is refused at its own line, even if the commas start the lines" {
@@ -160,23 +161,26 @@ test "a bad cycle is refused at its own line, even if the commas start the lines
 }
 
 test "a long path isn't cut short in the middle of its line number" {
-  name = each("", "é", `\n\"`) + "d".repeat(each(950..1000))
-  project = "\n".repeat(122) + welded("0").replace("door", name)
-  (_, line) = refusal(project).cut_text(", line ")
+  name = each("", "é", "\n\"") + "d".repeat(each(950..1000))
+  project = ProjectJson {
+    products: [ProductJson { name }],
+    tests: [TestJson { measured: object([(name, `{"load": 50, "weld": 0}`)]) }],
+  }
+
+  message = refusal_of_text("\n".repeat(122) + project.text()) else panic("it was settled")
+  (_, line) = message.cut_text(", line ")
   if line is some(rest) { expect rest == `123": must be more than 0` }
 }
 
 test "two names that differ only in case are two changes" {
-  days = `"effective": "2027-02-01"`
-  changes = ["CO-1", "co-1"].map(name => change("approved", days, "weld", 3, name))
-  both = settled(door_project([complete("50", "66")], changes.join(", ")))
-  expect both.tests[0].verdict == :passed
-  expect render(both).contains("Counted\nCO-1    yes\nco-1    yes\n\n")
+  changes = ["CO-1", "co-1"].map(name => ChangeJson { ..adding("weld", 3), name })
+  both = ProjectJson { ..welded("66"), changes }
+  expect settled(both).tests[0].verdict == :passed
+  expect statement(both).contains("Counted\nCO-1    yes\nco-1    yes\n\n")
 }
 
 test "a change that adds nothing still counts, and a line feed in its name is replaced" {
-  empty = `"CO\n1": {"status": "approved", "effective": "2027-02-01", "added": {}}`
-  unchanged = settled(door_project([complete("50", "66")], empty))
-  expect unchanged.tests[0].movement.deduct == 90_909
-  expect render(unchanged).contains("Counted\nCO\u{fffd}1    yes\n\n")
+  project = ProjectJson { ..welded("66"), changes: [ChangeJson { name: "CO\n1", added: "\{}" }] }
+  expect settled(project).tests[0].movement.deduct == 90_909
+  expect statement(project).contains("Counted\nCO\u{fffd}1    yes\n\n")
 }

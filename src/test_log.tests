@@ -1,38 +1,19 @@
 // The owner's worked cases of timed cycles, stoppages, partial retests and dropped cycles, as JSON
 // on one line.
-import robot_line { Movement, Settlement, parse, render, settle }
-
-// Doors are loaded in 50 s and welded in 60 s. Each of `tests` is a test's fields but for its date,
-// and they're a day apart from 1 March.
-pub fn door_project(tests: [Text], changes: Str = "") -> Text {
-  dated = List.filled_by(tests.size, at => "\{\"date\": \"2027-03-0{at + 1}\", {tests[at]}}")
-  `{"contract": {"price": 2000000, "holdback": 200000, "pricing": {"per_point": 10000}, `
-    + `"products": {"door": {"quantity": 1, "guaranteed": {"load": 50, "weld": 60}}}}, `
-    + "\"changes\": \{{changes}}, \"tests\": [{dated.join(", ")}]}"
+import robot_line { Movement, Settlement, render }
+import ./fixtures/door_json {
+  ChangeJson, ProductJson, ProjectJson, TestJson, accepted, adding, complete, nothing_timed,
+  partial, refusal, settled, statement, timing_rows, welded,
 }
 
-pub fn complete(load: Str, weld: Str) -> Text {
-  "\"measured\": \{\"door\": \{\"load\": {load}, \"weld\": {weld}}}"
+// Loading is logged too, as three cycles of just the time that's promised.
+fn both_logged(weld: Str, min_cycles: Text? = none) -> ProjectJson {
+  ProjectJson { ..welded(weld, load: "[50, 50, 50]"), min_cycles }
 }
-
-pub fn change(status: Str, days: Str, station: Str, added: Int, name: Str = "CO-1") -> Text {
-  "\"{name}\": \{\"status\": \"{status}\", {days}, "
-    + "\"added\": \{\"door\": \{\"{station}\": {added}}}}"
-}
-
-pub fn settled(project: Str) -> Settlement { settle(parse(project)) }
-
-pub fn refusal(project: Str) -> Text {
-  _ = settled(project) catch e { return "{e}" }
-  "it was settled"
-}
-
-// One test, in which loading takes three cycles of just the time that's promised.
-fn welded(weld: Str) -> Text { door_project([complete("[50, 50, 50]", weld)]) }
 
 test "a wait for the customer's parts is taken out of its cycle" {
   log = `[59, 61, {"seconds": 360, "customer_stop": 300}]`
-  first = settled(door_project([complete("50", log)])).tests[0]
+  first = settled(welded(log)).tests[0]
   expect first.mix[0].pace.measured == 60 and first.mix[0].pace.customer_delay == 0
   expect first.verdict == :passed
   expect first.movement == Movement { deduct: 0, give_back: 0, release: 200_000 }
@@ -40,27 +21,23 @@ test "a wait for the customer's parts is taken out of its cycle" {
 
 test "the maker's own stoppage stays in" {
   third = each("360", `{"seconds": 360}`, `{"seconds": 360, "customer_stop": 0}`)
-  first = settled(door_project([complete("50", "[59, 61, {third}]")])).tests[0]
+  first = settled(welded("[59, 61, {third}]")).tests[0]
   expect first.mix[0].pace.measured == 160 and first.shortfall == 62.5
   expect first.verdict == :failed(200_000) and first.movement.deduct == 200_000
 }
 
 test "the mean is rounded down to the millisecond" {
-  on_time = settled(door_project([complete("50", "[60, 60, 60.002]")])).tests[0]
+  on_time = settled(welded("[60, 60, 60.002]")).tests[0]
   expect on_time.mix[0].pace.measured == 60 and on_time.verdict == :passed
 
-  late = settled(door_project([complete("50", "[60, 60, 60.003]")])).tests[0]
+  late = settled(welded("[60, 60, 60.003]")).tests[0]
   expect late.mix[0].pace.measured == 60.001 and late.shortfall == 0.0016
   expect late.verdict == :failed(16) and late.movement.deduct == 16
 }
 
 test "a stop is no part of the customer's delay, and uses up none of a change's allowance" {
-  first = settled(
-    door_project(
-      [complete("50", `[79, {"seconds": 100, "customer_stop": 19}]`)],
-      change("approved", `"effective": "2027-02-01"`, "weld", 15),
-    )
-  ).tests[0]
+  log = `[79, {"seconds": 100, "customer_stop": 19}]`
+  first = settled(ProjectJson { ..welded(log), changes: [adding("weld", 15)] }).tests[0]
   pace = first.mix[0].pace
   expect pace.measured == 80 and pace.customer_delay == 15 and pace.maker_delay == 5
   expect first.shortfall == 6.25
@@ -69,19 +46,19 @@ test "a stop is no part of the customer's delay, and uses up none of a change's 
 
 test "cycles too long to add up in `Seconds` still have a mean" {
   longest = "9223372036854775.807"
-  first = settled(welded("[{longest}, {longest}, {longest}]")).tests[0]
+  first = settled(both_logged("[{longest}, {longest}, {longest}]")).tests[0]
   expect first.mix[0].pace.measured.units == Int.max_value()
 }
 
 test "a bad cycle is refused with its test, product and station" {
-  expect refusal(welded("[]")) == `test 1: "door" has 0 cycles at "weld", and needs at least 1`
-  expect refusal(welded("[60, -1]")) == `"tests[0].measured.door.weld[1]": must be more than 0`
-  expect refusal(welded(`[{"seconds": 60, "customer_stop": 60}]`))
+  expect refusal(both_logged("[]")) == `test 1: "door" has 0 cycles at "weld", and needs at least 1`
+  expect refusal(both_logged("[60, -1]")) == `"tests[0].measured.door.weld[1]": must be more than 0`
+  expect refusal(both_logged(`[{"seconds": 60, "customer_stop": 60}]`))
     == `test 1: in cycle 1 of "door" at "weld", "customer_stop" must be less than "seconds"`
-  expect refusal(welded(`[{"seconds": 60, "customer_stop": 59.999}]`))
+  expect refusal(both_logged(`[{"seconds": 60, "customer_stop": 59.999}]`))
     == `test 1: in cycle 1 of "door" at "weld", `
       + "the time less any stop is under a tenth of the guaranteed time"
-  expect refusal(welded(`[{"seconds": 60, "customer_stop": 54}]`)) == "it was settled"
+  expect refusal(both_logged(`[{"seconds": 60, "customer_stop": 54}]`)) is none
 }
 
 test "so is a cycle of the wrong shape" {
@@ -94,47 +71,40 @@ test "so is a cycle of the wrong shape" {
     (`{"seconds": 60, "customer_stop": -1}`, `.customer_stop": must be at least 0`),
     (`{"seconds": 60, "customer_stop": null}`, `.customer_stop": is null`),
   )
-  expect refusal(welded("[\{\"seconds\": 60}, {cycle}]"))
+  expect refusal(both_logged("[\{\"seconds\": 60}, {cycle}]"))
     == `"tests[0].measured.door.weld[1]` + rest
 }
 
 test "a misspelled stop is refused, so that it can't count against the maker" {
-  message = refusal(welded(`[{"seconds": 60, "stop": 1}]`))
+  message = refusal(both_logged(`[{"seconds": 60, "stop": 1}]`)) else panic("it was settled")
   expect message.starts_with(`"tests[0].measured.door.weld[0]": `)
   expect message.ends_with("isn't allowed here. Did you mean customer_stop?")
 }
 
-pub fn with_min_cycles(project: Str, min_cycles: Str) -> Text {
-  project.replace(`"price":`, "\"min_cycles\": {min_cycles}, \"price\":")
-}
-
 test "a station needs as many cycles as the contract says, and a single time is one" {
-  expect refusal(with_min_cycles(welded("[60, 60]"), "3"))
+  expect refusal(both_logged("[60, 60]", min_cycles: "3"))
     == `test 1: "door" has 2 cycles at "weld", and needs at least 3`
-  expect refusal(with_min_cycles(welded("60"), "3"))
+  expect refusal(both_logged("60", min_cycles: "3"))
     == `test 1: "door" has 1 cycle at "weld", and needs at least 3`
-  expect settled(with_min_cycles(welded("[60, 60, 60]"), "3")).tests[0].verdict == :passed
-  expect settled(with_min_cycles(welded("60"), "1")).tests[0].verdict == :passed
+  expect settled(both_logged("[60, 60, 60]", min_cycles: "3")).tests[0].verdict == :passed
+  expect settled(both_logged("60", min_cycles: "1")).tests[0].verdict == :passed
 }
 
 test "the fewest cycles is a whole number of at least 1" {
-  expect refusal(with_min_cycles(welded("60"), "0")) == `"contract.min_cycles": must be at least 1`
-  expect refusal(with_min_cycles(welded("60"), "null")) == `"contract.min_cycles": is null`
-  expect refusal(with_min_cycles(welded("60"), "1.5"))
+  expect refusal(both_logged("60", min_cycles: "0")) == `"contract.min_cycles": must be at least 1`
+  expect refusal(both_logged("60", min_cycles: "null")) == `"contract.min_cycles": is null`
+  expect refusal(both_logged("60", min_cycles: "1.5"))
     == `"contract.min_cycles": must be a whole number`
 }
 
-fn partial(door: Str) -> Text { "\"partial\": true, \"measured\": \{\"door\": \{{door}}}" }
-
-const nothing_timed = `"partial": true, "measured": {}`
-
 // Both stations are slow, and then the weld is repaired and timed again.
-fn weld_repaired() -> List<Text> {
-  [complete(`[62, {"seconds": 70, "customer_stop": 4}]`, "75"), partial(`"weld": 60`)]
+fn weld_repaired(changes: List<ChangeJson> = [], later_tests: List<TestJson> = []) -> ProjectJson {
+  first = complete(`[62, {"seconds": 70, "customer_stop": 4}]`, "75")
+  ProjectJson { changes, tests: [first, partial(`"weld": 60`)] + later_tests }
 }
 
 test "a partial retest carries each other station from the latest test that measured it" {
-  tests = settled(door_project(weld_repaired() + [partial(`"load": 50`)])).tests
+  tests = settled(weld_repaired(later_tests: [partial(`"load": 50`)])).tests
   expect tests.map(test => test.shortfall) == [20, 6.25, 0]
   expect tests.map(test => test.verdict) == [:failed(200_000), :failed(62_500), :passed]
   expect tests[1].mix[0].pace.bottleneck == "load"
@@ -146,62 +116,60 @@ test "a partial retest carries each other station from the latest test that meas
 }
 
 test "the customer can accept a line later without timing it again" {
-  third = settled(door_project(weld_repaired() + [nothing_timed + `, "accepted": true`])).tests[2]
+  third = settled(weld_repaired(later_tests: [accepted(nothing_timed)])).tests[2]
   expect third.verdict == :accepted_short(62_500) and third.shortfall == 6.25
   expect third.movement == Movement { deduct: 0, give_back: 0, release: 137_500 }
 }
 
 test "an acceptance isn't carried" {
-  tests = settled(door_project([complete("64", "60") + `, "accepted": true`, nothing_timed])).tests
+  tests = settled(ProjectJson { tests: [accepted(complete("64", "60")), nothing_timed] }).tests
   expect tests.map(test => test.verdict) == [:accepted_short(62_500), :failed(62_500)]
 }
 
 const measure_load_again =
   `"door" must be measured again at "load", because its approved time has changed`
 
+// Changes of 4 s at load, which set the day of the second test apart from that of the first.
+const until_test_1 = ChangeJson { ..adding("load", 4), until: "2027-03-01" }
+const from_test_2 = ChangeJson { ..adding("load", 4), effective: "2027-03-02" }
+const on_march_2 = ChangeJson { ..from_test_2, until: "2027-03-02" }
+
 test "a station must be measured again if a change to it has begun or ended" {
-  days = each(`"effective": "2027-03-02"`, `"effective": "2027-02-01", "until": "2027-03-01"`)
-  expect refusal(door_project(weld_repaired(), change("approved", days, "load", 4)))
-    == "test 2: {measure_load_again}"
+  expect refusal(weld_repaired([each(from_test_2, until_test_1)])) == "test 2: {measure_load_again}"
 }
 
 test "a change that isn't approved, or is at another station, stops nothing from being carried" {
-  days = `"effective": "2027-03-02"`
-  pending = render(settled(door_project(weld_repaired(), change("pending", days, "load", 4))))
+  pending = statement(weld_repaired([ChangeJson { ..from_test_2, status: "pending" }]))
   expect pending.replace("Change  Counted\nCO-1    no, pending\n\n", "")
-    == render(settled(door_project(weld_repaired())))
+    == statement(weld_repaired())
 
-  second = settled(door_project(weld_repaired(), change("approved", days, "weld", 4))).tests[1]
+  at_weld = ChangeJson { ..adding("weld", 4), effective: "2027-03-02" }
+  second = settled(weld_repaired([at_weld])).tests[1]
   expect second.mix[0].pace.restated == 64 and second.verdict == :passed
 }
 
 test "only the total approved time on the two days matters" {
-  ended = change("approved", `"effective": "2027-02-01", "until": "2027-03-01"`, "load", 4)
-  begun = change("approved", `"effective": "2027-03-02"`, "load", 4, name: "CO-2")
-  expect refusal(door_project(weld_repaired(), "{ended}, {begun}")) == "it was settled"
+  expect refusal(weld_repaired([until_test_1, ChangeJson { ..from_test_2, name: "CO-2" }])) is none
 
-  between = change("approved", `"effective": "2027-03-02", "until": "2027-03-02"`, "load", 4)
-  expect refusal(
-    door_project(weld_repaired(), between).replace(`"date": "2027-03-02"`, `"date": "2027-03-03"`)
-  ) == "it was settled"
+  var came_and_went = weld_repaired([on_march_2])
+  came_and_went.tests[1].date = "2027-03-03"
+  expect refusal(came_and_went) is none
 }
 
 test "an older time isn't carried in place of the latest, even if its allowance would fit" {
-  between = change("approved", `"effective": "2027-03-02", "until": "2027-03-02"`, "load", 4)
   tests = [complete("50", "75"), partial(`"load": 70`), partial(`"weld": 60`)]
-  expect refusal(door_project(tests, between)) == "test 3: {measure_load_again}"
+  expect refusal(ProjectJson { changes: [on_march_2], tests }) == "test 3: {measure_load_again}"
 }
 
 // Hoods are slow as well as doors, and only the door's weld is timed again.
-fn doors_and_hoods() -> Text {
-  door_project([
-    `"measured": {"hood": {"weld": 100}, "door": {"weld": 70, "load": 50}}`,
-    partial(`"weld": 60`),
-  ])
-    .replace(
-      `"weld": 60}}}}, `,
-      `"weld": 60}}, "hood": {"quantity": 1, "guaranteed": {"weld": 90}}}}, `,
-    )
+fn doors_and_hoods() -> ProjectJson {
+  ProjectJson {
+    products: [ProductJson {}, ProductJson { name: "hood", guaranteed: `{"weld": 90}` }],
+    tests: [
+      TestJson { measured: `{"hood": {"weld": 100}, "door": {"weld": 70, "load": 50}}` },
+      partial(`"weld": 60`),
+    ],
+  }
 }
 
 test "a whole product can be carried" {
@@ -212,34 +180,28 @@ test "a whole product can be carried" {
 }
 
 test "a station can be left out only of a partial test, and only once it's been measured" {
-  expect refusal(door_project([partial(`"load": [50, 50, 50]`), complete("50", "60")]))
+  expect refusal(ProjectJson { tests: [partial(`"load": [50, 50, 50]`), complete("50", "60")] })
     == `test 1: "door" wasn't measured at "weld", in this test or any above it`
-  expect refusal(
-    door_project(weld_repaired()).replace(`"partial": true, `, each("", `"partial": false, `))
-  ) == `test 2: "door" wasn't measured at "load"`
-  expect refusal(door_project([complete("50", "60"), partial(`"weld": []`)]))
+  expect refusal(ProjectJson { tests: [complete("50", "60"), partial(`"weld": []`)] })
     == `test 2: "door" has 0 cycles at "weld", and needs at least 1`
-}
 
-// The rows of that test's table of timings, with a comma between cells.
-pub fn timing_rows(project: Str, test_number: Int) -> List<Text> {
-  section = render(settled(project)).split_text("Parts an hour").list()[test_number - 1]
-  (_, some(below)) = section.cut_text("From test\n") else return []
-  below.trim().lines().map(row => row.words().list().join(", ").replace(", s", " s"))
+  var not_partial = weld_repaired()
+  not_partial.tests[1].partial = each(none, some(false))
+  expect refusal(not_partial) == `test 2: "door" wasn't measured at "load"`
 }
 
 test "a station that's given as a list has a row, even for one cycle, and a single time has none" {
   log = `[59, 61, {"seconds": 360, "customer_stop": 300}]`
-  expect timing_rows(door_project([complete("50", log)]), 1) == ["door, weld, 60 s, 3, 300 s, 1"]
-  expect timing_rows(door_project([complete("50", "[60]")]), 1) == ["door, weld, 60 s, 1, 0 s, 1"]
-  expect not render(settled(door_project([complete("50", "60")]))).contains("From test")
+  expect timing_rows(welded(log), 1) == ["door, weld, 60 s, 3, 300 s, 1"]
+  expect timing_rows(welded("[60]"), 1) == ["door, weld, 60 s, 1, 0 s, 1"]
+  expect not statement(welded("60")).contains("From test")
 }
 
 test "a carried row has the cycles, stops and number of the test that measured it" {
-  load_repaired = door_project(weld_repaired() + [partial(`"load": 50`)])
+  load_repaired = weld_repaired(later_tests: [partial(`"load": 50`)])
   expect timing_rows(load_repaired, 2) == ["door, load, 64 s, 2, 4 s, 1"]
   expect timing_rows(load_repaired, 3) == ["door, weld, 60 s, 1, 0 s, 2"]
-  expect timing_rows(door_project(weld_repaired() + [nothing_timed + `, "accepted": true`]), 3)
+  expect timing_rows(weld_repaired(later_tests: [accepted(nothing_timed)]), 3)
     == ["door, load, 64 s, 2, 4 s, 1", "door, weld, 60 s, 1, 0 s, 2"]
   expect timing_rows(doors_and_hoods(), 2)
     == ["door, load, 50 s, 1, 0 s, 1", "hood, weld, 100 s, 1, 0 s, 1"]
@@ -247,18 +209,13 @@ test "a carried row has the cycles, stops and number of the test that measured i
 
 test "stops too long to add up in `Seconds` are shown in full, and cost nothing" {
   cycle = `{"seconds": 9000000000000060.001, "customer_stop": 9000000000000000.001}`
-  project = door_project([complete("50", "[{cycle}, {cycle}]")])
+  project = welded("[{cycle}, {cycle}]")
   expect timing_rows(project, 1) == ["door, weld, 60 s, 2, 18000000000000000.002 s, 1"]
   expect settled(project).tests[0].verdict == :passed
 }
 
-pub fn with_drop_longest(project: Str, drop_longest: Str) -> Text {
-  project.replace(`"price":`, "\"drop_longest\": {drop_longest}, \"price\":")
-}
-
-// One test, in which loading takes a single time of just what's promised.
-pub fn forgiving(weld: Str, drop_longest: Str = "1") -> Text {
-  with_drop_longest(door_project([complete("50", weld)]), drop_longest)
+fn forgiving(weld: Str, drop_longest: Str = "1") -> ProjectJson {
+  ProjectJson { ..welded(weld), drop_longest }
 }
 
 test "a jam that's dropped doesn't fail the line" {
@@ -269,7 +226,7 @@ test "a jam that's dropped doesn't fail the line" {
 }
 
 test "dropping none is the same as leaving `drop_longest` out" {
-  left_out = settled(door_project([complete("50", "[59, 180, 61]")]))
+  left_out = settled(welded("[59, 180, 61]"))
   first = left_out.tests[0]
   expect first.mix[0].pace.measured == 100 and first.shortfall == 40
   expect first.verdict == :failed(200_000) and first.movement.deduct == 200_000
@@ -294,9 +251,9 @@ test "a customer's stop can't use up the drop that a jam needs" {
 }
 
 // The weld is slow even without its jam, and the customer then accepts it as it is.
-fn forgiven_and_accepted() -> Text {
-  tests = [complete("50", "[62, 150, 66]"), nothing_timed + `, "accepted": true`]
-  with_drop_longest(door_project(tests), "1")
+fn forgiven_and_accepted() -> ProjectJson {
+  tests = [complete("50", "[62, 150, 66]"), accepted(nothing_timed)]
+  ProjectJson { tests, drop_longest: "1" }
 }
 
 test "a carried time is that of the cycles that were kept" {
@@ -309,8 +266,8 @@ test "a carried time is that of the cycles that were kept" {
   ]
 }
 
-fn keeping_three(weld: Str) -> Text {
-  with_min_cycles(with_drop_longest(door_project([complete("[50, 50, 50, 50]", weld)]), "1"), "3")
+fn keeping_three(weld: Str) -> ProjectJson {
+  ProjectJson { ..welded(weld, load: "[50, 50, 50, 50]"), drop_longest: "1", min_cycles: "3" }
 }
 
 test "only the cycles that are kept count toward the fewest" {
@@ -367,7 +324,8 @@ test "of equally long cycles, the first in the list is dropped" {
 }
 
 fn on_one_day(welds: [Str]) -> Settlement {
-  settled(door_project(welds.map(weld => complete("50", weld))).replace("03-02", "03-01"))
+  tests = welds.map(weld => TestJson { ..complete("50", weld), date: "2027-03-01" })
+  settled(ProjectJson { tests })
 }
 
 test "tests on the same day are taken in the order that they're listed" {
@@ -381,9 +339,11 @@ test "tests on the same day are taken in the order that they're listed" {
 }
 
 // The line passes three times, and CO-1 adds time at load from the day of the second test.
-fn passed_around(second: Str, status: Str) -> Text {
-  added = change(status, `"effective": "2027-03-02"`, "load", 4)
-  door_project([complete("50", "60"), partial(second), complete("50", "60")], added)
+fn passed_around(second: Str, status: Str) -> ProjectJson {
+  ProjectJson {
+    changes: [ChangeJson { ..from_test_2, status }],
+    tests: [complete("50", "60"), partial(second), complete("50", "60")],
+  }
 }
 
 test "a late approval gets a partial retest refused, even between two complete passes" {
@@ -393,9 +353,13 @@ test "a late approval gets a partial retest refused, even between two complete p
 }
 
 test "a deduction can be given back years later, by a partial retest under a change of one day" {
-  one_day = change("approved", `"effective": "2029-03-01", "until": "2029-03-01"`, "weld", 6)
-  listed = [complete("66", "60") + `, "accepted": true`, partial(`"weld": 66`)]
-  tests = settled(door_project(listed, one_day).replace("2027-03-02", "2029-03-01")).tests
+  day = "2029-03-01"
+  project = ProjectJson {
+    changes: [ChangeJson { ..adding("weld", 6), effective: day, until: day }],
+    tests: [accepted(complete("66", "60")), TestJson { ..partial(`"weld": 66`), date: day }],
+  }
+
+  tests = settled(project).tests
   expect tests.map(test => test.verdict) == [:accepted_short(90_909), :passed]
   expect tests.map(test => test.movement) == [
     Movement { deduct: 90_909, give_back: 0, release: 109_091 },
