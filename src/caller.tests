@@ -1,40 +1,22 @@
-// Uses the library by name, and so sees only what another project would.
+// Uses the library by name, as its fixtures do, and so sees only what another project would.
 import json
 import robot_line {
-  Change, Contract, Cycle, CycleTime, DropLongest, ListedChange, Mismatch, Movement, Payment,
-  Pricing, Product, Project, SlowStation, Test, Timing, TooLarge, parse, settle, slow_stations,
+  Cycle, CycleTime, DropLongest, ListedChange, Mismatch, Movement, Payment, Project, SlowStation,
+  Test, Timing, TooLarge, parse, settle, slow_stations,
 }
 import time { Date }
+import ./fixtures/door_line { door_change, door_line, door_test }
 
-// Doors are promised in 60 s, a change adds 12 s, and one test measures them.
-fn doors(measured: CycleTime) -> Project {
-  date = Date.of(2027, 3, 1) else panic("March has that day")
-  door = Product { quantity: 1, guaranteed: Map.of_pairs([("weld", 60)]) }
-  change = Change {
-    status: :approved,
-    effective: date,
-    added: Map.of_pairs([("door", Map.of_pairs([("weld", 12)]))]),
-  }
-
-  Project {
-    contract: Contract {
-      price: 500_000,
-      holdback: 50_000,
-      pricing: Pricing { per_point: 1000 },
-      products: Map.of_pairs([("door", door)]),
-    },
-    changes: Map.of_pairs([("CO-1", change)]),
-    tests: [
-      Test {
-        date,
-        measured: Map.of_pairs([("door", Map.of_pairs([("weld", :single(measured))]))]),
-      },
-    ],
-  }
+// A change adds 12 s to the weld's 60 s, and one test measures it.
+fn tested_once(weld: CycleTime) -> Project {
+  var project = door_line()
+  project.changes["CO-1"] = door_change(:approved, day: 1, station: "weld", added: 12)
+  project.tests.push(door_test(day: 1, weld))
+  project
 }
 
 test "a caller can build a project, and read each part of its settlement" {
-  settled = settle(doors(measured: 80))
+  settled = settle(tested_once(weld: 80))
   first = settled.tests[0]
   expect first.verdict == :failed(10_000)
   expect first.movement == Movement { deduct: 10_000, give_back: 0, release: 0 }
@@ -46,8 +28,9 @@ test "a caller can build a project, and read each part of its settlement" {
 }
 
 test "a caller can give a log and a partial retest, and read where each time came from" {
-  var project = doors(measured: 80)
+  var project = tested_once(weld: 80)
   project.contract.min_cycles = 2
+  project.tests[0].measured["door"]["pack"] = :cycles(List.filled(2, Cycle { seconds: 40 }))
   project.tests[0].measured["door"]["weld"] =
     :cycles([Cycle { seconds: 79 }, Cycle { seconds: 100, customer_stop: 19 }])
   project.tests.push(Test {
@@ -64,7 +47,7 @@ test "a caller can give a log and a partial retest, and read where each time cam
 }
 
 test "a caller can have the longest cycles dropped, and read how many were" {
-  var project = doors(measured: 80)
+  var project = tested_once(weld: 80)
   project.contract.drop_longest = DropLongest(2)
   project.tests[0].measured["door"]["weld"] = :cycles(
     [Cycle { seconds: 200 }] + List.filled(3, Cycle { seconds: 72 }) + [Cycle { seconds: 90 }]
@@ -76,7 +59,7 @@ test "a caller can have the longest cycles dropped, and read how many were" {
 }
 
 test "a caller can read which changes each test counted, and why not" {
-  var project = doors(measured: 80)
+  var project = tested_once(weld: 80)
   expect settle(project).tests[0].changes == [ListedChange { name: "CO-1", counted: :yes }]
 
   mistyped = Date.of(2072, 3, 1) else panic("March has that day")
@@ -85,17 +68,17 @@ test "a caller can read which changes each test counted, and why not" {
 }
 
 test "a caller who says what's paid is told what's due or overpaid" {
-  expect settle(doors(measured: 72)).payment is none
-  expect settle(Project { ..doors(measured: 72), paid: 20_000 }).payment
+  expect settle(tested_once(weld: 72)).payment is none
+  expect settle(Project { ..tested_once(weld: 72), paid: 20_000 }).payment
     == Payment { paid: 20_000, due: 30_000, overpaid: 0 }
-  expect settle(Project { ..doors(measured: 80), paid: 20_000 }).payment
+  expect settle(Project { ..tested_once(weld: 80), paid: 20_000 }).payment
     == Payment { paid: 20_000, due: 0, overpaid: 20_000 }
 }
 
 test "a caller can tell each kind of refusal from the others" {
   expect parse("[]") fails json.Error { .. }
 
-  var project = doors(measured: 80)
+  var project = tested_once(weld: 80)
   project.contract.products["door"].quantity = Int.max_value()
   expect settle(project) fails TooLarge {}
 

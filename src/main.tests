@@ -1,6 +1,7 @@
 // These tests run the real main on a simulated machine.
 import json
 import server/scenarios { CommandResult, run_command, write_file }
+import ./fixtures/door_json { ChangeJson, ProjectJson, adding, complete, partial, welded }
 
 const example: [u8] = embed "../examples/body-shop.json"
 const example_statement: [u8] = embed "../examples/body-shop.txt"
@@ -9,8 +10,8 @@ const log_statement: [u8] = embed "../examples/test-log.txt"
 
 fn with_tool(scene: fn()) { scenarios.run(main, autostart: false, scene) }
 
-// Runs the example with some of its text replaced, and returns the reason that it's refused.
-fn refusal(from: Str, to: Str) -> Text {
+// Runs the command on the example with a mistake in it, and returns what it says is wrong.
+fn complaint(from: Str, to: Str) -> Text {
   run = run_command("-", input: example.utf8_lossy().replace(from, to))
   expect run.exit_code == 1 and run.stdout == ""
   run.stderr.trim_prefix("settle: ").trim_end()
@@ -66,37 +67,62 @@ test "a bad `drop_longest`, or one that leaves too few cycles, is refused" with 
       ("1.5", `"contract.drop_longest": must be a whole number`),
       ("null", `"contract.drop_longest": is null`),
     ] {
-      input =
-        log_example.utf8_lossy().replace(`"price"`, "\"drop_longest\": {drop_longest}, \"price\"")
-      expect run_command("-", input) == CommandResult { exit_code: 1, stderr: "settle: {reason}\n" }
+      logged = welded("[74, 76]", load: `[62, {"seconds": 70, "customer_stop": 4}]`)
+      expect run_command("-", input: ProjectJson { ..logged, min_cycles: "2", drop_longest }.text())
+        == CommandResult { exit_code: 1, stderr: "settle: {reason}\n" }
+    }
+  })
+}
+
+test "a bad payment, time or retest is refused with exit code 1" with scenarios {
+  retested = ProjectJson {
+    changes: [ChangeJson { ..adding("load", 4), effective: "2027-03-02" }],
+    tests: [complete("50", "60"), partial(`"weld": 60`)],
+  }
+
+  with_tool(() => {
+    for (project, reason) in [
+      (ProjectJson { paid: "200000.01" }, `"paid": it's more than the holdback`),
+      (ProjectJson { paid: "109.000" }, `"paid": must have at most 2 digits after the point`),
+      (
+        welded("1.1"),
+        `test 1: the time of "door" at "weld" is under a tenth of the guaranteed time`,
+      ),
+      (
+        retested,
+        `test 2: "door" must be measured again at "load", because its approved time has changed`,
+      ),
+    ] {
+      expect run_command("-", input: project.text())
+        == CommandResult { exit_code: 1, stderr: "settle: {reason}\n" }
     }
   })
 }
 
 test "a number that's out of range is refused" with scenarios {
   with_tool(() => {
-    expect refusal(": 200000,", ": 2000000.01,")
+    expect complaint(": 200000,", ": 2000000.01,")
       == `"contract": the holdback is more than the price`
-    expect refusal(": 200000,", ": -1,") == `"contract.holdback": must be at least 0`
-    expect refusal(`"tolerance": 1`, `"tolerance": 101`).ends_with("must be 0 to 100")
-    expect refusal("36.5", "0").ends_with("must be more than 0")
-    expect refusal("36.5", "36.5001").ends_with("must have at most 3 digits after the point")
-    expect refusal(`"weld": 10`, `"weld": -1`).ends_with("must be at least 0")
-    expect refusal(`"quantity": 3`, `"quantity": 0`).ends_with("must be at least 1")
-    expect refusal(`"quantity": 3`, `"quantity": 9000000000000000000`)
+    expect complaint(": 200000,", ": -1,") == `"contract.holdback": must be at least 0`
+    expect complaint(`"tolerance": 1`, `"tolerance": 101`).ends_with("must be 0 to 100")
+    expect complaint("36.5", "0").ends_with("must be more than 0")
+    expect complaint("36.5", "36.5001").ends_with("must have at most 3 digits after the point")
+    expect complaint(`"weld": 10`, `"weld": -1`).ends_with("must be at least 0")
+    expect complaint(`"quantity": 3`, `"quantity": 0`).ends_with("must be at least 1")
+    expect complaint(`"quantity": 3`, `"quantity": 9000000000000000000`)
       == "the times and quantities are too large to add up"
   })
 }
 
 test "a refusal gives the names of a bad figure, and its line" with scenarios {
   with_tool(() => {
-    expect refusal("36.5", "-1") == `"tests[0].measured.door.load, line 27": must be more than 0`
-    expect refusal("2027-02-15", "2027-02-30")
+    expect complaint("36.5", "-1") == `"tests[0].measured.door.load, line 27": must be more than 0`
+    expect complaint("2027-02-15", "2027-02-30")
       == `"changes.CO-2 second hood scan.effective, line 19": must be a date, such as 2026-01-02`
-    expect refusal(`"quantity": 1,`, "") == `"contract.products.hood.quantity, line 8": is needed`
-    expect refusal(`"quantity": 1`, `"quantty": 1`)
+    expect complaint(`"quantity": 1,`, "") == `"contract.products.hood.quantity, line 8": is needed`
+    expect complaint(`"quantity": 1`, `"quantty": 1`)
       == `"contract.products.hood": line 8: quantty isn't allowed here. Did you mean quantity?`
-    expect refusal(`"rejected"`, `"\ud800"`)
+    expect complaint(`"rejected"`, `"\ud800"`)
       == `"changes.CO-2 second hood scan.status": has half of a surrogate pair`
   })
 }
@@ -117,26 +143,26 @@ test "a bad figure that's last in its object is refused at its own line" with sc
 
 test "a project that's misspelled, incomplete or ambiguous is refused" with scenarios {
   with_tool(() => {
-    expect refusal("tolerance", "tolerence").ends_with("Did you mean tolerance?")
-    expect refusal(`"weld": 10`, `"wled": 10`)
+    expect complaint("tolerance", "tolerence").ends_with("Did you mean tolerance?")
+    expect complaint(`"weld": 10`, `"wled": 10`)
       == `change "CO-1 thicker door skin": "door" has no station "wled"`
-    expect refusal(`"hood": { "load"`, `"roof": { "load"`)
+    expect complaint(`"hood": { "load"`, `"roof": { "load"`)
       == `test 1: the contract has no product "roof"`
-    expect refusal(`"load": 36.5,`, "") == `test 1: "door" wasn't measured at "load"`
-    expect refusal("04-12", "02-12") == "test 2: it's dated before the test above it"
-    expect refusal("CO-2 second hood scan", "CO-1 thicker door skin").ends_with("appears twice")
-    expect refusal(`"load": 30, "weld": 50, "inspect": 40`, "").ends_with("at least one station")
+    expect complaint(`"load": 36.5,`, "") == `test 1: "door" wasn't measured at "load"`
+    expect complaint("04-12", "02-12") == "test 2: it's dated before the test above it"
+    expect complaint("CO-2 second hood scan", "CO-1 thicker door skin").ends_with("appears twice")
+    expect complaint(`"load": 30, "weld": 50, "inspect": 40`, "").ends_with("at least one station")
   })
 }
 
 test "money and percentages with too many places are refused, and not rounded" with scenarios {
   with_tool(() => {
     for amount in [": 2000000", ": 200000", ": 10000"] {
-      expect refusal("{amount},", "{amount}.001,").ends_with("at most 2 digits after the point")
-      expect refusal("{amount},", "{amount}.000,").ends_with("at most 2 digits after the point")
+      expect complaint("{amount},", "{amount}.001,").ends_with("at most 2 digits after the point")
+      expect complaint("{amount},", "{amount}.000,").ends_with("at most 2 digits after the point")
     }
 
-    expect refusal(`"tolerance": 1`, `"tolerance": 1.00001`)
+    expect complaint(`"tolerance": 1`, `"tolerance": 1.00001`)
       .ends_with("at most 4 digits after the point")
   })
 }
@@ -144,7 +170,7 @@ test "money and percentages with too many places are refused, and not rounded" w
 test "an unknown field is refused in every part of a project" with scenarios {
   with_tool(() => {
     for field in ["contract", "price", "per_point", "quantity", "status", "date"] {
-      expect refusal("\"{field}\":", "\"note\": 1, \"{field}\":").ends_with("isn't allowed here")
+      expect complaint("\"{field}\":", "\"note\": 1, \"{field}\":").ends_with("isn't allowed here")
     }
   })
 }
@@ -157,10 +183,10 @@ test "a repeated field, product or station is refused" with scenarios {
       `"weld": 50,`,
       `"load": 36.5,`,
     ] {
-      expect refusal(entry, "{entry} {entry}").ends_with("appears twice")
+      expect complaint(entry, "{entry} {entry}").ends_with("appears twice")
     }
 
-    expect refusal(`"weld": 10`, `"weld": 10, "weld": 10`).ends_with("appears twice")
+    expect complaint(`"weld": 10`, `"weld": 10, "weld": 10`).ends_with("appears twice")
   })
 }
 

@@ -1,4 +1,4 @@
-import ./fixtures { door_change, door_line, door_test }
+import ./fixtures/door_line { door_change, door_line, door_test }
 import ./units { Seconds }
 
 test "approved changes add up from the day that they take effect, and no others count" {

@@ -1,5 +1,5 @@
 // Makes one mistake in a generated project, and expects the refusal to say exactly where it is.
-import ./fixtures { march }
+import ./fixtures/door_line { march }
 import ./measurement { Cycle }
 import ./mismatch { Mismatch, Source }
 import ./project { Change, Project, Status }

@@ -1,4 +1,4 @@
-import ./fixtures { door_change, door_line, door_test }
+import ./fixtures/door_line { door_change, door_line, door_test }
 import ./project { Test }
 import ./units { Seconds, TooLarge }
 

@@ -1,4 +1,4 @@
-import ./fixtures { door_change, door_line, door_test, march }
+import ./fixtures/door_line { door_change, door_line, door_test, march }
 import ./measurement { Cycle }
 import ./project { Change, Product, Test }
 
