@@ -5,7 +5,7 @@ import robot_line {
   Test, Timing, TooLarge, parse, settle, slow_stations,
 }
 import time { Date }
-import ./fixtures/door_line { door_change, door_line, door_test }
+import ../fixtures/door_line { door_change, door_line, door_test }
 
 // A change adds 12 s to the weld's 60 s, and one test measures it.
 fn tested_once(weld: CycleTime) -> Project {

@@ -1,7 +1,22 @@
-// Spoils one member of a project's JSON, and expects the refusal to name it, whatever the names.
+// A refusal gives the path of a bad figure, with the project's own names in it.
 import json
 import robot_line { parse }
-import ./fixtures/json_text { braced }
+import ../fixtures/door_json { ProductJson, ProjectJson, adding, refusal, welded }
+import ../fixtures/json_text { braced }
+
+test "a bad figure is refused with the names of its change, product and station" {
+  expect refusal(welded("-1")) == `"tests[0].measured.door.weld": must be more than 0`
+  expect refusal(welded("60.0001"))
+    == `"tests[0].measured.door.weld": must have at most 3 digits after the point`
+  expect refusal(welded(`66, "weld": 66`)) == `"tests[0].measured.door.weld": appears twice`
+  expect refusal(ProjectJson { changes: [adding("weld", -1)] })
+    == `"changes.CO-1.added.door.weld": must be at least 0`
+  expect refusal(ProjectJson { products: [ProductJson { quantity: "0" }] })
+    == `"contract.products.door.quantity": must be at least 1`
+}
+
+// The rest spoils one member of a project's JSON, and expects the refusal to name it, whatever the
+// names.
 
 // A sign means something in JSON or in a path, or ends a line.
 const signs: List<Char> = "\"\\\{}[:,.* \n\r\u{85}\u{2028}ü🚪".char_list()

@@ -1,6 +1,6 @@
-// The owner's worked cases, in which a change uses up a station's slack or goes beyond it.
+// Whose delay it is and what it costs, when a change uses up a station's slack or goes beyond it.
 import robot_line { Movement, TestResult }
-import ./fixtures/door_json {
+import ../fixtures/door_json {
   ProductJson, ProjectJson, TestJson, adding, door_times, settled, statement,
 }
 

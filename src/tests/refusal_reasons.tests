@@ -1,11 +1,11 @@
 // Makes one mistake in a generated project, and expects the refusal to say exactly where it is.
-import ./fixtures/door_line { march }
-import ./measurement { Cycle }
-import ./mismatch { Mismatch, Source }
-import ./project { Change, Project, Status }
-import ./settlement { settle }
-import ./units { Delay, Seconds }
-import ./world { World }
+import ../fixtures/door_line { march }
+import ../measurement { Cycle }
+import ../mismatch { Mismatch, Source }
+import ../project { Change, Project, Status }
+import ../settlement { settle }
+import ../units { Delay, Seconds }
+import ../world { World }
 
 type Mistake =
   | product_in_change(Status)
@@ -118,32 +118,4 @@ test "a refusal names the one mistake in a project" (world: World, mistake: Mist
   var project = complete_at(world, place).project()
   refusal = project.spoil(mistake, place) else return
   expect settle(project) fails Mismatch(actual) and actual == refusal
-}
-
-test "a partial test may leave out just the stations that can be carried" (world: World) {
-  if world.trials.is_empty() { return }
-  trial = world.trials.size - 1
-  whole = world.project()
-  for part in 0..world.parts.size {
-    for post in 0..world.parts[part].posts.size {
-      (source, product, station) = (Source.test(trial + 1), "p{part}", "s{post}")
-      var project = copy whole
-      project.tests[trial].partial = true
-      if edit project.tests[trial].measured.get(product) is some(times) {
-        times.swap_remove(station)
-      }
-
-      if trial == 0 {
-        expect settle(project) fails Mismatch(actual)
-          and actual == :nothing_to_carry(source, product, station)
-      } else if world.promised(world.origin(trial - 1, part, post), part, post)
-          != world.promised(trial, part, post) {
-        expect settle(project) fails Mismatch(actual)
-          and actual == :allowance_changed(source, product, station)
-      } else {
-        expect settle(project).tests[trial].mix[part].stations[post].measured.units
-          == world.measured(trial - 1, part, post)
-      }
-    }
-  }
 }

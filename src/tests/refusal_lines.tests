@@ -1,8 +1,31 @@
-// Lays out a generated project with line breaks anywhere, makes one mistake at each of its values
-// in turn, and expects a refusal to give the line on which that mistake was written.
+// A refusal gives the line on which the mistake was written.
 import json { Node }
 import robot_line { parse }
-import ./world { World }
+import ../fixtures/door_json {
+  ProductJson, ProjectJson, TestJson, refusal, refusal_of_text, welded,
+}
+import ../fixtures/json_text { object }
+import ../world { World }
+
+test "a bad cycle is refused at its own line, even if the commas start the lines" {
+  expect refusal(welded("[60\n, 0\n, 60]"))
+    == `"tests[0].measured.door.weld[1], line 2": must be more than 0`
+}
+
+test "a long path isn't cut short in the middle of its line number" {
+  name = each("", "é", "\n\"") + "d".repeat(each(950..1000))
+  project = ProjectJson {
+    products: [ProductJson { name }],
+    tests: [TestJson { measured: object([(name, `{"load": 50, "weld": 0}`)]) }],
+  }
+
+  message = refusal_of_text("\n".repeat(122) + project.text()) else panic("it was settled")
+  (_, line) = message.cut_text(", line ")
+  if line is some(rest) { expect rest == `123": must be more than 0` }
+}
+
+// The rest lays out a generated project with line breaks anywhere, and makes one mistake at each of
+// its values in turn.
 
 table Gap    | text: Str {
   nothing    | ""
