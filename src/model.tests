@@ -1,14 +1,14 @@
 // Compares whole settlements with a plain model, which shares no code with the library.
 import ./settlement
-import ./world { World, march_date }
+import ./world { DrawnProject, march_date }
 
-// One product's cycle times in one trial.
-pub data Cycle { quantity: Int, agreed: Int, restated: Int, measured: Int }
+// One product's cycle times in one test.
+pub data ModelPace { quantity: Int, agreed: Int, restated: Int, measured: Int }
 
 pub type Outcome = passed | failed | accepted_short
 
-pub data Round {
-  cycles: List<Cycle>,
+pub data ModelResult {
+  paces: List<ModelPace>,
   shortfall: Int,
   outcome: Outcome,
   deduct: Int,
@@ -17,40 +17,46 @@ pub data Round {
 }
 
 pub data Model {
-  rounds: List<Round> = [],
+  results: List<ModelResult> = [],
   deducted: Int = 0,
   released: Int = 0,
   is_accepted: Bool = false,
 }
 
-fn cycles_of(world: World, trial: Int) -> List<Cycle> {
-  var cycles = List<Cycle>()
-  for index, part in world.parts {
-    var cycle = Cycle { quantity: part.quantity.number(), agreed: 0, restated: 0, measured: 0 }
-    for at, post in part.posts {
-      cycle.agreed = max(cycle.agreed, post.guaranteed.ms())
-      cycle.restated = max(cycle.restated, world.promised(trial, index, at))
-      cycle.measured = max(cycle.measured, world.measured(trial, index, at))
+fn paces_of(drawn: DrawnProject, test: Int) -> List<ModelPace> {
+  var paces = List<ModelPace>()
+  for index, product in drawn.products {
+    var pace = ModelPace {
+      quantity: product.quantity.number(),
+      agreed: 0,
+      restated: 0,
+      measured: 0,
     }
 
-    cycles.push(cycle)
+    for at, station in product.stations {
+      pace.agreed = max(pace.agreed, station.guaranteed.ms())
+      pace.restated = max(pace.restated, drawn.restated(test, index, at))
+      pace.measured = max(pace.measured, drawn.measured(test, index, at))
+    }
+
+    paces.push(pace)
   }
 
-  cycles
+  paces
 }
 
-// Walks through each product's cycle, from one station's promised or real finish to the next.
+// Walks through each product's cycle, from one station's restated or real finish to the next.
 // Returns millionths of the output.
-fn shortfall_of(world: World, trial: Int) -> Int {
+fn shortfall_of(drawn: DrawnProject, test: Int) -> Int {
   var lost: i128 = 0, spent: i128 = 0
-  for index, part in world.parts {
-    promised = List.filled_by(part.posts.size, at => world.promised(trial, index, at))
-    measured = List.filled_by(part.posts.size, at => world.measured(trial, index, at))
+  for index, product in drawn.products {
+    restated = List.filled_by(product.stations.size, at => drawn.restated(test, index, at))
+    measured = List.filled_by(product.stations.size, at => drawn.measured(test, index, at))
     var start = 0
-    for end in (promised + measured).sorted() {
-      stretch = i128(end - start) * part.quantity.number()
+    for end in (restated + measured).sorted() {
+      stretch = i128(end - start) * product.quantity.number()
       spent += stretch
-      if promised.all(time => time < end) { lost += stretch }
+      if restated.all(time => time < end) { lost += stretch }
       start = end
     }
   }
@@ -59,9 +65,9 @@ fn shortfall_of(world: World, trial: Int) -> Int {
 }
 
 // Returns hundredths of a part, by rounding the thousandths as one would on paper.
-pub fn Round.parts_an_hour(self, time_of: fn(Cycle) -> Int) -> Int {
-  parts = @cycles.sum(cycle => cycle.quantity)
-  time = @cycles.sum(cycle => cycle.quantity * time_of(cycle))
+pub fn ModelResult.parts_an_hour(self, time_of: fn(ModelPace) -> Int) -> Int {
+  parts = @paces.sum(pace => pace.quantity)
+  time = @paces.sum(pace => pace.quantity * time_of(pace))
   (Int(i128(parts) * 3_600_000_000 / time) + 5) / 10
 }
 
@@ -71,20 +77,20 @@ table outcome_of(is_short: Bool, is_accepted: Bool) -> Outcome {
   true  | true  => :accepted_short
 }
 
-pub fn model_of(world: World) -> Model {
+pub fn model_of(drawn: DrawnProject) -> Model {
   var model = Model {}
-  for index, trial in world.trials {
-    shortfall = shortfall_of(world, index)
-    charged = max(shortfall - world.tolerance.millionths(), 0)
-    most = if model.is_accepted { model.deducted } else { world.holdback() }
-    owed = min(Int(i128(charged) * world.per_point() / 10_000), most)
-    if charged == 0 or trial.is_accepted() { model.is_accepted = true }
-    paid = if model.is_accepted { world.holdback() - owed } else { 0 }
+  for index, test in drawn.tests {
+    shortfall = shortfall_of(drawn, index)
+    charged = max(shortfall - drawn.tolerance.millionths(), 0)
+    most = if model.is_accepted { model.deducted } else { drawn.holdback() }
+    owed = min(Int(i128(charged) * drawn.per_point() / 10_000), most)
+    if charged == 0 or test.is_accepted() { model.is_accepted = true }
+    paid = if model.is_accepted { drawn.holdback() - owed } else { 0 }
 
-    model.rounds.push(Round {
-      cycles: cycles_of(world, index),
+    model.results.push(ModelResult {
+      paces: paces_of(drawn, index),
       shortfall,
-      outcome: outcome_of(is_short: charged > 0, is_accepted: trial.is_accepted()),
+      outcome: outcome_of(is_short: charged > 0, is_accepted: test.is_accepted()),
       deduct: max(owed - model.deducted, 0),
       give_back: max(model.deducted - owed, 0),
       release: paid - model.released,
@@ -97,26 +103,26 @@ pub fn model_of(world: World) -> Model {
   model
 }
 
-test "a settlement matches the model" (world: World) {
-  settled = settlement.settle(world.project())
-  model = model_of(world)
-  expect settled.tests.size == world.trials.size
+test "a settlement matches the model" (drawn: DrawnProject) {
+  settled = settlement.settle(drawn.project())
+  model = model_of(drawn)
+  expect settled.tests.size == drawn.tests.size
 
-  for index, round in model.rounds {
+  for index, expected in model.results {
     actual = settled.tests[index]
-    expect "{actual.date}" == march_date(world.day(index))
-    expect actual.output.agreed.units == round.parts_an_hour(cycle => cycle.agreed)
-    expect actual.output.restated.units == round.parts_an_hour(cycle => cycle.restated)
-    expect actual.output.measured.units == round.parts_an_hour(cycle => cycle.measured)
-    expect actual.shortfall.units == round.shortfall
-    expect (actual.verdict is :passed) == (round.outcome == :passed)
-    expect (actual.verdict is :failed(_)) == (round.outcome == :failed)
-    expect actual.movement.deduct.units == round.deduct
-    expect actual.movement.give_back.units == round.give_back
-    expect actual.movement.release.units == round.release
+    expect "{actual.date}" == march_date(drawn.day(index))
+    expect actual.output.agreed.units == expected.parts_an_hour(pace => pace.agreed)
+    expect actual.output.restated.units == expected.parts_an_hour(pace => pace.restated)
+    expect actual.output.measured.units == expected.parts_an_hour(pace => pace.measured)
+    expect actual.shortfall.units == expected.shortfall
+    expect (actual.verdict is :passed) == (expected.outcome == :passed)
+    expect (actual.verdict is :failed(_)) == (expected.outcome == :failed)
+    expect actual.movement.deduct.units == expected.deduct
+    expect actual.movement.give_back.units == expected.give_back
+    expect actual.movement.release.units == expected.release
   }
 
-  expect settled.holdback.held.units == world.holdback() - model.deducted - model.released
+  expect settled.holdback.held.units == drawn.holdback() - model.deducted - model.released
   expect settled.holdback.is_accepted == model.is_accepted
-  expect settled.adjusted_price.units == world.price() - model.deducted
+  expect settled.adjusted_price.units == drawn.price() - model.deducted
 }

@@ -1,8 +1,8 @@
 // Compares every word and figure of a statement with what the plain model says it should be.
-import ./model { Model, Outcome, Round, model_of }
+import ./model { Model, Outcome, ModelResult, model_of }
 import ./settlement
 import ./statement
-import ./world { Order, World, decimal, march_date }
+import ./world { DrawnChange, DrawnProject, decimal, march_date }
 
 fn money(cents: Int) -> Text { "{(cents / 100).with_commas()}.{(cents % 100).zero_pad(2)}" }
 
@@ -19,30 +19,30 @@ table outcome_words(outcome: Outcome) -> Str {
   :accepted_short => "accepted with a shortfall"
 }
 
-fn product_rows(world: World, trial: Int, round: Round) -> List<Text> {
+fn product_rows(drawn: DrawnProject, test: Int, expected: ModelResult) -> List<Text> {
   var rows: List<Text> = ["Product|Bottleneck|Agreed|Restated|Measured|Customer delay|Maker delay"]
-  for index, cycle in round.cycles {
-    posts = world.parts[index].posts
+  for index, pace in expected.paces {
+    stations = drawn.products[index].stations
     slowest = List
-      .filled_by(posts.size, at => at)
-      .filter(at => world.measured(trial, index, at) == cycle.measured)
-      .sorted_by(at => world.promised(trial, index, at) - posts[at].guaranteed.ms())
-    customer = cycle.measured.clamp(cycle.agreed, cycle.restated) - cycle.agreed
-    maker = max(cycle.measured, cycle.restated) - cycle.restated
-    times = [cycle.agreed, cycle.restated, cycle.measured, customer, maker].map(seconds)
+      .filled_by(stations.size, at => at)
+      .filter(at => drawn.measured(test, index, at) == pace.measured)
+      .sorted_by(at => drawn.restated(test, index, at) - stations[at].guaranteed.ms())
+    customer = pace.measured.clamp(pace.agreed, pace.restated) - pace.agreed
+    maker = max(pace.measured, pace.restated) - pace.restated
+    times = [pace.agreed, pace.restated, pace.measured, customer, maker].map(seconds)
     rows.push("p{index}|s{slowest[0]}|{times.join("|")}")
   }
 
   rows
 }
 
-fn slow_station_rows(world: World, trial: Int, round: Round) -> List<Text> {
+fn slow_station_rows(drawn: DrawnProject, test: Int, expected: ModelResult) -> List<Text> {
   var rows = List<Text>()
-  for index, part in world.parts {
-    for at in 0..part.posts.size {
-      measured = world.measured(trial, index, at)
-      over = measured - world.promised(trial, index, at)
-      limits = if measured < round.cycles[index].measured { "no" } else { "yes" }
+  for index, product in drawn.products {
+    for at in 0..product.stations.size {
+      measured = drawn.measured(test, index, at)
+      over = measured - drawn.restated(test, index, at)
+      limits = if measured < expected.paces[index].measured { "no" } else { "yes" }
       if over > 0 { rows.push("p{index}|s{at}|{seconds(over)}|{limits}") }
     }
   }
@@ -54,24 +54,24 @@ fn slow_station_rows(world: World, trial: Int, round: Round) -> List<Text> {
   rows
 }
 
-// The cell of the column that's there only if the contract drops cycles.
-fn dropped_cell(world: World, text: Str) -> Text {
-  if world.drop_longest() > 0 { "|{text}" } else { "" }
+// The cell of the column that's there only if the contract drops paces.
+fn dropped_cell(drawn: DrawnProject, text: Str) -> Text {
+  if drawn.drop_longest() > 0 { "|{text}" } else { "" }
 }
 
-fn timing_rows(world: World, trial: Int) -> List<Text> {
+fn timing_rows(drawn: DrawnProject, test: Int) -> List<Text> {
   var rows = List<Text>()
-  for index, part in world.parts {
-    for at in 0..part.posts.size {
-      origin = world.origin(trial, index, at)
-      start = "p{index}|s{at}|{seconds(world.measured(trial, index, at))}"
-      if world.reading(origin, index, at) is :logged(laps) {
-        kept = world.kept(laps, world.promised(origin, index, at))
-        dropped = dropped_cell(world, "{laps.size - kept.size}")
-        stops = seconds(kept.sum(lap => lap.stop.ms()))
+  for index, product in drawn.products {
+    for at in 0..product.stations.size {
+      origin = drawn.origin(test, index, at)
+      start = "p{index}|s{at}|{seconds(drawn.measured(test, index, at))}"
+      if drawn.measurement(origin, index, at) is :logged(cycles) {
+        kept = drawn.kept(cycles, drawn.restated(origin, index, at))
+        dropped = dropped_cell(drawn, "{cycles.size - kept.size}")
+        stops = seconds(kept.sum(cycle => cycle.stop.ms()))
         rows.push("{start}|{kept.size}{dropped}|{stops}|{origin + 1}")
-      } else if origin < trial {
-        rows.push("{start}|1{dropped_cell(world, "0")}|0 s|{origin + 1}")
+      } else if origin < test {
+        rows.push("{start}|1{dropped_cell(drawn, "0")}|0 s|{origin + 1}")
       }
     }
   }
@@ -79,38 +79,38 @@ fn timing_rows(world: World, trial: Int) -> List<Text> {
   if rows.size > 0 {
     rows.insert(
       0,
-      "Product|Station|Time|Cycles{dropped_cell(world, "Dropped")}|Customer stops|From test",
+      "Product|Station|Time|Cycles{dropped_cell(drawn, "Dropped")}|Customer stops|From test",
     )
   }
 
   rows
 }
 
-fn counted_cell(order: Order, day: Int) -> Text {
-  if order.status != :approved { return "no, {order.status.name}" }
-  if day < order.day { return "no, begins {march_date(order.day)}" }
-  if order.days is some(days) and day - order.day >= days {
-    return "no, ended {march_date(order.day + days - 1)}"
+fn counted_cell(change: DrawnChange, day: Int) -> Text {
+  if change.status != :approved { return "no, {change.status.name}" }
+  if day < change.day { return "no, begins {march_date(change.day)}" }
+  if change.days is some(days) and day - change.day >= days {
+    return "no, ended {march_date(change.day + days - 1)}"
   }
 
   "yes"
 }
 
-fn change_rows(world: World, trial: Int) -> List<Text> {
+fn change_rows(drawn: DrawnProject, test: Int) -> List<Text> {
   var rows = List<Text>()
-  for index, order in world.orders {
-    rows.push("CO-{index}|{counted_cell(order, world.day(trial))}")
+  for index, change in drawn.changes {
+    rows.push("CO-{index}|{counted_cell(change, drawn.day(test))}")
   }
 
   if rows.size > 0 { rows.insert(0, "Change|Counted") }
   rows
 }
 
-fn instruction(round: Round) -> Text {
-  deduct = "deduct {money(round.deduct)}"
-  give_back = "give back {money(round.give_back)} to the holdback"
-  release = "release {money(round.release)} to the maker"
-  match (round.deduct, round.give_back, round.release) {
+fn instruction(expected: ModelResult) -> Text {
+  deduct = "deduct {money(expected.deduct)}"
+  give_back = "give back {money(expected.give_back)} to the holdback"
+  release = "release {money(expected.release)} to the maker"
+  match (expected.deduct, expected.give_back, expected.release) {
     (0, 0, 0) => "nothing moves"
     (0, 0, _) => release
     (0, _, 0) => give_back
@@ -120,32 +120,32 @@ fn instruction(round: Round) -> Text {
   }
 }
 
-fn test_lines(world: World, trial: Int, round: Round) -> List<Text> {
-  agreed = decimal(round.parts_an_hour(cycle => cycle.agreed), 2)
-  restated = decimal(round.parts_an_hour(cycle => cycle.restated), 2)
-  measured = decimal(round.parts_an_hour(cycle => cycle.measured), 2)
+fn test_lines(drawn: DrawnProject, test: Int, expected: ModelResult) -> List<Text> {
+  agreed = decimal(expected.parts_an_hour(pace => pace.agreed), 2)
+  restated = decimal(expected.parts_an_hour(pace => pace.restated), 2)
+  measured = decimal(expected.parts_an_hour(pace => pace.measured), 2)
   var lines: List<Text> = [
-    "Test {trial + 1} on {march_date(world.day(trial))}: {outcome_words(round.outcome)}",
+    "Test {test + 1} on {march_date(drawn.day(test))}: {outcome_words(expected.outcome)}",
   ]
-  lines.append(product_rows(world, trial, round))
-  lines.append(slow_station_rows(world, trial, round))
-  lines.append(timing_rows(world, trial))
-  lines.append(change_rows(world, trial))
+  lines.append(product_rows(drawn, test, expected))
+  lines.append(slow_station_rows(drawn, test, expected))
+  lines.append(timing_rows(drawn, test))
+  lines.append(change_rows(drawn, test))
   lines.push("Parts an hour: {agreed} agreed, {restated} restated, {measured} measured")
-  lines.push("Maker's shortfall: {shortest(round.shortfall, 4)}%")
-  lines.push("Money: {instruction(round)}")
+  lines.push("Maker's shortfall: {shortest(expected.shortfall, 4)}%")
+  lines.push("Money: {instruction(expected)}")
   lines
 }
 
-fn closing_lines(world: World, model: Model) -> List<Text> {
+fn closing_lines(drawn: DrawnProject, model: Model) -> List<Text> {
   [
     if model.is_accepted { "The line is accepted." } else { "The line isn't accepted yet." },
     "Released|{money(model.released)}",
     "Deducted|{money(model.deducted)}",
-    "Still held|{money(world.holdback() - model.released - model.deducted)}",
-    "Original holdback|{money(world.holdback())}",
-    "Agreed price|{money(world.price())}",
-    "Adjusted price|{money(world.price() - model.deducted)}",
+    "Still held|{money(drawn.holdback() - model.released - model.deducted)}",
+    "Original holdback|{money(drawn.holdback())}",
+    "Agreed price|{money(drawn.price())}",
+    "Adjusted price|{money(drawn.price() - model.deducted)}",
   ]
 }
 
@@ -167,12 +167,12 @@ fn without_layout(text: Str) -> List<Text> {
   })
 }
 
-test "a statement says what the model does, and nothing else" (world: World) {
-  model = model_of(world)
-  var expected = List<Text>()
-  for trial, round in model.rounds { expected.append(test_lines(world, trial, round)) }
+test "a statement says what the model does, and nothing else" (drawn: DrawnProject) {
+  model = model_of(drawn)
+  var lines = List<Text>()
+  for test, expected in model.results { lines.append(test_lines(drawn, test, expected)) }
 
-  expected.append(closing_lines(world, model))
-  if world.paid() is some(paid) { expected.append(payment_lines(paid, model.released)) }
-  expect without_layout(statement.render(settlement.settle(world.project()))) == expected
+  lines.append(closing_lines(drawn, model))
+  if drawn.paid() is some(paid) { lines.append(payment_lines(paid, model.released)) }
+  expect without_layout(statement.render(settlement.settle(drawn.project()))) == lines
 }

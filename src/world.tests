@@ -1,4 +1,5 @@
-// Generated projects, in plain numbers. Times are in milliseconds, and money is in cents.
+// Projects that the tests draw at random, in plain numbers. A `DrawnChange` is written as a
+// `Change`, and so on. Times are in milliseconds, and money is in cents.
 import ./parsing
 import ./project { Project, Status }
 
@@ -14,15 +15,15 @@ type Millionths = Int where 0 <= it <= 1_000_000
 // Whole seconds from so small a range often tie, and a nudge just misses a tie.
 pub type Time = whole(Small) | nudged(Small, Nudge) | free(Large)
 
-// A station that's `promised` runs at its restated guarantee, give or take a millisecond.
-pub type Speed = timed(Time) | promised(Nudge)
+// A speed that's `restated` is the station's restated guarantee, give or take a millisecond.
+pub type Speed = timed(Time) | restated(Nudge)
 
-// A lap is one cycle, whose stop comes on top of its speed. A `plain` one is written as a number,
-// and the others as objects.
+// A cycle's stop comes on top of its speed. A `plain` cycle is written as a number, and the others
+// as objects.
 pub type Stop = plain | left_out | zero | lasting(Time)
-pub data Lap { speed: Speed, stop: Stop }
-pub type Laps = List<Lap> where 1 <= it.size <= 9
-pub type Reading = single(Speed) | logged(Laps)
+pub data DrawnCycle { speed: Speed, stop: Stop }
+pub type DrawnCycles = List<DrawnCycle> where 1 <= it.size <= 9
+pub type DrawnMeasurement = single(Speed) | logged(DrawnCycles)
 
 pub type Count = few(Small) | many(Large)
 pub type Tolerance = left_out | zero | points(Small) | free(Millionths)
@@ -37,34 +38,35 @@ pub type Paid = left_out | nothing | share(Millionths) | nearly_all | all
 pub type Minimum = left_out | one | few(Small)
 
 // How many of a list's longest cycles the contract drops.
-pub type Forgiven = left_out | zero | few(Few)
+pub type Dropped = left_out | zero | few(Few)
 
-// Each station has a reading for as many trials as there can be. A partial trial leaves it out if
-// it `skips` that trial, and may be carried.
-pub data Post { guaranteed: Time, readings: [Reading; 5], skips: [Bool; 5] }
-pub type Posts = List<Post> where 1 <= it.size <= 4
-pub data Part { quantity: Count, posts: Posts }
-pub type Parts = List<Part> where 1 <= it.size <= 3
+// Each station has a measurement for as many tests as there can be. A partial test leaves it out if
+// it `skips` that test, and may be carried.
+pub data DrawnStation { guaranteed: Time, measurements: [DrawnMeasurement; 5], skips: [Bool; 5] }
+pub type DrawnStations = List<DrawnStation> where 1 <= it.size <= 4
+pub data DrawnProduct { quantity: Count, stations: DrawnStations }
+pub type DrawnProducts = List<DrawnProduct> where 1 <= it.size <= 3
 
 // The indexes wrap around, so that they always name a station. No time at all is `none`.
-pub data Addition { part: Index, post: Index, time: Time? }
+pub data Addition { product: Index, station: Index, time: Time? }
 
-// An order's parts are used for `days` days, counting its first, or else for good.
-pub data Order { status: Status, day: Small, days: Small?, additions: List<Addition> }
+// A change's parts are used for `days` days, counting its first, or else for good.
+pub data DrawnChange { status: Status, day: Small, days: Small?, additions: List<Addition> }
 
-pub data Trial { days_later: Gap, die: Small, is_partial: Bool }
-pub type Trials = List<Trial> where it.size <= 5
+// A test is accepted only if its `acceptance` is 6, so that there are long runs of failures too.
+pub data DrawnTest { days_later: Gap, acceptance: Small, is_partial: Bool }
+pub type DrawnTests = List<DrawnTest> where it.size <= 5
 
-pub data World {
-  parts: Parts,
-  orders: List<Order>,
-  trials: Trials,
+pub data DrawnProject {
+  products: DrawnProducts,
+  changes: List<DrawnChange>,
+  tests: DrawnTests,
   stakes: Stakes,
-  paid_before: Cents,  // the rest of the price
+  rest_of_price: Cents,
   tolerance: Tolerance,
   holdback_paid: Paid,
   minimum: Minimum,
-  forgiven: Forgiven,
+  dropped: Dropped,
 }
 
 pub fn Time.ms(self) -> Int {
@@ -90,10 +92,9 @@ pub fn Tolerance.millionths(self) -> Int {
   }
 }
 
-// Few trials are accepted, so that there are long runs of failures too.
-pub fn Trial.is_accepted(self) -> Bool { @die == 6 }
+pub fn DrawnTest.is_accepted(self) -> Bool { @acceptance == 6 }
 
-pub fn World.holdback(self) -> Int {
+pub fn DrawnProject.holdback(self) -> Int {
   match @stakes {
     :usual => 50_000
     :scaled(scale) => 100_000 * scale
@@ -101,7 +102,7 @@ pub fn World.holdback(self) -> Int {
   }
 }
 
-pub fn World.per_point(self) -> Int {
+pub fn DrawnProject.per_point(self) -> Int {
   match @stakes {
     :usual => 777
     :scaled(scale) => 999 * scale
@@ -109,9 +110,9 @@ pub fn World.per_point(self) -> Int {
   }
 }
 
-pub fn World.price(self) -> Int { @holdback() + @paid_before }
+pub fn DrawnProject.price(self) -> Int { @holdback() + @rest_of_price }
 
-pub fn World.paid(self) -> Int? {
+pub fn DrawnProject.paid(self) -> Int? {
   match @holdback_paid {
     :left_out => none
     :nothing => 0
@@ -121,34 +122,37 @@ pub fn World.paid(self) -> Int? {
   }
 }
 
-// The day of March on which a trial takes place.
-pub fn World.day(self, trial: Int) -> Int { 1 + @trials[..trial + 1].sum(each => each.days_later) }
+// The day of March on which a test takes place.
+pub fn DrawnProject.day(self, test: Int) -> Int {
+  1 + @tests[..test + 1].sum(each => each.days_later)
+}
 
-// What an order adds at a station, if it names that station.
-fn World.added_by(self, order: Order, part: Int, post: Int) -> Int? {
-  addition = try order.additions.first_where(each => {
-    each.part % @parts.size == part and each.post % @parts[part].posts.size == post
+// What a change adds at a station, if it names that station.
+fn DrawnProject.added_by(self, change: DrawnChange, product: Int, station: Int) -> Int? {
+  addition = try change.additions.first_where(each => {
+    each.product % @products.size == product
+      and each.station % @products[product].stations.size == station
   })
 
   addition.time?.ms() else 0
 }
 
-fn Order.is_used_on(self, date: Int) -> Bool {
+fn DrawnChange.is_used_on(self, date: Int) -> Bool {
   days_before = date - @day
   if @days is some(days) { 0 <= days_before < days } else { days_before >= 0 }
 }
 
-pub fn World.promised(self, trial: Int, part: Int, post: Int) -> Int {
-  added = @orders
-    .filter(order => order.status == :approved and order.is_used_on(@day(trial)))
-    .sum(order => @added_by(order, part, post) else 0)
-  @parts[part].posts[post].guaranteed.ms() + added
+pub fn DrawnProject.restated(self, test: Int, product: Int, station: Int) -> Int {
+  added = @changes
+    .filter(change => change.status == :approved and change.is_used_on(@day(test)))
+    .sum(change => @added_by(change, product, station) else 0)
+  @products[product].stations[station].guaranteed.ms() + added
 }
 
-fn Speed.ms(self, promised: Int) -> Int {
+fn Speed.ms(self, restated: Int) -> Int {
   match self {
     :timed(time) => time.ms()
-    :promised(nudge) => max(promised + nudge, 1)
+    :restated(nudge) => max(restated + nudge, 1)
   }
 }
 
@@ -156,47 +160,48 @@ pub fn Stop.ms(self) -> Int {
   if self is :lasting(time) { time.ms() } else { 0 }
 }
 
-fn World.min_cycles(self) -> Int {
+fn DrawnProject.min_cycles(self) -> Int {
   if @minimum is :few(count) { count } else { 1 }
 }
 
-pub fn World.drop_longest(self) -> Int {
-  if @forgiven is :few(count) { count } else { 0 }
+pub fn DrawnProject.drop_longest(self) -> Int {
+  if @dropped is :few(count) { count } else { 0 }
 }
 
 // A speed that's under a tenth of the guarantee is slowed until it's just allowed.
-fn Post.allowed(self, speed: Speed) -> Speed {
+fn DrawnStation.allowed(self, speed: Speed) -> Speed {
   tenth = (@guaranteed.ms() + 9) / 10
   if speed is :timed(time) and time.ms() < tenth { :timed(:free(tenth)) } else { speed }
 }
 
-fn Post.reading(self, trial: Int) -> Reading {
-  match @readings[trial] {
+fn DrawnStation.measurement(self, test: Int) -> DrawnMeasurement {
+  match @measurements[test] {
     :single(speed) => :single(@allowed(speed))
-    :logged(laps) => :logged(laps.map(lap => Lap { ..lap, speed: @allowed(lap.speed) }))
+    :logged(cycles) =>
+      :logged(cycles.map(cycle => DrawnCycle { ..cycle, speed: @allowed(cycle.speed) }))
   }
 }
 
-// A reading that's too short for the contract is repeated until it's just long enough.
-pub fn World.reading(self, trial: Int, part: Int, post: Int) -> Reading {
-  drawn = @parts[part].posts[post].reading(trial)
-  laps: List<Lap> = match drawn {
-    :single(speed) => [Lap { speed, stop: :plain }]
+// A measurement that's too short for the contract is repeated until it's just long enough.
+pub fn DrawnProject.measurement(self, test: Int, product: Int, station: Int) -> DrawnMeasurement {
+  given = @products[product].stations[station].measurement(test)
+  cycles: List<DrawnCycle> = match given {
+    :single(speed) => [DrawnCycle { speed, stop: :plain }]
     :logged(logged) => logged
   }
 
   needed = max(@min_cycles() + @drop_longest(), 2 * @drop_longest() + 1)
-  if laps.size >= needed or (drawn is :single(_) and @min_cycles() == 1) { return drawn }
-  :logged(List.filled_by(needed, at => laps[at % laps.size]))
+  if cycles.size >= needed or (given is :single(_) and @min_cycles() == 1) { return given }
+  :logged(List.filled_by(needed, at => cycles[at % cycles.size]))
 }
 
-// Strikes out the first of the slowest laps, once for each that the contract drops.
-pub fn World.kept(self, laps: Laps, promised: Int) -> List<Lap> {
-  var kept: List<Lap> = copy laps
+// Strikes out the first of the slowest cycles, once for each that the contract drops.
+pub fn DrawnProject.kept(self, cycles: DrawnCycles, restated: Int) -> List<DrawnCycle> {
+  var kept: List<DrawnCycle> = copy cycles
   for _ in 0..@drop_longest() {
     var slowest = 0
-    for at, lap in kept {
-      if lap.speed.ms(promised) > kept[slowest].speed.ms(promised) { slowest = at }
+    for at, cycle in kept {
+      if cycle.speed.ms(restated) > kept[slowest].speed.ms(restated) { slowest = at }
     }
 
     kept.remove(slowest)
@@ -205,26 +210,26 @@ pub fn World.kept(self, laps: Laps, promised: Int) -> List<Lap> {
   kept
 }
 
-// The trial whose reading counts at a station in this one.
-pub fn World.origin(self, trial: Int, part: Int, post: Int) -> Int {
+// The test whose measurement counts at a station in this one.
+pub fn DrawnProject.origin(self, test: Int, product: Int, station: Int) -> Int {
   var origin = 0
-  for later in 1..=trial {
-    is_skipped = @trials[later].is_partial and @parts[part].posts[post].skips[later]
-    may_be_carried = @promised(later, part, post) == @promised(origin, part, post)
+  for later in 1..=test {
+    is_skipped = @tests[later].is_partial and @products[product].stations[station].skips[later]
+    may_be_carried = @restated(later, product, station) == @restated(origin, product, station)
     if not (is_skipped and may_be_carried) { origin = later }
   }
 
   origin
 }
 
-pub fn World.measured(self, trial: Int, part: Int, post: Int) -> Int {
-  origin = @origin(trial, part, post)
-  promised = @promised(origin, part, post)
-  match @reading(origin, part, post) {
-    :single(speed) => speed.ms(promised)
-    :logged(laps) => {
-      kept = @kept(laps, promised)
-      kept.sum(lap => lap.speed.ms(promised)) / kept.size
+pub fn DrawnProject.measured(self, test: Int, product: Int, station: Int) -> Int {
+  origin = @origin(test, product, station)
+  restated = @restated(origin, product, station)
+  match @measurement(origin, product, station) {
+    :single(speed) => speed.ms(restated)
+    :logged(cycles) => {
+      kept = @kept(cycles, restated)
+      kept.sum(cycle => cycle.speed.ms(restated)) / kept.size
     }
   }
 }
@@ -238,8 +243,8 @@ pub fn march_date(day: Int) -> Text { "2027-03-{day.zero_pad(2)}" }
 
 fn object(fields: [Text]) -> Text { "\{" + fields.join(", ") + "}" }
 
-fn Lap.json(self, promised: Int) -> Text {
-  seconds = decimal(@speed.ms(promised) + @stop.ms(), 3)
+fn DrawnCycle.json(self, restated: Int) -> Text {
+  seconds = decimal(@speed.ms(restated) + @stop.ms(), 3)
   match @stop {
     :plain => seconds
     :left_out => object(["\"seconds\": {seconds}"])
@@ -248,40 +253,41 @@ fn Lap.json(self, promised: Int) -> Text {
   }
 }
 
-fn World.reading_json(self, trial: Int, part: Int, post: Int) -> Text? {
-  if @origin(trial, part, post) != trial { return none }
+fn DrawnProject.measurement_json(self, test: Int, product: Int, station: Int) -> Text? {
+  if @origin(test, product, station) != test { return none }
 
-  promised = @promised(trial, part, post)
-  match @reading(trial, part, post) {
-    :single(speed) => decimal(speed.ms(promised), 3)
-    :logged(laps) => "[{laps.map(lap => lap.json(promised)).join(", ")}]"
+  restated = @restated(test, product, station)
+  match @measurement(test, product, station) {
+    :single(speed) => decimal(speed.ms(restated), 3)
+    :logged(cycles) => "[{cycles.map(cycle => cycle.json(restated)).join(", ")}]"
   }
 }
 
 // Times by product and station, in the opposite order to the contract's.
-fn World.times_json(self, time_at: fn(Int, Int) -> Text?) -> Text {
+fn DrawnProject.times_json(self, time_at: fn(Int, Int) -> Text?) -> Text {
   var products = List<Text>()
-  for part in reverse 0..@parts.size {
+  for product in reverse 0..@products.size {
     var stations = List<Text>()
-    for post in reverse 0..@parts[part].posts.size {
-      if time_at(part, post) is some(time) { stations.push("\"s{post}\": {time}") }
+    for station in reverse 0..@products[product].stations.size {
+      if time_at(product, station) is some(time) { stations.push("\"s{station}\": {time}") }
     }
 
-    if stations.size > 0 { products.push("\"p{part}\": {object(stations)}") }
+    if stations.size > 0 { products.push("\"p{product}\": {object(stations)}") }
   }
 
   object(products)
 }
 
-fn World.contract_json(self) -> Text {
+fn DrawnProject.contract_json(self) -> Text {
   var products = List<Text>()
-  for index, part in @parts {
+  for index, product in @products {
     var stations = List<Text>()
-    for at, post in part.posts {
-      stations.push("\"s{at}\": {decimal(post.guaranteed.ms(), 3)}")
+    for at, station in product.stations {
+      stations.push("\"s{at}\": {decimal(station.guaranteed.ms(), 3)}")
     }
 
-    terms = object(["\"quantity\": {part.quantity.number()}", "\"guaranteed\": {object(stations)}"])
+    terms =
+      object(["\"quantity\": {product.quantity.number()}", "\"guaranteed\": {object(stations)}"])
     products.push("\"p{index}\": {terms}")
   }
 
@@ -297,34 +303,34 @@ fn World.contract_json(self) -> Text {
     "\"products\": {object(products)}",
   ]
   if @minimum != :left_out { fields.push("\"min_cycles\": {@min_cycles()}") }
-  if @forgiven != :left_out { fields.push("\"drop_longest\": {@drop_longest()}") }
+  if @dropped != :left_out { fields.push("\"drop_longest\": {@drop_longest()}") }
   object(fields)
 }
 
 // This is written by hand, as README.md describes it, so that reading it is tested too.
-pub fn World.json(self) -> Text {
+pub fn DrawnProject.json(self) -> Text {
   var changes = List<Text>(), tests = List<Text>()
-  for index, order in @orders {
-    added = @times_json((part, post) => decimal(try @added_by(order, part, post), 3))
+  for index, change in @changes {
+    added = @times_json((product, station) => decimal(try @added_by(change, product, station), 3))
     var fields: List<Text> = [
-      "\"status\": \"{order.status.name}\"",
-      "\"effective\": \"{march_date(order.day)}\"",
+      "\"status\": \"{change.status.name}\"",
+      "\"effective\": \"{march_date(change.day)}\"",
       "\"added\": {added}",
     ]
-    if order.days is some(days) {
-      fields.push("\"until\": \"{march_date(order.day + days - 1)}\"")
+    if change.days is some(days) {
+      fields.push("\"until\": \"{march_date(change.day + days - 1)}\"")
     }
 
     changes.push("\"CO-{index}\": {object(fields)}")
   }
 
-  for index, trial in @trials {
+  for index, test in @tests {
     var fields: List<Text> = [
       "\"date\": \"{march_date(@day(index))}\"",
-      "\"measured\": {@times_json((part, post) => @reading_json(index, part, post))}",
+      "\"measured\": {@times_json((product, station) => @measurement_json(index, product, station))}",
     ]
-    if trial.is_accepted() { fields.push("\"accepted\": true") }
-    if trial.is_partial { fields.push("\"partial\": true") }
+    if test.is_accepted() { fields.push("\"accepted\": true") }
+    if test.is_partial { fields.push("\"partial\": true") }
     tests.push(object(fields))
   }
 
@@ -337,4 +343,4 @@ pub fn World.json(self) -> Text {
   object(fields)
 }
 
-pub fn World.project(self) -> Project { parsing.parse(@json()) }
+pub fn DrawnProject.project(self) -> Project { parsing.parse(@json()) }

@@ -3,7 +3,7 @@ import robot_line { parse }
 import ../fixtures/door_json {
   ProjectJson, accepted, complete, refusal, refusal_of_text, settled, welded,
 }
-import ../world { World }
+import ../world { DrawnProject }
 
 // The line is accepted at 66 s, which releases 109,091.00.
 fn having_paid(paid: Str) -> ProjectJson {
@@ -58,11 +58,11 @@ fn decimals_in(text: Str) -> List<(Int, Int)> {
 }
 
 test "extra zeros get money refused just as other digits do, and change no other figure" (
-  world: World,
+  drawn: DrawnProject,
   zeros: Zeros,
   spelling: Spelling,
 ) {
-  text = world.json()
+  text = drawn.json()
   for (start, end) in decimals_in(text) {
     (before, figure, after) = (text[..start], text[start..end], text[end..])
     padded = figure + "0".repeat(zeros)
@@ -74,7 +74,7 @@ test "extra zeros get money refused just as other digits do, and change no other
 
     edited = "{before}{written}{after}"
     too_precise =
-      refusal_of_text("{before}{figure}1{after}") else panic("a world writes every place")
+      refusal_of_text("{before}{figure}1{after}") else panic("the writer gives every place")
     if too_precise.ends_with("at most 2 digits after the point") and spelling != :with_exponent {
       expect refusal_of_text(edited) == too_precise
     } else if spelling == :quoted

@@ -4,7 +4,7 @@ import ../fixtures/door_json {
   ChangeJson, ProductJson, ProjectJson, TestJson, accepted, adding, complete, nothing_timed,
   partial, refusal, settled, statement, timing_rows,
 }
-import ../world { World }
+import ../world { DrawnProject }
 
 // Both stations are slow, and then the weld is repaired and timed again.
 fn weld_repaired(changes: List<ChangeJson> = [], later_tests: List<TestJson> = []) -> ProjectJson {
@@ -123,29 +123,29 @@ test "a late approval gets a partial retest refused, even between two complete p
   expect settled(passed_around(`"load": 50, "weld": 60`, "approved")).holdback.released == 200_000
 }
 
-test "a partial test may leave out just the stations that can be carried" (world: World) {
-  if world.trials.is_empty() { return }
-  trial = world.trials.size - 1
-  whole = world.project()
-  for part in 0..world.parts.size {
-    for post in 0..world.parts[part].posts.size {
-      (source, product, station) = (Source.test(trial + 1), "p{part}", "s{post}")
+test "a partial test may leave out just the stations that can be carried" (drawn: DrawnProject) {
+  if drawn.tests.is_empty() { return }
+  last = drawn.tests.size - 1
+  whole = drawn.project()
+  for index in 0..drawn.products.size {
+    for at in 0..drawn.products[index].stations.size {
+      (source, product, station) = (Source.test(last + 1), "p{index}", "s{at}")
       var project = copy whole
-      project.tests[trial].partial = true
-      if edit project.tests[trial].measured.get(product) is some(times) {
+      project.tests[last].partial = true
+      if edit project.tests[last].measured.get(product) is some(times) {
         times.swap_remove(station)
       }
 
-      if trial == 0 {
+      if last == 0 {
         expect settle(project) fails Mismatch(actual)
           and actual == :nothing_to_carry(source, product, station)
-      } else if world.promised(world.origin(trial - 1, part, post), part, post)
-          != world.promised(trial, part, post) {
+      } else if drawn.restated(drawn.origin(last - 1, index, at), index, at)
+          != drawn.restated(last, index, at) {
         expect settle(project) fails Mismatch(actual)
           and actual == :allowance_changed(source, product, station)
       } else {
-        expect settle(project).tests[trial].mix[part].stations[post].measured.units
-          == world.measured(trial - 1, part, post)
+        expect settle(project).tests[last].mix[index].stations[at].measured.units
+          == drawn.measured(last - 1, index, at)
       }
     }
   }

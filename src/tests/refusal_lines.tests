@@ -5,7 +5,7 @@ import ../fixtures/door_json {
   ProductJson, ProjectJson, TestJson, refusal, refusal_of_text, welded,
 }
 import ../fixtures/json_text { object }
-import ../world { World }
+import ../world { DrawnProject }
 
 test "a bad cycle is refused at its own line, even if the commas start the lines" {
   expect refusal(welded("[60\n, 0\n, 60]"))
@@ -126,12 +126,12 @@ fn line_in(refusal: Str) -> Int? {
 }
 
 test "a refusal gives the line of the bad value or name, or of the object that lacks one" (
-  world: World,
+  drawn: DrawnProject,
   gaps: Gaps,
   mistake: Mistake,
   has_byte_order_mark: Bool,
 ) {
-  project = json.parse(world.json())
+  project = json.parse(drawn.json())
   var values_before = 0
   loop {
     start = if has_byte_order_mark { "\u{feff}\n" } else { "\n" }

@@ -5,7 +5,7 @@ import ../mismatch { Mismatch, Source }
 import ../project { Change, Project, Status }
 import ../settlement { settle }
 import ../units { Delay, Seconds }
-import ../world { World }
+import ../world { DrawnProject }
 
 type Mistake =
   | product_in_change(Status)
@@ -107,15 +107,19 @@ fn Project.spoil(edit self, mistake: Mistake, place: Place) -> Mismatch? {
   }
 }
 
-// The same world, in which the trial at that place measures every station.
-fn complete_at(take world: World, place: Place) -> World {
-  index = Int(place.test) % max(world.trials.size, 1)
-  if edit world.trials.get(index) is some(trial) { trial.is_partial = false }
-  world
+// The same project, in which the test at that place measures every station.
+fn complete_at(take drawn: DrawnProject, place: Place) -> DrawnProject {
+  index = Int(place.test) % max(drawn.tests.size, 1)
+  if edit drawn.tests.get(index) is some(test) { test.is_partial = false }
+  drawn
 }
 
-test "a refusal names the one mistake in a project" (world: World, mistake: Mistake, place: Place) {
-  var project = complete_at(world, place).project()
+test "a refusal names the one mistake in a project" (
+  drawn: DrawnProject,
+  mistake: Mistake,
+  place: Place,
+) {
+  var project = complete_at(drawn, place).project()
   refusal = project.spoil(mistake, place) else return
   expect settle(project) fails Mismatch(actual) and actual == refusal
 }
