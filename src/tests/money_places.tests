@@ -3,7 +3,8 @@ import robot_line { parse }
 import ../fixtures/door_json {
   ProjectJson, accepted, complete, refusal, refusal_of_text, settled, welded,
 }
-import ../world { DrawnProject }
+import ../model/generator { DrawnProject }
+import ../model/writer { json_of }
 
 // The line is accepted at 66 s, which releases 109,091.00.
 fn having_paid(paid: Str) -> ProjectJson {
@@ -62,7 +63,7 @@ test "extra zeros get money refused just as other digits do, and change no other
   zeros: Zeros,
   spelling: Spelling,
 ) {
-  text = drawn.json()
+  text = json_of(drawn)
   for (start, end) in decimals_in(text) {
     (before, figure, after) = (text[..start], text[start..end], text[end..])
     padded = figure + "0".repeat(zeros)

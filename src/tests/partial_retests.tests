@@ -4,7 +4,9 @@ import ../fixtures/door_json {
   ChangeJson, ProductJson, ProjectJson, TestJson, accepted, adding, complete, nothing_timed,
   partial, refusal, settled, statement, timing_rows,
 }
-import ../world { DrawnProject }
+import ../model/generator { DrawnProject }
+import ../model/rules { measured_time, origin_of, restated_time }
+import ../model/writer { project_of }
 
 // Both stations are slow, and then the weld is repaired and timed again.
 fn weld_repaired(changes: List<ChangeJson> = [], later_tests: List<TestJson> = []) -> ProjectJson {
@@ -126,7 +128,7 @@ test "a late approval gets a partial retest refused, even between two complete p
 test "a partial test may leave out just the stations that can be carried" (drawn: DrawnProject) {
   if drawn.tests.is_empty() { return }
   last = drawn.tests.size - 1
-  whole = drawn.project()
+  whole = project_of(drawn)
   for index in 0..drawn.products.size {
     for at in 0..drawn.products[index].stations.size {
       (source, product, station) = (Source.test(last + 1), "p{index}", "s{at}")
@@ -139,13 +141,13 @@ test "a partial test may leave out just the stations that can be carried" (drawn
       if last == 0 {
         expect settle(project) fails Mismatch(actual)
           and actual == :nothing_to_carry(source, product, station)
-      } else if drawn.restated(drawn.origin(last - 1, index, at), index, at)
-          != drawn.restated(last, index, at) {
+      } else if restated_time(drawn, origin_of(drawn, last - 1, index, at), index, at)
+          != restated_time(drawn, last, index, at) {
         expect settle(project) fails Mismatch(actual)
           and actual == :allowance_changed(source, product, station)
       } else {
         expect settle(project).tests[last].mix[index].stations[at].measured.units
-          == drawn.measured(last - 1, index, at)
+          == measured_time(drawn, last - 1, index, at)
       }
     }
   }

@@ -5,7 +5,8 @@ import ../fixtures/door_json {
   ProductJson, ProjectJson, TestJson, refusal, refusal_of_text, welded,
 }
 import ../fixtures/json_text { object }
-import ../world { DrawnProject }
+import ../model/generator { DrawnProject }
+import ../model/writer { json_of }
 
 test "a bad cycle is refused at its own line, even if the commas start the lines" {
   expect refusal(welded("[60\n, 0\n, 60]"))
@@ -131,7 +132,7 @@ test "a refusal gives the line of the bad value or name, or of the object that l
   mistake: Mistake,
   has_byte_order_mark: Bool,
 ) {
-  project = json.parse(drawn.json())
+  project = json.parse(json_of(drawn))
   var values_before = 0
   loop {
     start = if has_byte_order_mark { "\u{feff}\n" } else { "\n" }

@@ -1,11 +1,8 @@
 // Makes one mistake in a generated project, and expects the refusal to say exactly where it is.
+import robot_line { Change, Cycle, Delay, Mismatch, Project, Seconds, Source, Status, settle }
 import ../fixtures/door_line { march }
-import ../measurement { Cycle }
-import ../mismatch { Mismatch, Source }
-import ../project { Change, Project, Status }
-import ../settlement { settle }
-import ../units { Delay, Seconds }
-import ../world { DrawnProject }
+import ../model/generator { DrawnProject }
+import ../model/writer { project_of }
 
 type Mistake =
   | product_in_change(Status)
@@ -24,54 +21,54 @@ type Mistake =
 // These wrap around to a test, a product and a station.
 data Place { test: u8, product: u8, station: u8 }
 
-fn Project.add_change(edit self, status: Status, product: Str, station: Str) {
+fn add_change(edit project: Project, status: Status, product: Str, station: Str) {
   added: Map<Text, Map<Text, Delay>> = Map.of_pairs([(product, Map.of_pairs([(station, 1)]))])
-  @changes["new"] = Change { status, effective: march(31), added }
+  project.changes["new"] = Change { status, effective: march(31), added }
 }
 
 // Returns the refusal that's due, or none if that mistake can't be made there.
-fn Project.spoil(edit self, mistake: Mistake, place: Place) -> Mismatch? {
-  product = "p{Int(place.product) % @contract.products.size}"
-  stations = @contract.products[product].guaranteed.size
+fn spoil(edit project: Project, mistake: Mistake, place: Place) -> Mismatch? {
+  product = "p{Int(place.product) % project.contract.products.size}"
+  stations = project.contract.products[product].guaranteed.size
   station = "s{Int(place.station) % stations}"
   unknown = "s{stations}"  // Another product may well have a station of this name.
-  index = Int(place.test) % max(@tests.size, 1)
+  index = Int(place.test) % max(project.tests.size, 1)
   source = Source.test(index + 1)
-  dropped = @contract.drop_longest
-  needed = max(@contract.min_cycles, dropped + 1)
+  dropped = project.contract.drop_longest
+  needed = max(project.contract.min_cycles, dropped + 1)
   match mistake {
     :product_in_change(status) => {
-      @add_change(status, product.upper_ascii(), station)
+      add_change(edit project, status, product.upper_ascii(), station)
       :unknown_product(:change("new"), product.upper_ascii())
     }
     :station_in_change(status) => {
-      @add_change(status, product, unknown)
+      add_change(edit project, status, product, unknown)
       :unknown_station(:change("new"), product, unknown)
     }
     :early_end(status) => {
-      @add_change(status, product, station)
-      @changes["new"].until = march(30)
+      add_change(edit project, status, product, station)
+      project.changes["new"].until = march(30)
       :ends_before_it_begins(:change("new"))
     }
     :product_in_test => {
-      (try @tests.get(index)).measured["{product} "] = Map()
+      (try project.tests.get(index)).measured["{product} "] = Map()
       :unknown_product(source, "{product} ")
     }
     :station_in_test => {
-      (try @tests.get(index)).measured[product][unknown] = :single(1)
+      (try project.tests.get(index)).measured[product][unknown] = :single(1)
       :unknown_station(source, product, unknown)
     }
     :missing_station => {
-      _ = (try @tests.get(index)).measured[product].swap_remove(station)
+      _ = (try project.tests.get(index)).measured[product].swap_remove(station)
       :not_measured(source, product, station)
     }
     :missing_product => {
-      _ = (try @tests.get(index)).measured.swap_remove(product)
+      _ = (try project.tests.get(index)).measured.swap_remove(product)
       :not_measured(source, product, "s0")
     }
     :cycle_too_few => {
       cycles = List.filled(needed + dropped - 1, Cycle { seconds: 60 })
-      (try @tests.get(index)).measured[product][station] = :cycles(cycles)
+      (try project.tests.get(index)).measured[product][station] = :cycles(cycles)
       if dropped == 0 {
         :too_few_cycles(source, product, station, needed - 1, needed)
       } else {
@@ -80,28 +77,28 @@ fn Project.spoil(edit self, mistake: Mistake, place: Place) -> Mismatch? {
     }
     :whole_cycle_stopped(is_over) => {
       stopped = Cycle { seconds: 60, customer_stop: if is_over { 60.001 } else { 60 } }
-      (try @tests.get(index)).measured[product][station] =
+      (try project.tests.get(index)).measured[product][station] =
         :cycles(List.filled(needed + dropped, Cycle { seconds: 600 }) + [stopped])
       :stop_too_long(source, product, station, needed + dropped + 1)
     }
     :short_cycle(stop_ms) => {
-      guaranteed = @contract.products[product].guaranteed[station]
+      guaranteed = project.contract.products[product].guaranteed[station]
       running = Seconds.units((guaranteed.units - 1) / 10)
       if running == 0 { return none }
 
       stop = Seconds.units(stop_ms)
       real = List.filled(needed + dropped, Cycle { seconds: guaranteed })
       short = List.filled(2, Cycle { seconds: running + stop, customer_stop: stop })
-      (try @tests.get(index)).measured[product][station] = :cycles(real + short)
+      (try project.tests.get(index)).measured[product][station] = :cycles(real + short)
       :cycle_too_short(source, product, station, real.size + 1)
     }
     :early_date => {
-      day_before = try (try @tests.get(index - 1)).date.plus_days(-1)
-      @tests[index].date = day_before
+      day_before = try (try project.tests.get(index - 1)).date.plus_days(-1)
+      project.tests[index].date = day_before
       :out_of_order(source)
     }
     :cent_too_much => {
-      @paid = @contract.holdback + 0.01
+      project.paid = project.contract.holdback + 0.01
       :paid_over_holdback
     }
   }
@@ -119,7 +116,7 @@ test "a refusal names the one mistake in a project" (
   mistake: Mistake,
   place: Place,
 ) {
-  var project = complete_at(drawn, place).project()
-  refusal = project.spoil(mistake, place) else return
+  var project = project_of(complete_at(drawn, place))
+  refusal = spoil(edit project, mistake, place) else return
   expect settle(project) fails Mismatch(actual) and actual == refusal
 }

@@ -1,7 +1,6 @@
 // Projects that the tests draw at random, in plain numbers. A `DrawnChange` is written as a
 // `Change`, and so on. Times are in milliseconds, and money is in cents.
-import ./parsing
-import ./project { Project, Status }
+import robot_line { Status }
 
 type Small = Int where 1 <= it <= 6
 type Large = Int where 1 <= it <= 100_000_000
@@ -128,7 +127,7 @@ pub fn DrawnProject.day(self, test: Int) -> Int {
 }
 
 // What a change adds at a station, if it names that station.
-fn DrawnProject.added_by(self, change: DrawnChange, product: Int, station: Int) -> Int? {
+pub fn DrawnProject.added_by(self, change: DrawnChange, product: Int, station: Int) -> Int? {
   addition = try change.additions.first_where(each => {
     each.product % @products.size == product
       and each.station % @products[product].stations.size == station
@@ -137,19 +136,7 @@ fn DrawnProject.added_by(self, change: DrawnChange, product: Int, station: Int) 
   addition.time?.ms() else 0
 }
 
-fn DrawnChange.is_used_on(self, date: Int) -> Bool {
-  days_before = date - @day
-  if @days is some(days) { 0 <= days_before < days } else { days_before >= 0 }
-}
-
-pub fn DrawnProject.restated(self, test: Int, product: Int, station: Int) -> Int {
-  added = @changes
-    .filter(change => change.status == :approved and change.is_used_on(@day(test)))
-    .sum(change => @added_by(change, product, station) else 0)
-  @products[product].stations[station].guaranteed.ms() + added
-}
-
-fn Speed.ms(self, restated: Int) -> Int {
+pub fn Speed.ms(self, restated: Int) -> Int {
   match self {
     :timed(time) => time.ms()
     :restated(nudge) => max(restated + nudge, 1)
@@ -160,7 +147,7 @@ pub fn Stop.ms(self) -> Int {
   if self is :lasting(time) { time.ms() } else { 0 }
 }
 
-fn DrawnProject.min_cycles(self) -> Int {
+pub fn DrawnProject.min_cycles(self) -> Int {
   if @minimum is :few(count) { count } else { 1 }
 }
 
@@ -194,153 +181,3 @@ pub fn DrawnProject.measurement(self, test: Int, product: Int, station: Int) -> 
   if cycles.size >= needed or (given is :single(_) and @min_cycles() == 1) { return given }
   :logged(List.filled_by(needed, at => cycles[at % cycles.size]))
 }
-
-// Strikes out the first of the slowest cycles, once for each that the contract drops.
-pub fn DrawnProject.kept(self, cycles: DrawnCycles, restated: Int) -> List<DrawnCycle> {
-  var kept: List<DrawnCycle> = copy cycles
-  for _ in 0..@drop_longest() {
-    var slowest = 0
-    for at, cycle in kept {
-      if cycle.speed.ms(restated) > kept[slowest].speed.ms(restated) { slowest = at }
-    }
-
-    kept.remove(slowest)
-  }
-
-  kept
-}
-
-// The test whose measurement counts at a station in this one.
-pub fn DrawnProject.origin(self, test: Int, product: Int, station: Int) -> Int {
-  var origin = 0
-  for later in 1..=test {
-    is_skipped = @tests[later].is_partial and @products[product].stations[station].skips[later]
-    may_be_carried = @restated(later, product, station) == @restated(origin, product, station)
-    if not (is_skipped and may_be_carried) { origin = later }
-  }
-
-  origin
-}
-
-pub fn DrawnProject.measured(self, test: Int, product: Int, station: Int) -> Int {
-  origin = @origin(test, product, station)
-  restated = @restated(origin, product, station)
-  match @measurement(origin, product, station) {
-    :single(speed) => speed.ms(restated)
-    :logged(cycles) => {
-      kept = @kept(cycles, restated)
-      kept.sum(cycle => cycle.speed.ms(restated)) / kept.size
-    }
-  }
-}
-
-pub fn decimal(units: Int, places: Int) -> Text {
-  scale = Int(10).pow(places)
-  "{units / scale}.{(units % scale).zero_pad(places)}"
-}
-
-pub fn march_date(day: Int) -> Text { "2027-03-{day.zero_pad(2)}" }
-
-fn object(fields: [Text]) -> Text { "\{" + fields.join(", ") + "}" }
-
-fn DrawnCycle.json(self, restated: Int) -> Text {
-  seconds = decimal(@speed.ms(restated) + @stop.ms(), 3)
-  match @stop {
-    :plain => seconds
-    :left_out => object(["\"seconds\": {seconds}"])
-    :zero | :lasting(_) =>
-      object(["\"customer_stop\": {decimal(@stop.ms(), 3)}", "\"seconds\": {seconds}"])
-  }
-}
-
-fn DrawnProject.measurement_json(self, test: Int, product: Int, station: Int) -> Text? {
-  if @origin(test, product, station) != test { return none }
-
-  restated = @restated(test, product, station)
-  match @measurement(test, product, station) {
-    :single(speed) => decimal(speed.ms(restated), 3)
-    :logged(cycles) => "[{cycles.map(cycle => cycle.json(restated)).join(", ")}]"
-  }
-}
-
-// Times by product and station, in the opposite order to the contract's.
-fn DrawnProject.times_json(self, time_at: fn(Int, Int) -> Text?) -> Text {
-  var products = List<Text>()
-  for product in reverse 0..@products.size {
-    var stations = List<Text>()
-    for station in reverse 0..@products[product].stations.size {
-      if time_at(product, station) is some(time) { stations.push("\"s{station}\": {time}") }
-    }
-
-    if stations.size > 0 { products.push("\"p{product}\": {object(stations)}") }
-  }
-
-  object(products)
-}
-
-fn DrawnProject.contract_json(self) -> Text {
-  var products = List<Text>()
-  for index, product in @products {
-    var stations = List<Text>()
-    for at, station in product.stations {
-      stations.push("\"s{at}\": {decimal(station.guaranteed.ms(), 3)}")
-    }
-
-    terms =
-      object(["\"quantity\": {product.quantity.number()}", "\"guaranteed\": {object(stations)}"])
-    products.push("\"p{index}\": {terms}")
-  }
-
-  var pricing: List<Text> = ["\"per_point\": {decimal(@per_point(), 2)}"]
-  if @tolerance != :left_out {
-    pricing.push("\"tolerance\": {decimal(@tolerance.millionths(), 4)}")
-  }
-
-  var fields: List<Text> = [
-    "\"price\": {decimal(@price(), 2)}",
-    "\"holdback\": {decimal(@holdback(), 2)}",
-    "\"pricing\": {object(pricing)}",
-    "\"products\": {object(products)}",
-  ]
-  if @minimum != :left_out { fields.push("\"min_cycles\": {@min_cycles()}") }
-  if @dropped != :left_out { fields.push("\"drop_longest\": {@drop_longest()}") }
-  object(fields)
-}
-
-// This is written by hand, as README.md describes it, so that reading it is tested too.
-pub fn DrawnProject.json(self) -> Text {
-  var changes = List<Text>(), tests = List<Text>()
-  for index, change in @changes {
-    added = @times_json((product, station) => decimal(try @added_by(change, product, station), 3))
-    var fields: List<Text> = [
-      "\"status\": \"{change.status.name}\"",
-      "\"effective\": \"{march_date(change.day)}\"",
-      "\"added\": {added}",
-    ]
-    if change.days is some(days) {
-      fields.push("\"until\": \"{march_date(change.day + days - 1)}\"")
-    }
-
-    changes.push("\"CO-{index}\": {object(fields)}")
-  }
-
-  for index, test in @tests {
-    var fields: List<Text> = [
-      "\"date\": \"{march_date(@day(index))}\"",
-      "\"measured\": {@times_json((product, station) => @measurement_json(index, product, station))}",
-    ]
-    if test.is_accepted() { fields.push("\"accepted\": true") }
-    if test.is_partial { fields.push("\"partial\": true") }
-    tests.push(object(fields))
-  }
-
-  var fields: List<Text> = [
-    "\"contract\": {@contract_json()}",
-    "\"changes\": {object(changes)}",
-    "\"tests\": [{tests.join(", ")}]",
-  ]
-  if @paid() is some(paid) { fields.push("\"paid\": {decimal(paid, 2)}") }
-  object(fields)
-}
-
-pub fn DrawnProject.project(self) -> Project { parsing.parse(@json()) }

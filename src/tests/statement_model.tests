@@ -1,8 +1,10 @@
 // Compares every word and figure of a statement with what the plain model says it should be.
-import ./model { Model, Outcome, ModelResult, model_of }
-import ./settlement
-import ./statement
-import ./world { DrawnChange, DrawnProject, decimal, march_date }
+import robot_line { render, settle }
+import ../model/generator { DrawnChange, DrawnProject }
+import ../model/rules {
+  Model, ModelResult, Outcome, kept_of, measured_time, model_of, origin_of, restated_time,
+}
+import ../model/writer { decimal, march_date, project_of }
 
 fn money(cents: Int) -> Text { "{(cents / 100).with_commas()}.{(cents % 100).zero_pad(2)}" }
 
@@ -25,8 +27,8 @@ fn product_rows(drawn: DrawnProject, test: Int, expected: ModelResult) -> List<T
     stations = drawn.products[index].stations
     slowest = List
       .filled_by(stations.size, at => at)
-      .filter(at => drawn.measured(test, index, at) == pace.measured)
-      .sorted_by(at => drawn.restated(test, index, at) - stations[at].guaranteed.ms())
+      .filter(at => measured_time(drawn, test, index, at) == pace.measured)
+      .sorted_by(at => restated_time(drawn, test, index, at) - stations[at].guaranteed.ms())
     customer = pace.measured.clamp(pace.agreed, pace.restated) - pace.agreed
     maker = max(pace.measured, pace.restated) - pace.restated
     times = [pace.agreed, pace.restated, pace.measured, customer, maker].map(seconds)
@@ -40,8 +42,8 @@ fn slow_station_rows(drawn: DrawnProject, test: Int, expected: ModelResult) -> L
   var rows = List<Text>()
   for index, product in drawn.products {
     for at in 0..product.stations.size {
-      measured = drawn.measured(test, index, at)
-      over = measured - drawn.restated(test, index, at)
+      measured = measured_time(drawn, test, index, at)
+      over = measured - restated_time(drawn, test, index, at)
       limits = if measured < expected.paces[index].measured { "no" } else { "yes" }
       if over > 0 { rows.push("p{index}|s{at}|{seconds(over)}|{limits}") }
     }
@@ -63,10 +65,10 @@ fn timing_rows(drawn: DrawnProject, test: Int) -> List<Text> {
   var rows = List<Text>()
   for index, product in drawn.products {
     for at in 0..product.stations.size {
-      origin = drawn.origin(test, index, at)
-      start = "p{index}|s{at}|{seconds(drawn.measured(test, index, at))}"
+      origin = origin_of(drawn, test, index, at)
+      start = "p{index}|s{at}|{seconds(measured_time(drawn, test, index, at))}"
       if drawn.measurement(origin, index, at) is :logged(cycles) {
-        kept = drawn.kept(cycles, drawn.restated(origin, index, at))
+        kept = kept_of(drawn, cycles, restated_time(drawn, origin, index, at))
         dropped = dropped_cell(drawn, "{cycles.size - kept.size}")
         stops = seconds(kept.sum(cycle => cycle.stop.ms()))
         rows.push("{start}|{kept.size}{dropped}|{stops}|{origin + 1}")
@@ -174,5 +176,5 @@ test "a statement says what the model does, and nothing else" (drawn: DrawnProje
 
   lines.append(closing_lines(drawn, model))
   if drawn.paid() is some(paid) { lines.append(payment_lines(paid, model.released)) }
-  expect without_layout(statement.render(settlement.settle(drawn.project()))) == lines
+  expect without_layout(render(settle(project_of(drawn)))) == lines
 }

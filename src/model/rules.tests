@@ -1,6 +1,5 @@
-// Compares whole settlements with a plain model, which shares no code with the library.
-import ./settlement
-import ./world { DrawnProject, march_date }
+// A slow, plain model of how a drawn project is settled. It shares no code with the library.
+import ./generator { DrawnChange, DrawnCycle, DrawnCycles, DrawnProject }
 
 // One product's cycle times in one test.
 pub data ModelPace { quantity: Int, agreed: Int, restated: Int, measured: Int }
@@ -23,6 +22,59 @@ pub data Model {
   is_accepted: Bool = false,
 }
 
+fn DrawnChange.is_used_on(self, date: Int) -> Bool {
+  days_before = date - @day
+  if @days is some(days) { 0 <= days_before < days } else { days_before >= 0 }
+}
+
+pub fn restated_time(drawn: DrawnProject, test: Int, product: Int, station: Int) -> Int {
+  added = drawn.changes
+    .filter(change => change.status == :approved and change.is_used_on(drawn.day(test)))
+    .sum(change => drawn.added_by(change, product, station) else 0)
+  drawn.products[product].stations[station].guaranteed.ms() + added
+}
+
+// Strikes out the first of the slowest cycles, once for each that the contract drops.
+pub fn kept_of(drawn: DrawnProject, cycles: DrawnCycles, restated: Int) -> List<DrawnCycle> {
+  var kept: List<DrawnCycle> = copy cycles
+  for _ in 0..drawn.drop_longest() {
+    var slowest = 0
+    for at, cycle in kept {
+      if cycle.speed.ms(restated) > kept[slowest].speed.ms(restated) { slowest = at }
+    }
+
+    kept.remove(slowest)
+  }
+
+  kept
+}
+
+// The test whose measurement counts at a station in this one.
+pub fn origin_of(drawn: DrawnProject, test: Int, product: Int, station: Int) -> Int {
+  var origin = 0
+  for later in 1..=test {
+    is_skipped =
+      drawn.tests[later].is_partial and drawn.products[product].stations[station].skips[later]
+    may_be_carried = restated_time(drawn, later, product, station)
+      == restated_time(drawn, origin, product, station)
+    if not (is_skipped and may_be_carried) { origin = later }
+  }
+
+  origin
+}
+
+pub fn measured_time(drawn: DrawnProject, test: Int, product: Int, station: Int) -> Int {
+  origin = origin_of(drawn, test, product, station)
+  restated = restated_time(drawn, origin, product, station)
+  match drawn.measurement(origin, product, station) {
+    :single(speed) => speed.ms(restated)
+    :logged(cycles) => {
+      kept = kept_of(drawn, cycles, restated)
+      kept.sum(cycle => cycle.speed.ms(restated)) / kept.size
+    }
+  }
+}
+
 fn paces_of(drawn: DrawnProject, test: Int) -> List<ModelPace> {
   var paces = List<ModelPace>()
   for index, product in drawn.products {
@@ -35,8 +87,8 @@ fn paces_of(drawn: DrawnProject, test: Int) -> List<ModelPace> {
 
     for at, station in product.stations {
       pace.agreed = max(pace.agreed, station.guaranteed.ms())
-      pace.restated = max(pace.restated, drawn.restated(test, index, at))
-      pace.measured = max(pace.measured, drawn.measured(test, index, at))
+      pace.restated = max(pace.restated, restated_time(drawn, test, index, at))
+      pace.measured = max(pace.measured, measured_time(drawn, test, index, at))
     }
 
     paces.push(pace)
@@ -50,8 +102,8 @@ fn paces_of(drawn: DrawnProject, test: Int) -> List<ModelPace> {
 fn shortfall_of(drawn: DrawnProject, test: Int) -> Int {
   var lost: i128 = 0, spent: i128 = 0
   for index, product in drawn.products {
-    restated = List.filled_by(product.stations.size, at => drawn.restated(test, index, at))
-    measured = List.filled_by(product.stations.size, at => drawn.measured(test, index, at))
+    restated = List.filled_by(product.stations.size, at => restated_time(drawn, test, index, at))
+    measured = List.filled_by(product.stations.size, at => measured_time(drawn, test, index, at))
     var start = 0
     for end in (restated + measured).sorted() {
       stretch = i128(end - start) * product.quantity.number()
@@ -101,28 +153,4 @@ pub fn model_of(drawn: DrawnProject) -> Model {
   }
 
   model
-}
-
-test "a settlement matches the model" (drawn: DrawnProject) {
-  settled = settlement.settle(drawn.project())
-  model = model_of(drawn)
-  expect settled.tests.size == drawn.tests.size
-
-  for index, expected in model.results {
-    actual = settled.tests[index]
-    expect "{actual.date}" == march_date(drawn.day(index))
-    expect actual.output.agreed.units == expected.parts_an_hour(pace => pace.agreed)
-    expect actual.output.restated.units == expected.parts_an_hour(pace => pace.restated)
-    expect actual.output.measured.units == expected.parts_an_hour(pace => pace.measured)
-    expect actual.shortfall.units == expected.shortfall
-    expect (actual.verdict is :passed) == (expected.outcome == :passed)
-    expect (actual.verdict is :failed(_)) == (expected.outcome == :failed)
-    expect actual.movement.deduct.units == expected.deduct
-    expect actual.movement.give_back.units == expected.give_back
-    expect actual.movement.release.units == expected.release
-  }
-
-  expect settled.holdback.held.units == drawn.holdback() - model.deducted - model.released
-  expect settled.holdback.is_accepted == model.is_accepted
-  expect settled.adjusted_price.units == drawn.price() - model.deducted
 }
