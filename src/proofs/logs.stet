@@ -1,12 +1,12 @@
 // What a log of cycles or a partial retest must never do to either party, proved for every project.
 // Nothing calls this code.
-import ./fairness { an_easier_test_costs_no_more, has_same_terms }
-import ./line { Station }
-import ./measurement { Cycle, Measurement, kept_cycles, ranking }
-import ./payments { same_verdicts_pay_the_same }
-import ./project { Contract, Project, Test, approved_time }
-import ./settlement { Settlement, settle }
-import ./units { CycleTime, DropLongest, MinCycles }
+import ../line { Station }
+import ../measurement { Cycle, Measurement, kept_cycles, ranking }
+import ../project { Contract, Project, Test, approved_time }
+import ../settlement { Settlement, settle }
+import ../units { CycleTime, DropLongest, MinCycles }
+import ./shared_steps { an_easier_test_costs_no_more, same_verdicts_pay_the_same }
+import ./terms { has_same_terms }
 
 // The station's time was really measured in the test that's given for it, in enough cycles, and it
 // has the allowance that was in effect there on that day.

@@ -1,10 +1,10 @@
 // What dropping the longest cycles must never do to either party, proved for every list of cycles.
 // Nothing calls this code.
-import ./line { Station }
-import ./measurement { Cycle, Measurement, kept_cycles, ranking }
-import ./project { Project }
-import ./settlement { settle }
-import ./units { DropLongest }
+import ../line { Station }
+import ../measurement { Cycle, Measurement, kept_cycles, ranking }
+import ../project { Project }
+import ../settlement { settle }
+import ../units { DropLongest }
 
 // If the station has a row, it accounts for every cycle that was logged in the test that it names.
 spec fn accounts_for_its_log(project: Project, product: Str, station: Station) -> Bool {

@@ -1,14 +1,15 @@
-// What must never happen to either party, proved for every project. Nothing calls this code.
+// What a test's verdict must never do to either party, proved for every project. Nothing calls this
+// code.
 import time { Date }
-import ./line { Station, slow_stations }
-import ./output { Batch, Mix, Pricing, shortfall_of, time_lost, time_spent }
-import ./project { Change, Contract, ListedChange, Project, approved_time }
-import ./settlement { TestResult, settle }
-import ./units { Amount, Percent }
-
-spec fn time_promised(mix: [Batch]) -> Int {
-  mix.sum(batch => batch.quantity * batch.pace.restated.units)
+import ../line { Station, slow_stations }
+import ../output { Batch, Mix, Pricing, shortfall_of, time_spent }
+import ../project { Change, ListedChange, Project, approved_time }
+import ../settlement { TestResult, settle }
+import ../units { Amount, Percent }
+import ./shared_steps {
+  all_time_over_the_promise_is_lost, an_easier_test_costs_no_more, shortfall_is_no_worse,
 }
+import ./terms { costs_no_more, differs_only_after, is_no_slower, only_adds_tests, time_promised }
 
 // The millionths of the restated output that the line fails to make, rounded down, whoever is to
 // blame. A product that beats its promise counts as just meeting it.
@@ -27,24 +28,8 @@ pub proof fn passing_means_meeting_the_restated_promise(project: Project, at: Si
   if settle(project) returns settled { all_time_over_the_promise_is_lost(settled.tests[at].mix) }
 }
 
-spec fn costs_no_more(test: TestResult, other: TestResult) -> Bool {
-  test.shortfall <= other.shortfall and test.verdict.price() <= other.verdict.price()
-}
-
 spec fn is_judged_alike(test: TestResult, other: TestResult) -> Bool {
   test.shortfall == other.shortfall and test.verdict == other.verdict
-}
-
-// The tests at `at` are on the same day, and no station takes longer in `project` than in `other`,
-// whether it's measured or carried.
-spec fn is_no_slower(project: Project, other: Project, at: Size) -> Bool {
-  at < min(project.tests.size, other.tests.size)
-    and project.tests[at].date == other.tests[at].date
-    and every product, terms in project.contract.products {
-      every station, _ in terms.guaranteed {
-        project.station_time(at, product, station) <= other.station_time(at, product, station)
-      }
-    }
 }
 
 pub proof fn a_faster_station_never_costs_more(slow: Project, fast: Project, at: Size) {
@@ -74,18 +59,6 @@ pub proof fn approving_a_change_never_costs_more(unapproved: Project, approved: 
   }
 
   an_easier_test_costs_no_more(approved, unapproved, at)
-}
-
-// Each change in `second` is as it was in `first`, but for a last day that's no earlier than `date`
-// in either.
-pub spec fn differs_only_after(first: [Change], second: [Change], date: Date) -> Bool {
-  first.size == second.size and every index, change in first {
-    other = second[index]
-    identical(other, change)
-      or (identical(other, Change { ..change, until: other.until })
-        and (change.until else date) >= date
-        and (other.until else date) >= date)
-  }
 }
 
 // Through its last day, a change is allowed just as if it never ended.
@@ -168,14 +141,6 @@ pub proof fn added_time_is_that_of_the_changes_marked_yes(project: Project, at: 
       approved_time_is_marked_yes(project, test.date, test.changes, product, station)
     }
   }
-}
-
-// `later` is the same project as `earlier`, perhaps with more tests at the end.
-pub spec fn only_adds_tests(earlier: Project, later: Project) -> Bool {
-  identical(later.contract, earlier.contract)
-    and identical(later.changes, earlier.changes)
-    and earlier.tests.size <= later.tests.size
-    and every index, test in earlier.tests { identical(later.tests[index], test) }
 }
 
 pub proof fn a_retest_leaves_earlier_verdicts_alone(earlier: Project, later: Project, at: Size) {
@@ -267,106 +232,4 @@ proof fn approved_time_is_marked_yes(
   require project.has_changes(date, listed)
   claim approved_time(project, date, product, station)
     == time_marked_yes(project, listed, product, station)
-}
-
-proof fn all_time_over_the_promise_is_lost(mix: [Batch]) {
-  claim time_lost(mix) == time_spent(mix) - time_promised(mix)
-
-  if mix.size > 0 { all_time_over_the_promise_is_lost(mix[..mix.size - 1]) }
-}
-
-spec fn is_no_worse(batch: Batch, other: Batch) -> Bool {
-  batch.quantity == other.quantity
-    and batch.pace.maker_delay <= other.pace.maker_delay
-    and batch.pace.restated >= other.pace.restated
-}
-
-proof fn totals_are_no_worse(mix: [Batch], other: [Batch]) {
-  require mix.size == other.size
-  require every index, batch in mix { is_no_worse(batch, other[index]) }
-  claim 0 <= time_lost(mix) <= time_lost(other)
-  claim time_promised(mix) >= time_promised(other) >= mix.size
-
-  if mix.size > 0 {
-    last = mix.size - 1
-    totals_are_no_worse(mix[..last], other[..last])
-    mul_monotonic(
-      other[last].pace.restated.units,
-      mix[last].pace.restated.units,
-      mix[last].quantity,
-    )
-  }
-}
-
-proof fn share_is_no_larger(lost: Int, spent: Int, other_lost: Int, other_spent: Int) {
-  require 0 <= lost <= other_lost, spent - lost >= other_spent - other_lost > 0
-  claim 1_000_000 * lost / spent <= 1_000_000 * other_lost / other_spent
-
-  prove lost * other_spent <= other_lost * spent  // This compares the two fractions exactly.
-}
-
-proof fn shortfall_is_no_worse(mix: Mix, other: Mix) {
-  require mix.size == other.size
-  require every index, batch in mix { is_no_worse(batch, other[index]) }
-  claim time_spent(mix) > 0 and time_spent(other) > 0
-  claim 1_000_000 * time_lost(mix) / time_spent(mix)
-    <= 1_000_000 * time_lost(other) / time_spent(other)
-
-  totals_are_no_worse(mix, other)
-  all_time_over_the_promise_is_lost(mix)
-  all_time_over_the_promise_is_lost(other)  // Both totals split in the same way.
-
-  // Less time lost, beside more time promised, is a smaller share of the whole.
-  share_is_no_larger(time_lost(mix), time_spent(mix), time_lost(other), time_spent(other))
-}
-
-// The contracts are the same but for `min_cycles` and `drop_longest`.
-pub spec fn has_same_terms(first: Contract, second: Contract) -> Bool {
-  identical(second, Contract {
-    ..first,
-    min_cycles: second.min_cycles,
-    drop_longest: second.drop_longest,
-  })
-}
-
-// The test at that position has no less added time in `easy`, and no slower a station.
-spec fn is_no_harder(easy: Project, hard: Project, at: Size) -> Bool {
-  has_same_terms(easy.contract, hard.contract)
-    and is_no_slower(easy, hard, at)
-    and every product: Text, station: Text {
-      date = easy.tests[at].date
-      approved_time(easy, date, product, station) >= approved_time(hard, date, product, station)
-    }
-}
-
-proof fn an_easier_batch_is_no_worse(
-  easy: Project,
-  hard: Project,
-  at: Size,
-  batch: Batch,
-  other: Batch,
-) {
-  require is_no_harder(easy, hard, at), batch.quantity == other.quantity
-  require easy.has_stations(batch.product, at, batch.stations)
-  require hard.has_stations(batch.product, at, other.stations)
-  claim is_no_worse(batch, other)
-}
-
-internal proof fn an_easier_test_costs_no_more(easy: Project, hard: Project, at: Size) {
-  require is_no_harder(easy, hard, at)
-  claim if settle(easy) returns easier and settle(hard) returns harder {
-    costs_no_more(easier.tests[at], harder.tests[at])
-  }
-
-  if settle(easy) returns easier and settle(hard) returns harder {
-    (test, other) = (easier.tests[at], harder.tests[at])
-    prove every index, batch in test.mix { is_no_worse(batch, other.mix[index]) } by {
-      an_easier_batch_is_no_worse(easy, hard, at, batch, other.mix[index])
-    }
-
-    shortfall_is_no_worse(test.mix, other.mix)
-    a_smaller_shortfall_never_costs_more(
-      easy.contract.pricing, test.shortfall, other.shortfall, easy.contract.holdback,
-    )
-  }
 }

@@ -1,11 +1,12 @@
 // What must never happen to the money, proved for every project. Nothing calls this code.
-import ./fairness {
-  a_retest_leaves_earlier_verdicts_alone, differs_only_after,
-  ending_a_change_leaves_earlier_verdicts_alone, only_adds_tests,
+import ../project { Project }
+import ../settlement { deducted_by, is_accepted_by, settle }
+import ../units { Amount }
+import ./shared_steps { same_verdicts_pay_the_same }
+import ./terms { differs_only_after, only_adds_tests }
+import ./verdicts {
+  a_retest_leaves_earlier_verdicts_alone, ending_a_change_leaves_earlier_verdicts_alone,
 }
-import ./project { Project }
-import ./settlement { TestResult, deducted_by, is_accepted_by, pays_in_turn, released_by, settle }
-import ./units { Amount }
 
 // The customer pays nothing for a line that has always fallen short, unless it has accepted it.
 pub proof fn nothing_is_released_before_acceptance(project: Project, at: Size) {
@@ -109,23 +110,4 @@ proof fn dates_are_in_order(project: Project, first: Size, last: Size) {
   claim project.tests[first].date <= project.tests[last].date
 
   if first < last { dates_are_in_order(project, first, last - 1) }
-}
-
-internal proof fn same_verdicts_pay_the_same(
-  first: [TestResult],
-  second: [TestResult],
-  holdback: Amount,
-  count: Size,
-) {
-  require count <= first.size, count <= second.size
-  require pays_in_turn(first, holdback), pays_in_turn(second, holdback)
-  require every index in 0..count { first[index].verdict == second[index].verdict }
-  claim released_by(first[..count]) == released_by(second[..count])
-  claim deducted_by(first[..count]) == deducted_by(second[..count])
-  claim is_accepted_by(first[..count]) == is_accepted_by(second[..count])
-  claim every index in 0..count { first[index].movement == second[index].movement }
-
-  if count > 0 {
-    same_verdicts_pay_the_same(first, second, holdback, count - 1)
-  }
 }
