@@ -72,17 +72,22 @@ fn Project.reading_of(self, at: Size, product: Str, station: Str) -> (CycleTime,
   (kept.time, timing)
 }
 
+// The station has its own added and measured times in the test at `at`, and its timing.
+internal spec fn Project.has_station(self, product: Str, at: Int, station: Station) -> Bool {
+  test = @tests.get(at) else return false
+  station.added.units == approved_time(self, test.date, product, station.name)
+    and station.measured.units == @station_time(at, product, station.name)
+    and @is_timing_of(at, product, station.name, station.timing)
+}
+
 // `stations` are exactly the product's stations, each with its own three times and its timing.
 pub spec fn Project.has_stations(self, product: Str, at: Int, stations: [Station]) -> Bool {
-  test = @tests.get(at) else return false
   terms = @contract.products.get(product) else return false
   guarantees = terms.guaranteed.entry_list()
   stations.size == guarantees.size and every index, station in stations {
     station.name == guarantees[index].key
       and station.guaranteed == guarantees[index].value
-      and station.added.units == approved_time(self, test.date, product, station.name)
-      and station.measured.units == @station_time(at, product, station.name)
-      and @is_timing_of(at, product, station.name, station.timing)
+      and @has_station(product, at, station)
   }
 }
 

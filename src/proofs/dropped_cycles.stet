@@ -5,54 +5,29 @@ import ../measurement { Cycle, Measurement, kept_cycles, ranking }
 import ../project { Project }
 import ../settlement { settle }
 import ../units { DropLongest }
+import ./shared_steps { trace_to_its_test }
+import ./terms { is_judged }
 
 // If the station has a row, it accounts for every cycle that was logged in the test that it names.
-spec fn accounts_for_its_log(project: Project, product: Str, station: Station) -> Bool {
-  timing = station.timing else return true
-  project.tests.get(timing.from_test - 1) is some(origin)
-    and origin.given(product, station.name) is some(measurement)
-    and timing.cycles >= project.contract.min_cycles
-    and 0 <= timing.dropped <= project.contract.drop_longest
-    and timing.cycles + timing.dropped == measurement.cycle_count()
-}
-
-pub proof fn no_cycle_goes_missing(project: Project, at: Size) {
-  require at < project.tests.size
-  claim if settle(project) returns settled {
-    every batch in settled.tests[at].mix {
-      every station in batch.stations { accounts_for_its_log(project, batch.product, station) }
-    }
+pub proof fn no_cycle_goes_missing(project: Project, at: Size, product: Str, station: Station) {
+  require settle(project) returns settled and is_judged(settled, at, product, station)
+  claim if station.timing is some(timing) {
+    project.tests.get(timing.from_test - 1) is some(origin)
+      and origin.given(product, station.name) is some(measurement)
+      and timing.cycles >= project.contract.min_cycles
+      and 0 <= timing.dropped <= project.contract.drop_longest
+      and timing.cycles + timing.dropped == measurement.cycle_count()
   }
 
-  if settle(project) returns settled {
-    prove every batch in settled.tests[at].mix {
-      every station in batch.stations { accounts_for_its_log(project, batch.product, station) }
-    } by {
-      stations_account_for_their_logs(project, at, batch.product, batch.stations)
-    }
-  }
-}
-
-spec fn keeps_most(station: Station) -> Bool {
-  if station.timing is some(timing) { timing.cycles > timing.dropped }
+  trace_to_its_test(project, at, product, station)
 }
 
 // No station is judged on the best few of its cycles, in the test that logged them or a later one.
-pub proof fn most_of_a_log_is_kept(project: Project, at: Size) {
-  require at < project.tests.size
-  claim if settle(project) returns settled {
-    every batch in settled.tests[at].mix {
-      every station in batch.stations { keeps_most(station) }
-    }
-  }
+pub proof fn most_of_a_log_is_kept(project: Project, at: Size, product: Str, station: Station) {
+  require settle(project) returns settled and is_judged(settled, at, product, station)
+  claim if station.timing is some(timing) { timing.cycles > timing.dropped }
 
-  if settle(project) returns settled {
-    prove every batch in settled.tests[at].mix {
-      every station in batch.stations { keeps_most(station) }
-    } by {
-      stations_account_for_their_logs(project, at, batch.product, batch.stations)
-    }
-  }
+  trace_to_its_test(project, at, product, station)
 }
 
 pub proof fn only_the_longest_are_dropped(cycles: List<Cycle>, drop_longest: DropLongest) {
@@ -91,26 +66,6 @@ pub proof fn a_faster_cycle_never_lengthens_a_time(
 }
 
 // The rest of this file is the steps of those proofs.
-
-proof fn stations_account_for_their_logs(
-  project: Project,
-  at: Size,
-  product: Str,
-  stations: [Station],
-) {
-  require project.is_valid(), project.has_stations(product, at, stations)
-  claim every station in stations {
-    accounts_for_its_log(project, product, station) and keeps_most(station)
-  }
-
-  prove every station in stations {
-    accounts_for_its_log(project, product, station) and keeps_most(station)
-  } by {
-    if project.measured_in(at, product, station.name) is some(origin) {
-      prove project.has_time(origin, product, station.name)
-    }
-  }
-}
 
 spec fn count_reaching(cycles: [Cycle], time: Int) -> Int {
   cycles.count(cycle => cycle.running_time() >= time)

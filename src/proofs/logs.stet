@@ -5,63 +5,46 @@ import ../measurement { Cycle, Measurement, kept_cycles, ranking }
 import ../project { Contract, Project, Test, approved_time }
 import ../settlement { Settlement, settle }
 import ../units { CycleTime, DropLongest, MinCycles }
-import ./shared_steps { an_easier_test_costs_no_more, same_verdicts_pay_the_same }
-import ./terms { has_same_terms }
+import ./shared_steps {
+  an_easier_test_costs_no_more, same_verdicts_pay_the_same, trace_to_its_test,
+}
+import ./terms { has_same_terms, is_judged, shown_origin }
 
 // The station's time was really measured in the test that's given for it, in enough cycles, and it
 // has the allowance that was in effect there on that day.
-spec fn is_as_measured(project: Project, at: Size, product: Str, station: Station) -> Bool {
-  number = station.timing?.from_test else (at + 1)
-  1 <= number <= at + 1
-    and project.tests.get(number - 1) is some(origin)
+pub proof fn a_time_keeps_the_allowance_of_its_day(
+  project: Project,
+  at: Size,
+  product: Str,
+  station: Station,
+) {
+  require settle(project) returns settled and is_judged(settled, at, product, station)
+  claim shown_origin(station, at) <= at
+    and project.tests.get(shown_origin(station, at)) is some(origin)
     and origin.given(product, station.name) is some(measurement)
     and measurement.is_usable(project.contract.min_cycles, project.contract.drop_longest)
     and station.measured.units == measurement.mean_time(project.contract.drop_longest)
     and station.added.units == approved_time(project, origin.date, product, station.name)
-}
 
-pub proof fn a_time_keeps_the_allowance_of_its_day(project: Project, at: Size) {
-  require at < project.tests.size
-  claim if settle(project) returns settled {
-    every batch in settled.tests[at].mix {
-      every station in batch.stations { is_as_measured(project, at, batch.product, station) }
-    }
-  }
-
-  if settle(project) returns settled {
-    prove every batch in settled.tests[at].mix {
-      every station in batch.stations { is_as_measured(project, at, batch.product, station) }
-    } by {
-      stations_are_as_measured(project, at, batch.product, batch.stations)
-    }
-  }
+  trace_to_its_test(project, at, product, station)
 }
 
 // Neither the station's time nor any cycle that was logged for it is under a tenth of its
 // guarantee.
-spec fn is_believable(project: Project, at: Size, product: Str, station: Station) -> Bool {
-  number = station.timing?.from_test else (at + 1)
-  10 * station.measured.units >= station.guaranteed.units
-    and project.tests.get(number - 1) is some(origin)
+pub proof fn no_impossible_cycle_is_judged(
+  project: Project,
+  at: Size,
+  product: Str,
+  station: Station,
+) {
+  require settle(project) returns settled and is_judged(settled, at, product, station)
+  claim 10 * station.measured.units >= station.guaranteed.units
+  claim project.tests.get(shown_origin(station, at)) is some(origin)
     and origin.given(product, station.name) is some(measurement)
     and every time in running_times(measurement) { 10 * time >= station.guaranteed.units }
-}
 
-pub proof fn no_impossible_cycle_is_judged(project: Project, at: Size) {
-  require at < project.tests.size
-  claim if settle(project) returns settled {
-    every batch in settled.tests[at].mix {
-      every station in batch.stations { is_believable(project, at, batch.product, station) }
-    }
-  }
-
-  if settle(project) returns settled {
-    prove every batch in settled.tests[at].mix {
-      every station in batch.stations { is_believable(project, at, batch.product, station) }
-    } by {
-      stations_are_believable(project, at, batch.product, batch.stations)
-    }
-  }
+  trace_to_its_test(project, at, product, station)
+  a_time_reaches_a_tenth(project, at, product, station.name, station.guaranteed)
 }
 
 spec fn is_settled_alike(first: Settlement, second: Settlement) -> Bool {
@@ -184,18 +167,6 @@ pub proof fn a_customer_stop_changes_nothing(project: Project, stopped: Project)
 
 // The rest of this file is the steps of those proofs.
 
-proof fn stations_are_as_measured(project: Project, at: Size, product: Str, stations: [Station]) {
-  require project.is_valid(), project.has_stations(product, at, stations)
-  claim every station in stations { is_as_measured(project, at, product, station) }
-
-  prove every station in stations { is_as_measured(project, at, product, station) } by {
-    prove project.has_time(at, product, station.name)
-    if project.measured_in(at, product, station.name) is some(origin) {
-      prove project.has_time(origin, product, station.name)
-    }
-  }
-}
-
 proof fn a_mean_reaches_a_tenth(
   measurement: Measurement,
   drop_longest: DropLongest,
@@ -228,18 +199,6 @@ proof fn a_time_reaches_a_tenth(
       and project.tests[origin].given(product, station) is some(measurement) {
     prove project.has_time(origin, product, station)
     a_mean_reaches_a_tenth(measurement, project.contract.drop_longest, guaranteed)
-  }
-}
-
-proof fn stations_are_believable(project: Project, at: Size, product: Str, stations: [Station]) {
-  require project.is_valid(), project.has_stations(product, at, stations)
-  claim every station in stations { is_believable(project, at, product, station) }
-
-  prove every station in stations { is_believable(project, at, product, station) } by {
-    a_time_reaches_a_tenth(project, at, product, station.name, station.guaranteed)
-    if project.measured_in(at, product, station.name) is some(origin) {
-      prove project.has_time(origin, product, station.name)
-    }
   }
 }
 

@@ -1,9 +1,12 @@
 // The steps that the proofs in more than one file of this folder rely on.
+import ../line { Station }
 import ../output { Batch, Mix, time_lost, time_spent }
 import ../project { Project, approved_time }
 import ../settlement { TestResult, deducted_by, is_accepted_by, pays_in_turn, released_by, settle }
 import ../units { Amount }
-import ./terms { costs_no_more, has_same_terms, is_no_slower, time_promised }
+import ./terms {
+  costs_no_more, has_same_terms, is_judged, is_no_slower, shown_origin, time_promised,
+}
 import ./verdicts { a_smaller_shortfall_never_costs_more }
 
 internal proof fn all_time_over_the_promise_is_lost(mix: [Batch]) {
@@ -116,4 +119,19 @@ internal proof fn same_verdicts_pay_the_same(
   if count > 0 {
     same_verdicts_pay_the_same(first, second, holdback, count - 1)
   }
+}
+
+// A station that's judged has the contract's guarantee, and the figures of the test that it names,
+// in which it was validly measured.
+internal proof fn trace_to_its_test(project: Project, at: Size, product: Str, station: Station) {
+  spec origin = shown_origin(station, at)
+
+  require settle(project) returns settled and is_judged(settled, at, product, station)
+
+  claim project.is_valid() and project.has_station(product, at, station)
+  claim project.contract.products.get(product) is some(terms)
+    and terms.guaranteed.get(station.name) == station.guaranteed
+  claim project.measured_in(at, product, station.name) == origin
+  claim project.has_time(at, product, station.name)
+  claim project.has_time(origin, product, station.name)
 }

@@ -1,8 +1,9 @@
 // The terms that the rules in more than one file of this folder are stated in.
 import time { Date }
+import ../line { Station }
 import ../output { Batch }
 import ../project { Change, Contract, Project }
-import ../settlement { TestResult }
+import ../settlement { Settlement, TestResult }
 
 internal spec fn time_promised(mix: [Batch]) -> Int {
   mix.sum(batch => batch.quantity * batch.pace.restated.units)
@@ -51,4 +52,15 @@ internal spec fn only_adds_tests(earlier: Project, later: Project) -> Bool {
     and identical(later.changes, earlier.changes)
     and earlier.tests.size <= later.tests.size
     and every index, test in earlier.tests { identical(later.tests[index], test) }
+}
+
+// That's one of the product's stations in the result of the test at `at`.
+internal spec fn is_judged(settled: Settlement, at: Size, product: Str, station: Station) -> Bool {
+  settled.tests.get(at) is some(test)
+    and any batch in test.mix { batch.product == product and batch.stations.has(station) }
+}
+
+// The position of the test that the result at `at` says measured the station.
+internal spec fn shown_origin(station: Station, at: Size) -> Int {
+  if station.timing is some(timing) { timing.from_test - 1 } else { at }
 }
