@@ -49,7 +49,7 @@ pub type Batch = output.Batch
 pub type Output = output.Output
 pub type Stations = line.Stations
 pub type Station = line.Station
-pub type Timing = line.Timing
+pub type Timing = measurement.Timing
 pub type SlowStation = line.SlowStation
 pub type Pace = line.Pace
 pub type ListedChange = project.ListedChange

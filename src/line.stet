@@ -1,4 +1,5 @@
 // One product on the line: its restated promise, its slowest station, and whose fault a delay is.
+import ./measurement { Timing }
 import ./units { CycleTime, Delay, Seconds, TooLarge }
 
 // One station's work on one product in one test.
@@ -8,14 +9,6 @@ pub data Station {
   added: Delay,  // by the customer's approved changes
   measured: CycleTime,
   timing: Timing? = none,  // unless this test gave the station a single time
-}
-
-// How a station's measured time was arrived at.
-pub data Timing {
-  cycles: Int,  // that were kept
-  dropped: Int = 0,
-  customer_stops_ms: i128,  // the total in the cycles kept, which needn't fit in `Seconds`
-  from_test: Int,           // the test that measured it, counting from 1
 }
 
 pub type Stations = List<Station> where it.size > 0

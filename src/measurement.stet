@@ -125,39 +125,58 @@ fn longest_first(cycles: List<Cycle>) -> List<Cycle> {
   ranked
 }
 
-// What the cycles that are kept come to.
-internal data Tally { time: CycleTime, cycles: Size, customer_stops_ms: i128 }
-
-internal spec fn Tally.describes(self, kept: [Cycle]) -> Bool {
-  @time.units == kept.sum(cycle => cycle.running_time()) / max(kept.size, 1)
-    and @cycles == kept.size
-    and @customer_stops_ms == kept.sum(cycle => cycle.customer_stop.units)
+// How a station's measured time was arrived at.
+pub data Timing {
+  cycles: Int,  // that were kept
+  dropped: Int = 0,
+  customer_stops_ms: i128,  // the total in the cycles kept, which needn't fit in `Seconds`
+  from_test: Int,           // the test that measured it, counting from 1
 }
 
-fn tally_of(kept: [Cycle]) -> Tally {
+// It has the count and the stops of the cycles that are kept, and the count of the others.
+internal spec fn Timing.describes(
+  self,
+  measurement: Measurement,
+  drop_longest: DropLongest,
+) -> Bool {
+  match measurement {
+    :single(_) => @cycles == 1 and @dropped == 0 and @customer_stops_ms == 0
+    :cycles(cycles) => {
+      kept = kept_cycles(cycles, drop_longest)
+      @cycles == kept.size
+        and @dropped == min(drop_longest, cycles.size)
+        and @customer_stops_ms == kept.sum(cycle => cycle.customer_stop.units)
+    }
+  }
+}
+
+fn time_of(kept: [Cycle], dropped: Int, from_test: Int) -> (CycleTime, Timing) {
   proved require kept.size > 0, every cycle in kept { cycle.customer_stop < cycle.seconds }
-  claim result.describes(kept)
+  claim result.0.units == kept.sum(cycle => cycle.running_time()) / max(kept.size, 1)
+  claim result.1.customer_stops_ms == kept.sum(cycle => cycle.customer_stop.units)
+  claim result.1.cycles == kept.size
 
   // A mean always fits in `Seconds`, even if the total doesn't.
   running = kept.sum(cycle => i128(cycle.running_ms()))
-  Tally {
-    time: Seconds.units(Int(running / kept.size)),
-    cycles: kept.size,
-    customer_stops_ms: kept.sum(cycle => i128(cycle.customer_stop.units)),
-  }
+  mean = Seconds.units(Int(running / kept.size))
+  customer_stops_ms = kept.sum(cycle => i128(cycle.customer_stop.units))
+  (mean, Timing { cycles: kept.size, dropped, customer_stops_ms, from_test })
 }
 
-internal fn Measurement.tally(self, drop_longest: DropLongest) -> Tally {
+// The time that's judged for a measurement of that test, and how it was arrived at.
+internal fn Measurement.judged_time(
+  self,
+  drop_longest: DropLongest,
+  from_test: Int,
+) -> (CycleTime, Timing) {
   proved require @is_usable(min_cycles: 1, drop_longest)
-  claim result.time.units == @mean_time(drop_longest)
-  claim match self {
-    :single(_) => result.cycles == 1 and result.customer_stops_ms == 0
-    :cycles(cycles) => result.describes(kept_cycles(cycles, drop_longest))
-  }
+  claim result.0.units == @mean_time(drop_longest)
+  claim result.1.describes(self, drop_longest) and result.1.from_test == from_test
 
   match self {
-    :single(time) => Tally { time, cycles: 1, customer_stops_ms: 0 }
-    :cycles(cycles) if drop_longest == 0 => tally_of(cycles)  // This saves a copy and a sort.
-    :cycles(cycles) => tally_of(longest_first(cycles)[drop_longest..])
+    :single(time) => (time, Timing { cycles: 1, customer_stops_ms: 0, from_test })
+    // This saves a copy and a sort.
+    :cycles(cycles) if drop_longest == 0 => time_of(cycles, 0, from_test)
+    :cycles(cycles) => time_of(longest_first(cycles)[drop_longest..], drop_longest, from_test)
   }
 }

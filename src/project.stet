@@ -4,8 +4,8 @@ part project/changes, project/mix_time, project/station_times, project/validatio
 
 import json { Json }
 import time { Date }
-import ./line { Station, Stations, Timing }
-import ./measurement { Measurement, kept_cycles }
+import ./line { Station, Stations }
+import ./measurement { Measurement, Timing }
 import ./mismatch { Mismatch, Source }
 import ./output { Pricing }
 import ./units { Amount, CycleTime, Delay, DropLongest, MinCycles, Quantity, TooLarge }

@@ -31,22 +31,16 @@ pub spec fn Project.station_time(self, at: Int, product: Str, station: Str) -> I
   measurement.mean_time(@contract.drop_longest)
 }
 
-// A station that was given as a list or was carried has the count and the stops of the cycles that
-// it's judged by, the count of the others, and the number of their test. No other has a timing.
+// A station has a timing exactly if it was given as a list or was carried. It's that of the test
+// that measured it.
 spec fn Project.is_timing_of(self, at: Int, product: Str, station: Str, timing: Timing?) -> Bool {
   origin = @measured_in(at, product, station) else return false
   measurement = @tests[origin].given(product, station) else return false
-  shown = timing else return origin == at and measurement is :single(_)
-  shown.from_test == origin + 1 and match measurement {
-    :single(_) =>
-      origin < at and shown.cycles == 1 and shown.dropped == 0 and shown.customer_stops_ms == 0
-    :cycles(cycles) => {
-      kept = kept_cycles(cycles, @contract.drop_longest)
-      shown.cycles == kept.size
-        and shown.dropped == min(@contract.drop_longest, cycles.size)
-        and shown.customer_stops_ms == kept.sum(cycle => cycle.customer_stop.units)
-    }
-  }
+  is_plain = origin == at and measurement is :single(_)
+  shown = timing else return is_plain
+  not is_plain
+    and shown.from_test == origin + 1
+    and shown.describes(measurement, @contract.drop_longest)
 }
 
 // The time that's judged for a station in the test at `at`, and how it was arrived at.
@@ -61,15 +55,7 @@ fn Project.reading_of(self, at: Size, product: Str, station: Str) -> (CycleTime,
   measurement = @tests[origin].measurement_at(product, station) else never
   if origin == at and measurement is :single(time) { return (time, none) }
 
-  kept = measurement.tally(@contract.drop_longest)
-  timing = Timing {
-    cycles: kept.cycles,
-    dropped: measurement.dropped_count(@contract.drop_longest),
-    customer_stops_ms: kept.customer_stops_ms,
-    from_test: origin + 1,
-  }
-
-  (kept.time, timing)
+  measurement.judged_time(@contract.drop_longest, from_test: origin + 1)
 }
 
 // The station has its own added and measured times in the test at `at`, and its timing.
