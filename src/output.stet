@@ -17,6 +17,7 @@ pub type Mix = List<Batch> where it.size > 0
 
 pub data Output { agreed: PartsPerHour, restated: PartsPerHour, measured: PartsPerHour }
 
+// A new amount here has to be added to written_money.stet too, or 109.000 would be read as 109.
 pub data Pricing {
   per_point: Amount,       // for each percentage point of shortfall beyond the tolerance
   tolerance: Percent = 0,  // the largest shortfall that still passes

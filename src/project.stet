@@ -18,6 +18,7 @@ pub data Product { quantity: Quantity, guaranteed: Guarantees }
 
 pub type Products = Map<Text, Product> where it.size > 0, "needs at least one product"
 
+// A new amount here has to be added to written_money.stet too, or 109.000 would be read as 109.
 pub data Contract {
   price: Amount,
   holdback: Amount,
@@ -45,6 +46,7 @@ pub data Test {
   partial: Bool = false,  // A station that's left out is carried from a test above.
 }
 
+// A new amount here has to be added to written_money.stet too, or 109.000 would be read as 109.
 pub data Project {
   contract: Contract,
   changes: Map<Text, Change> = Map(),  // by name, so that none can be counted twice

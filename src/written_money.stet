@@ -2,12 +2,18 @@
 // read 109.000, in which the point may mark the thousands, as 109.
 import json { Json, RawJson }
 
-// The amounts in a project, just as they're written.
-data Project { contract: Contract = Contract {}, paid: RawJson? = none }
-data Contract { price: RawJson? = none, holdback: RawJson? = none, pricing: Pricing = Pricing {} }
-data Pricing { per_point: RawJson? = none }
+// Every amount of a `Project`, its `Contract` and its `Pricing`, just as it's written.
+data ProjectAmounts { contract: ContractAmounts = ContractAmounts {}, paid: RawJson? = none }
 
-Project is Json
+data ContractAmounts {
+  price: RawJson? = none,
+  holdback: RawJson? = none,
+  pricing: PricingAmounts = PricingAmounts {},
+}
+
+data PricingAmounts { per_point: RawJson? = none }
+
+ProjectAmounts is Json
 
 // A number with an exponent is judged by its value.
 fn has_extra_places(written: RawJson) -> Bool {
@@ -18,12 +24,12 @@ fn has_extra_places(written: RawJson) -> Bool {
 
 internal fn check_places(source: [u8]) {
   // Text that doesn't even have this shape is refused when it's read as a whole project.
-  project = json.decode<Project>(source) catch _ { return }
+  amounts = json.decode<ProjectAmounts>(source) catch _ { return }
 
-  check_amount(project.contract.price, "contract.price")
-  check_amount(project.contract.holdback, "contract.holdback")
-  check_amount(project.contract.pricing.per_point, "contract.pricing.per_point")
-  check_amount(project.paid, "paid")
+  check_amount(amounts.contract.price, "contract.price")
+  check_amount(amounts.contract.holdback, "contract.holdback")
+  check_amount(amounts.contract.pricing.per_point, "contract.pricing.per_point")
+  check_amount(amounts.paid, "paid")
 }
 
 fn check_amount(amount: RawJson?, path: Str) {
