@@ -4,15 +4,22 @@ import ./holdback { Movement, Verdict }
 import ./line
 import ./output { Mix }
 import ./project { Counted, ListedChange }
-import ./settlement { Settlement, TestResult }
-import ./units { Money }
+import ./settlement { Settlement }
+import ./text_table { Table }
+import ./units { DropLongest, Money }
 
 fn money(amount: Money) -> Text { amount.text().with_commas() }
 
-fn number<D: Decimal>(value: D) -> Text { value.text().without_trailing_zeros() }
+// This takes milliseconds, since a total of stops needn't fit in `Seconds`.
+fn seconds(ms: i128) -> Text {
+  var text = "{ms / 1000}"
+  thousandths = Int(ms % 1000)
+  if thousandths > 0 { text.push('.') }
+  for place in [100, 10, 1] {
+    if thousandths % (10 * place) > 0 { text.add_int(thousandths / place % 10) }
+  }
 
-fn seconds_in(ms: i128) -> Text {
-  "{ms / 1000}.{Int(ms % 1000).zero_pad(3)}".without_trailing_zeros()
+  text + " s"
 }
 
 table outcome(verdict: Verdict) -> Str {
@@ -21,64 +28,58 @@ table outcome(verdict: Verdict) -> Str {
   :accepted_short(_) => "accepted with a shortfall"
 }
 
-fn product_table(mix: Mix) -> Text {
-  var rows: List<List<Text>> = [
-    ["Product", "Bottleneck", "Agreed", "Restated", "Measured", "Customer delay", "Maker delay"],
-  ]
+fn product_table(mix: Mix) -> Table {
+  var rows = Table()
   for batch in mix {
     pace = batch.pace
-    var row: List<Text> = [batch.product, pace.bottleneck]
-    for time in [pace.agreed, pace.restated, pace.measured, pace.customer_delay, pace.maker_delay] {
-      row.push("{number(time)} s")
-    }
-
-    rows.push(row)
+    rows.start_row()
+    rows.left("Product", batch.product)
+    rows.left("Bottleneck", pace.bottleneck)
+    rows.right("Agreed", seconds(pace.agreed.units))
+    rows.right("Restated", seconds(pace.restated.units))
+    rows.right("Measured", seconds(pace.measured.units))
+    rows.right("Customer delay", seconds(pace.customer_delay.units))
+    rows.right("Maker delay", seconds(pace.maker_delay.units))
   }
 
-  format_table(rows, [:left, :left, :right, :right, :right, :right, :right])
+  rows
 }
 
-fn slow_station_table(mix: Mix) -> Text? {
-  var rows: List<List<Text>> = [["Product", "Slow station", "Over by", "Limits the line"]]
+fn slow_station_table(mix: Mix) -> Table {
+  var rows = Table()
   for batch in mix {
     for station in line.slow_stations(batch.stations) {
-      limits = if station.limits_the_line { "yes" } else { "no" }
-      rows.push([batch.product, station.name, "{number(station.over_by)} s", limits])
+      rows.start_row()
+      rows.left("Product", batch.product)
+      rows.left("Slow station", station.name)
+      rows.right("Over by", seconds(station.over_by.units))
+      rows.left("Limits the line", if station.limits_the_line { "yes" } else { "no" })
     }
   }
 
-  if rows.size > 1 { format_table(rows, [:left, :left, :right]) } else { none }
+  rows
 }
 
-fn timing_table(mix: Mix, shows_dropped: Bool) -> Text? {
-  var headings: List<Text> = ["Product", "Station", "Time", "Cycles"]
-  if shows_dropped { headings.push("Dropped") }
-  headings.append(["Customer stops", "From test"])
-
-  var rows: List<List<Text>> = [headings]
+fn timing_table(mix: Mix, drop_longest: DropLongest) -> Table {
+  var rows = Table()
   for batch in mix {
     for station in batch.stations {
       timing = station.timing else continue
-      var row: List<Text> = [
-        batch.product,
-        station.name,
-        "{number(station.measured)} s",
-        "{timing.cycles}",
-      ]
-      if shows_dropped { row.push("{timing.dropped}") }
-      row.append(["{seconds_in(timing.customer_stops_ms)} s", "{timing.from_test}"])
-      rows.push(row)
+      rows.start_row()
+      rows.left("Product", batch.product)
+      rows.left("Station", station.name)
+      rows.right("Time", seconds(station.measured.units))
+      rows.right("Cycles", "{timing.cycles}")
+      if drop_longest > 0 { rows.right("Dropped", "{timing.dropped}") }
+      rows.right("Customer stops", seconds(timing.customer_stops_ms))
+      rows.right("From test", "{timing.from_test}")
     }
   }
 
-  if rows.size > 1 {
-    format_table(rows, [:left, :left, :right, :right, :right, :right, :right])
-  } else {
-    none
-  }
+  rows
 }
 
-fn answer(counted: Counted) -> Text {
+fn whether_counted(counted: Counted) -> Text {
   match counted {
     :pending => "no, pending"
     :rejected => "no, rejected"
@@ -88,11 +89,15 @@ fn answer(counted: Counted) -> Text {
   }
 }
 
-fn change_table(changes: [ListedChange]) -> Text? {
-  var rows: List<List<Text>> = [["Change", "Counted"]]
-  for change in changes { rows.push([change.name, answer(change.counted)]) }
+fn change_table(changes: [ListedChange]) -> Table {
+  var rows = Table()
+  for change in changes {
+    rows.start_row()
+    rows.left("Change", change.name)
+    rows.left("Counted", whether_counted(change.counted))
+  }
 
-  if rows.size > 1 { format_table(rows, [:left, :left]) } else { none }
+  rows
 }
 
 fn instruction(movement: Movement) -> Text {
@@ -109,19 +114,23 @@ fn instruction(movement: Movement) -> Text {
   if actions.is_empty() { "nothing moves" } else { actions.join(", then ") }
 }
 
-fn test_section(test_number: Int, test: TestResult, shows_dropped: Bool) -> Text {
-  var parts: List<Text> = [
-    "Test {test_number} on {test.date}: {outcome(test.verdict)}\n",
+fn test_section(settlement: Settlement, at: Size) -> Text {
+  proved require at < settlement.tests.size
+
+  test = settlement.tests[at]
+  tables = [
     product_table(test.mix),
+    slow_station_table(test.mix),
+    timing_table(test.mix, settlement.drop_longest),
+    change_table(test.changes),
   ]
-  if slow_station_table(test.mix) is some(slow) { parts.push(slow) }
-  if timing_table(test.mix, shows_dropped) is some(timings) { parts.push(timings) }
-  if change_table(test.changes) is some(changes) { parts.push(changes) }
+  var parts: List<Text> = ["Test {at + 1} on {test.date}: {outcome(test.verdict)}\n"]
+  parts.append(tables.filter_map(rows => rows.text()))
 
   rates = test.output
   parts.push(
     "Parts an hour: {rates.agreed} agreed, {rates.restated} restated, {rates.measured} measured\n"
-      + "Maker's shortfall: {number(test.shortfall)}%\n"
+      + "Maker's shortfall: {test.shortfall.text().without_trailing_zeros()}%\n"
       + "Money: {instruction(test.movement)}\n"
   )
   parts.join("\n")
@@ -160,11 +169,8 @@ fn totals(settlement: Settlement) -> Text {
 pub fn render(settlement: Settlement) -> Text {
   claim never panics
 
-  shows_dropped = settlement.drop_longest > 0
   var text = ""
-  for index, test in settlement.tests {
-    text.add("{test_section(index + 1, test, shows_dropped)}\n")
-  }
+  for at in 0..settlement.tests.size { text.add(test_section(settlement, at) + "\n") }
 
   text + totals(settlement)
 }

@@ -99,3 +99,12 @@ test "a name can't add a line to a statement, or write over one" (
   expect text.lines().size == statement_naming("door", "weld", "CO-1").lines().size
   expect text.bytes.all(byte => byte >= ' ' or byte == '\n')
 }
+
+test seconds {
+  0      => "0 s"
+  1      => "0.001 s"
+  60_000 => "60 s"
+  60_050 => "60.05 s"
+  60_500 => "60.5 s"
+  60_505 => "60.505 s"
+}
